@@ -1,0 +1,19 @@
+# Notes
+
+## Open questions
+- **Which stops may have changed the cargo?** Trucks send no door signal, so it's any two minutes
+  in which a truck isn't known to have moved. A quicker drop goes unnoticed, and a long red light
+  starts a new leg.
+- **May a late reading change a leg that a dispatcher has seen?** Here it does. It can improve the
+  weight, move the leg's start, or join two legs that only a radio silence had parted.
+- **How does the server know about the brakes and the air?** The spec lists force, speed and slope.
+  Here each reading also has a brake flag, and the fleet's file gives each truck's drag area.
+
+## Rules that must always hold
+1. A reading taken while the friction brakes are on never enters the fit.
+2. A leg without enough change in speed or slope gets no weight.
+3. Each reading belongs to at most one leg and counts once, however late or often it arrives.
+4. Driving from before a stop where cargo may have changed never affects the weight after it.
+5. Every weight comes with a margin, and the true weight is nearly always within it.
+6. A truck whose resistance keeps rising is shown to the mechanics, and one bad day isn't enough.
+7. Only a truck itself can add to its readings, and those it was told are saved are never lost.
