@@ -1,0 +1,54 @@
+// Receives the trucks' datagrams, saves their readings, and sends each a receipt.
+import net
+import tasks
+import server/rules
+import ./datagram { Status }
+import ./state { database }
+
+// How far a truck's clock may be ahead of the server's.
+const max_clock_lead = 5m
+
+// More datagrams than this wait in the system's buffer, or are lost and sent again.
+const max_datagrams_in_progress = 1_024
+
+data Arrival { sender: net.Peer, bytes: List<u8> }
+
+// Returns once it's canceled, or the socket has failed.
+pub fn serve(socket: net.Socket) {
+  tasks.workers<Arrival>(
+    max_tasks: max_datagrams_in_progress,
+    limits: tasks.request_limits,
+    () => next_arrival(socket),
+    arrival => if answer(arrival.bytes) is some(receipt) {
+      // A truck that gets no receipt sends its report again.
+      _ = Udp.reply(socket, arrival.sender, receipt)
+    },
+  )
+}
+
+fn next_arrival(socket: net.Socket) -> tasks.Next<Arrival> {
+  var bytes = List<u8>()
+  match Udp.receive(socket, edit bytes, datagram.max_size) {
+    :ok(_, sender) => :ok(Arrival { sender, bytes })
+    :refused | :timed_out => :not_yet
+    :closed | :canceled | :malformed => :done
+  }
+}
+
+fn answer(bytes: [u8]) -> List<u8>? {
+  report = try datagram.parse_report(bytes)
+  datagram.receipt(save(report.truck, report.body))
+}
+
+fn save(truck: Str, body: [u8]) -> Status {
+  batch = datagram.parse_readings(body) else return :invalid
+  latest = (Clock.now() + max_clock_lead).ms()
+  if batch.any(reading => reading.at > latest) { return :in_the_future }
+
+  database.change(rules.no_caller(), (state, _) => state.record(truck, batch)) catch e {
+    Log.line("can't save the readings of {truck}: {e}")
+    return :try_again
+  }
+
+  :saved
+}

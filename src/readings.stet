@@ -1,0 +1,38 @@
+// What trucks measure, and the ten-second windows in which it's kept.
+import server/store
+
+// Milliseconds since 1970, by the truck's clock. The range ends with the year 2199.
+pub type Instant = Int where 0 <= it < 7_258_118_400_000
+
+pub type Force = Int where -200_000 <= it <= 200_000  // newtons at the wheels
+pub type Speed = Int where 0 <= it <= 65_535          // millimeters per second
+pub type Slope = Int where -4_000 <= it <= 4_000      // hundredths of a percent, positive uphill
+
+// `is_braking` says that the friction brakes were on at any time since the previous reading.
+pub data Reading { at: Instant, force: Force, speed: Speed, slope: Slope, is_braking: Bool }
+
+const window_ms = 10_000
+
+// Windows are fixed to the clock, so a reading's window doesn't depend on when it arrives.
+pub fn window_start(at: Instant) -> Instant { at - at % window_ms }
+
+// One truck's readings from one window of time.
+pub type Window { pub readonly readings: List<Reading> = [] }
+  // They're in order, and no instant has two.
+  claim every i in 1..@readings.size { @readings[i - 1].at < @readings[i].at }
+
+pub Window is store.Row
+
+pub fn Window.new() -> Window { Window {} }
+
+// The first reading to arrive for an instant is the one that's kept.
+pub fn Window.add(edit self, reading: Reading) {
+  claim if (old @readings).any(known => known.at == reading.at) {
+    @readings == old @readings
+  } else {
+    is_permutation(@readings, old @readings + [reading])
+  }
+
+  place = @readings.partition_point(known => known.at < reading.at)
+  if @readings.get(place)?.at != reading.at { @readings.insert(place, reading) }
+}
