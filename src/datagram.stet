@@ -1,13 +1,17 @@
 // The datagrams that trucks send, and the receipts that answer them. README.md has the layout.
 import cursor
+import ./fleet { Fleet, Truck }
 import ./readings { Force, Instant, Reading, Slope }
 
 pub const max_size = 1_200
 
 const report_prefix = "TWR1"
 const receipt_prefix = "TWA1"
+const signature_size = 32
+const report_id_size = 8
 
-pub data Report { truck: Str, body: [u8] }
+// A datagram that was signed by the truck that it names. Only `authenticate` makes one.
+pub type Report { pub readonly name: Str, pub readonly body: [u8], truck: Truck, id: [u8] }
 
 pub table Status | code: u8 {
   saved          | 0
@@ -16,12 +20,16 @@ pub table Status | code: u8 {
   in_the_future  | 3
 }
 
-// Returns none for a datagram that isn't a report.
-pub fn parse_report(bytes: [u8]) -> Report? {
-  rest = try bytes.strip_prefix(report_prefix)
+// Returns none for a datagram that isn't a report from one of the fleet's trucks.
+pub fn authenticate(bytes: [u8], trucks: Fleet) -> Report? {
+  signed = try bytes.slice(0, bytes.size - signature_size)
+  signature = bytes[signed.size..]
+  rest = try signed.strip_prefix(report_prefix)
   name_end = 1 + Int(try rest.first())
-  truck = try (try rest.slice(1, name_end)).utf8()
-  Report { truck, body: rest[name_end..] }
+  name = try (try rest.slice(1, name_end)).utf8()
+  truck = try trucks.get(name)
+  if not truck.signature(signed).matches(signature) { return none }
+  Report { name, body: rest[name_end..], truck, id: signature[..report_id_size] }
 }
 
 type OutOfRange {}
@@ -49,4 +57,9 @@ pub fn parse_readings(body: [u8]) -> List<Reading>? {
   }
 }
 
-pub fn receipt(status: Status) -> List<u8> { concat([receipt_prefix, [status.code]]) }
+// A receipt is smaller than any valid report, so replaying reports under a forged address can't
+// amplify a flood.
+pub fn Report.receipt(self, status: Status) -> List<u8> {
+  message = concat([receipt_prefix, [status.code], @id])
+  concat([message, @truck.signature(message).to_send()])
+}

@@ -1,5 +1,8 @@
 import codec
+import json
 import ./sender
+
+fn test_fleet() -> Fleet { json.decode<Fleet>(sender.fleet_file) }
 
 fn parse_hex(hex: Str) -> List<Reading>? {
   parse_readings(codec.from_hex(hex.replace(" ", "")) else panic("it isn't hex"))
@@ -29,6 +32,30 @@ test "readings arrive as they were sent" (first: Reading, rest: List<Reading>) {
 }
 
 test "no bytes make the parsers panic" (bytes: List<u8>) {
-  _ = parse_report(concat([report_prefix, bytes]))
+  _ = authenticate(bytes, test_fleet())
+  _ = authenticate(sender.sign("ada", concat([report_prefix, bytes])), test_fleet())
   _ = parse_readings(bytes)
+}
+
+test "a report is refused if any of its bytes was changed" {
+  var bytes = sender.encode_report("ada", "body")
+  expect authenticate(bytes, test_fleet()) is some(report)
+    and report.name == "ada"
+    and report.body == "body"
+
+  bytes[each(0..44)] ^= 1
+  expect authenticate(bytes, test_fleet()) is none
+}
+
+test "neither a stranger nor another truck can report for a truck" {
+  expect authenticate(sender.encode_report("eve", "body"), test_fleet()) is none
+  expect authenticate(sender.sign("bo", concat(["TWR1", [3], "adabody"])), test_fleet()) is none
+}
+
+test "a receipt names its report, is signed, and is the smaller of the two" (reading: Reading) {
+  bytes = sender.encode_report("bo", sender.encode_readings([reading]))
+  report = authenticate(bytes, test_fleet()) else panic("bo signed it")
+  receipt = report.receipt(:try_again)
+  expect receipt == sender.sign("bo", concat(["TWA1", [1], bytes.last_items(32)[..8]]))
+  expect receipt.size < bytes.size
 }

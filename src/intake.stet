@@ -3,6 +3,7 @@ import net
 import tasks
 import server/rules
 import ./datagram { Status }
+import ./fleet { Fleet }
 import ./state { database }
 
 // How far a truck's clock may be ahead of the server's.
@@ -14,12 +15,12 @@ const max_datagrams_in_progress = 1_024
 data Arrival { sender: net.Peer, bytes: List<u8> }
 
 // Returns once it's canceled, or the socket has failed.
-pub fn serve(socket: net.Socket) {
+pub fn serve(socket: net.Socket, trucks: Fleet) {
   tasks.workers<Arrival>(
     max_tasks: max_datagrams_in_progress,
     limits: tasks.request_limits,
     () => next_arrival(socket),
-    arrival => if answer(arrival.bytes) is some(receipt) {
+    arrival => if answer(arrival.bytes, trucks) is some(receipt) {
       // A truck that gets no receipt sends its report again.
       _ = Udp.reply(socket, arrival.sender, receipt)
     },
@@ -35,9 +36,9 @@ fn next_arrival(socket: net.Socket) -> tasks.Next<Arrival> {
   }
 }
 
-fn answer(bytes: [u8]) -> List<u8>? {
-  report = try datagram.parse_report(bytes)
-  datagram.receipt(save(report.truck, report.body))
+fn answer(bytes: [u8], trucks: Fleet) -> List<u8>? {
+  report = try datagram.authenticate(bytes, trucks)
+  report.receipt(save(report.name, report.body))
 }
 
 fn save(truck: Str, body: [u8]) -> Status {

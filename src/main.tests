@@ -7,7 +7,12 @@ import ./sender
 with scenarios
 
 fn with_server(scenario: fn()) {
-  scenarios.run(main, settings: ["--trucks", "127.0.0.1:8090", "--data", "data"], scenario)
+  scenarios.run(
+    main,
+    settings: ["--trucks", "127.0.0.1:8090", "--fleet", "fleet.json", "--data", "data"],
+    files: [("fleet.json", sender.fleet_file)],
+    scenario,
+  )
 }
 
 // Sends a datagram from the named socket, and returns the answer, which is empty if none came.

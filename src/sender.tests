@@ -1,5 +1,17 @@
 // The truck's side of the protocol, for tests.
+import sha256
 import ./readings { Reading }
+
+pub const fleet_file = """
+  \{
+    "ada": \{"key": "the secret key of ada", "empty_kg": 9000, "drag_area_m2": 5.5},
+    "bo": \{"key": "the secret key of bo", "empty_kg": 7000, "drag_area_m2": 5.5}
+  }
+  """
+
+pub fn sign(truck: Str, message: [u8]) -> List<u8> {
+  concat([message, sha256.hmac("the secret key of {truck}", message).to_send()])
+}
 
 pub fn encode_readings(batch: [Reading]) -> List<u8> {
   var bytes = List<u8>()
@@ -15,5 +27,5 @@ pub fn encode_readings(batch: [Reading]) -> List<u8> {
 }
 
 pub fn encode_report(truck: Str, body: [u8]) -> List<u8> {
-  concat(["TWR1", [u8(truck.size)], truck, body])
+  sign(truck, concat(["TWR1", [u8(truck.size)], truck, body]))
 }
