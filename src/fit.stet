@@ -1,0 +1,105 @@
+// Fits a line to force against acceleration, by least squares. Its slope is the truck's mass, and
+// the force that's left at no acceleration is the rolling resistance.
+import ./fleet { Kilograms }
+import ./stretches { Point }
+
+const min_stretches = 18
+const min_parts = 4
+pub const max_parts = 16
+
+// The least standard deviation of the stretches' acceleration, in mm/s². A slope of 1% is worth 98.
+// Much below this, the sensors' noise would pass for change, and make the truck seem lighter.
+const min_deviation = 100
+
+// The fit can't see a force sensor that's always a little off, or the inertia of the wheels.
+const calibration_error = 0.03
+
+// Student's t for 95%, for each number of parts from `min_parts` to `max_parts`.
+const student_t = [3.18, 2.78, 2.57, 2.45, 2.36, 2.31, 2.26, 2.23, 2.20, 2.18, 2.16, 2.14, 2.13]
+
+// All that least squares needs to know of some points, where x is acceleration and y is force.
+pub data Sums { count: Int = 0, x: Int = 0, y: Int = 0, xx: Int = 0, xy: Int = 0 }
+
+pub fn Sums.of(points: [Point]) -> Sums {
+  Sums {
+    count: points.size,
+    x: points.sum(point => point.acceleration),
+    y: points.sum(point => point.force),
+    xx: points.sum(point => point.acceleration * point.acceleration),
+    xy: points.sum(point => point.acceleration * point.force),
+  }
+}
+
+pub fn Sums.plus(self, other: Sums) -> Sums {
+  Sums {
+    count: @count + other.count,
+    x: @x + other.x,
+    y: @y + other.y,
+    xx: @xx + other.xx,
+    xy: @xy + other.xy,
+  }
+}
+
+pub fn Sums.minus(self, other: Sums) -> Sums {
+  @plus(Sums { count: -other.count, x: -other.x, y: -other.y, xx: -other.xx, xy: -other.xy })
+}
+
+pub fn total(parts: [Sums]) -> Sums {
+  var sums = Sums {}
+  for part in parts { sums = sums.plus(part) }
+
+  sums
+}
+
+// The variance of x, times the square of the count.
+fn Sums.spread(self) -> i128 { i128(@count) * @xx - i128(@x) * @x }
+
+fn Sums.has_enough_change(self) -> Bool {
+  @spread() >= i128(@count) * @count * min_deviation * min_deviation
+}
+
+// In kilograms.
+fn Sums.mass(self) -> F64 {
+  1_000.0 * F64(i128(@count) * @xy - i128(@x) * @y) / F64(@spread())
+}
+
+// In newtons for each tonne, so that legs with different loads can be compared.
+fn Sums.resistance(self) -> F64 { (1_000.0 * F64(@y) / @mass() - F64(@x)) / F64(@count) }
+
+pub data Estimate { mass_kg: Kilograms, margin_kg: Int, resistance: F64, stretches: Int }
+pub type NoWeight = too_short | too_steady | poor_fit
+
+// Weighs a leg from the sums of its consecutive parts.
+pub fn weigh(parts: [Sums]) -> Estimate fails NoWeight {
+  require parts.size <= max_parts
+
+  whole = total(parts)
+  driven = parts.filter(part => part.count > 0)
+  if whole.count < min_stretches or driven.size < min_parts { fail :too_short }
+
+  // There has to be enough change without any one part, or a single glitch could set the weight.
+  remainders = driven.map(part => whole.minus(part))
+  if not whole.has_enough_change() or not remainders.all(rest => rest.has_enough_change()) {
+    fail :too_steady
+  }
+
+  mass = whole.mass()
+  mass_kg = mass.round().to_int() else fail :poor_fit
+  margin_kg = margin(mass, remainders.map(rest => rest.mass())).ceil()
+  Estimate {
+    mass_kg: Kilograms.of(mass_kg) else fail :poor_fit,
+    margin_kg: margin_kg.to_int(1, mass_kg / 4) else fail :poor_fit,
+    resistance: whole.resistance(),
+    stretches: whole.count,
+  }
+}
+
+// The jackknife's margin, from how far the mass moves when each part is left out. The textbook's
+// formula would be too narrow, since it takes each stretch's error to be independent, and a wind or
+// a rough road lasts for many.
+fn margin(mass: F64, masses_without_a_part: [F64]) -> F64 {
+  parts = masses_without_a_part.size
+  squares = masses_without_a_part.sum(other => (other - mass).powi(2))
+  scatter = student_t[parts - min_parts] * (squares * F64(parts - 1) / F64(parts)).sqrt()
+  scatter.hypot(calibration_error * mass)
+}

@@ -1,0 +1,46 @@
+// Points of a 20-tonne truck whose rolling resistance is 1,400 N.
+fn part(accelerations: [Int], tonnes: Int = 20) -> Sums {
+  Sums.of(accelerations.map(x => Point { acceleration: x, force: tonnes * x + 1_400 }))
+}
+
+fn swinging(by: Int, tonnes: Int = 20) -> Sums { part([-by, by, -by, by, -by, by], tonnes) }
+
+expect student_t.size == max_parts - min_parts + 1
+
+test "exact points give the exact mass and resistance, and only the calibration's margin" {
+  estimate = weigh(List.filled(each(4, 16), part([0, 100, 200, 300, 900])))
+  expect estimate.mass_kg == 20_000 and estimate.margin_kg == 600
+  expect estimate.resistance == 70.0
+}
+
+test "parts that disagree widen the margin" {
+  estimate = weigh([19, 21, 19, 21].map(tonnes => swinging(300, tonnes)))
+
+  // The four masses have a standard error of 577.4 kg, and 3.18 times that is 1,836.
+  expect estimate.mass_kg == 20_000
+  expect estimate.margin_kg == (1_836 * 1_836 + 600 * 600).isqrt() + 1
+}
+
+test "a leg needs eighteen stretches, in four parts" {
+  expect weigh([]) fails :too_short
+  expect weigh(List.filled(3, swinging(300)) + [Sums {}]) fails :too_short
+
+  four = List.filled(4, part([0, 300, 0, 300]))
+  expect weigh(four + [part([0])]) fails :too_short
+  expect weigh(four + [part([0, 0])]).stretches == 18
+}
+
+test "a leg needs enough change, however hard the truck is working" {
+  expect weigh(List.filled(8, swinging(100))).mass_kg == 20_000
+  expect weigh(List.filled(8, swinging(99))) fails :too_steady
+  expect weigh(List.filled(8, part([600, 600, 600]))) fails :too_steady
+}
+
+test "change in only one part isn't enough" {
+  expect weigh(List.filled(7, swinging(0)) + [swinging(2_000)]) fails :too_steady
+}
+
+test "a mass that no truck has, or that's little better than a guess, isn't given" {
+  expect weigh(List.filled(4, swinging(300, tonnes: each(-20, 0, 201)))) fails :poor_fit
+  expect weigh([10, 30, 10, 30].map(tonnes => swinging(300, tonnes))) fails :poor_fit
+}
