@@ -11,7 +11,12 @@ const signature_size = 32
 const report_id_size = 8
 
 // A datagram that was signed by the truck that it names. Only `authenticate` makes one.
-pub type Report { pub readonly name: Str, pub readonly body: [u8], truck: Truck, id: [u8] }
+pub type Report {
+  pub readonly name: Str,
+  pub readonly truck: Truck,
+  pub readonly body: [u8],
+  id: [u8],
+}
 
 pub table Status | code: u8 {
   saved          | 0

@@ -2,7 +2,7 @@
 import net
 import tasks
 import server/rules
-import ./datagram { Status }
+import ./datagram { Report, Status }
 import ./fleet { Fleet }
 import ./state { database }
 
@@ -38,16 +38,19 @@ fn next_arrival(socket: net.Socket) -> tasks.Next<Arrival> {
 
 fn answer(bytes: [u8], trucks: Fleet) -> List<u8>? {
   report = try datagram.authenticate(bytes, trucks)
-  report.receipt(save(report.name, report.body))
+  report.receipt(save(report))
 }
 
-fn save(truck: Str, body: [u8]) -> Status {
-  batch = datagram.parse_readings(body) else return :invalid
+fn save(report: Report) -> Status {
+  batch = datagram.parse_readings(report.body) else return :invalid
   latest = (Clock.now() + max_clock_lead).ms()
   if batch.any(reading => reading.at > latest) { return :in_the_future }
 
-  database.change(rules.no_caller(), (state, _) => state.record(truck, batch)) catch e {
-    Log.line("can't save the readings of {truck}: {e}")
+  database.change(
+    rules.no_caller(),
+    (state, _) => state.record(report.name, report.truck.drag_area_m2, batch),
+  ) catch e {
+    Log.line("can't save the readings of {report.name}: {e}")
     return :try_again
   }
 

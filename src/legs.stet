@@ -1,0 +1,66 @@
+// A leg is the driving between two stops at which the cargo may have changed.
+//
+// Such a stop is a long enough time in which the truck isn't known to have moved, whether it stood
+// or was silent. So a late reading can start a leg, lengthen one or join two, but never split one,
+// and the legs come out the same in whatever order the readings arrive.
+import server/store
+import ./fit { Estimate, NoWeight, Sums, max_parts }
+import ./readings { Instant, Reading }
+
+const min_moving_speed = 500  // mm/s
+pub const cargo_stop_ms = 120_000
+
+// This is a whole number of windows, so that no window is in two parts.
+const shortest_part_ms = 60_000
+
+// `first` and `last` are the times of its first and last readings in motion. `parts` has the sums
+// of its stretches, for each period of `part_ms` that it touches, which its margin is found from.
+pub type Leg { pub readonly first: Instant, pub readonly last: Instant, parts: List<Sums> }
+  where first <= last and parts.size <= max_parts
+
+pub Leg is store.Row
+
+// Returns a leg for the motion in one window's readings, or none if the truck didn't move.
+pub fn of_window(sorted: [Reading], sums: Sums) -> Leg? {
+  moving = sorted.filter(reading => reading.speed >= min_moving_speed)
+  Leg { first: (try moving.first()).at, last: (try moving.last()).at, parts: [sums] }
+}
+
+// Whether the cargo may have changed between the two.
+pub fn Leg.is_apart_from(self, other: Leg) -> Bool {
+  other.first - @last >= cargo_stop_ms or @first - other.last >= cargo_stop_ms
+}
+
+// Parts are fixed to the clock, and double in length as a leg grows. So each part of a leg lies
+// within one part of any leg that it's joined into.
+fn part_ms(first: Instant, last: Instant) -> Int {
+  var length = shortest_part_ms
+  while last / length - first / length >= max_parts { length *= 2 }
+
+  length
+}
+
+pub fn Leg.join(self, other: Leg) -> Leg {
+  require not @is_apart_from(other)
+
+  (first, last) = (min(@first, other.first), max(@last, other.last))
+  length = part_ms(first, last)
+  parts = List.filled(last / length - first / length + 1, Sums {})
+  var joined = Leg { first, last, parts }
+  joined.add_parts(self)
+  joined.add_parts(other)
+  joined
+}
+
+fn Leg.add_parts(edit self, inner: Leg) {
+  (length, inner_length) = (part_ms(@first, @last), part_ms(inner.first, inner.last))
+  for inner_index, sums in inner.parts {
+    start = (inner.first / inner_length + inner_index) * inner_length
+    index = start / length - @first / length
+    @parts[index] = @parts[index].plus(sums)
+  }
+}
+
+pub fn Leg.stretch_count(self) -> Int { fit.total(@parts).count }
+
+pub fn Leg.weigh(self) -> Estimate fails NoWeight { fit.weigh(@parts) }

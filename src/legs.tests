@@ -1,0 +1,26 @@
+fn moving(at: Instant, speed: readings.Speed = 20_000) -> Reading {
+  Reading { at, force: 0, speed, slope: 0, is_braking: false }
+}
+
+fn instant_leg(at: Instant) -> Leg {
+  of_window([moving(at)], Sums { count: 1 }) else panic("the truck moved")
+}
+
+expect of_window([moving(0, speed: 499)], Sums {}) is none
+expect instant_leg(0).is_apart_from(instant_leg(120_000))
+expect instant_leg(120_000).is_apart_from(instant_leg(0))
+expect not instant_leg(0).is_apart_from(instant_leg(119_999))
+
+test "a leg runs from its first motion to its last" {
+  window = [moving(0, 0), moving(1, 500), moving(2, 0), moving(3, 500), moving(4, 0)]
+  expect of_window(window, Sums {}) is some(leg) and leg.first == 1 and leg.last == 3
+}
+
+test "parts are paired up once there are too many" {
+  var leg = instant_leg(60_000)
+  for minute in 2..=16 { leg = leg.join(instant_leg(minute * 60_000)) }
+  expect leg.parts.map(part => part.count) == List.filled(16, 1)
+
+  leg = leg.join(instant_leg(17 * 60_000))
+  expect leg.parts.map(part => part.count) == [1, 2, 2, 2, 2, 2, 2, 2, 2]
+}

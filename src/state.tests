@@ -1,0 +1,131 @@
+import random
+
+fn cruising(second: Int) -> Reading {
+  Reading { at: second * 1_000, force: 3_000, speed: 20_000, slope: 0, is_braking: false }
+}
+
+fn cruise(from: Int, to: Int) -> List<Reading> {
+  List.filled_by(to - from + 1, i => cruising(from + i))
+}
+
+fn State.all_legs(self, truck: Str = "ada") -> List<Leg> { @legs.all().under(truck).values() }
+
+// Each leg's first and last second, and its number of stretches.
+fn State.outline(self, truck: Str = "ada") -> List<(Int, Int, Int)> {
+  @all_legs(truck).map(leg => (leg.first / 1_000, leg.last / 1_000, leg.stretch_count()))
+}
+
+test "two minutes of standing or of silence start a new leg, and a shorter wait doesn't" {
+  var state = State()
+  state.record("ada", 5.5, cruise(0, 21) + cruise(140, 160) + cruise(280, 299))
+  if each(true, false) {
+    waits = cruise(22, 139) + cruise(161, 279)
+    state.record("ada", 5.5, waits.map(reading => Reading { ..reading, speed: 0 }))
+  }
+
+  expect state.outline() == [(0, 160, 4), (280, 299, 2)]
+}
+
+test "a late reading joins two legs, and only those of its own truck" {
+  var state = State()
+  for truck in ["ad", "ada", "ada2"] { state.record(truck, 5.5, cruise(0, 19) + cruise(200, 219)) }
+
+  state.record("ada", 5.5, [cruising(100)])
+  expect state.outline() == [(0, 219, 4)]
+  expect state.outline(each("ad", "ada2")) == [(0, 19, 2), (200, 219, 2)]
+}
+
+test "a late reading with the brakes on takes its stretch back out of the fit" {
+  var state = State()
+  state.record("ada", 5.5, cruise(0, 19))
+  state.record("ada", 5.5, [Reading { ..cruising(0), at: 4_500, is_braking: true }])
+  expect state.outline() == [(0, 19, 1)]
+}
+
+// Short bursts of driving, between pauses of which some are just long enough to end a leg.
+fn patchy_day(edit rng: random.Rng) -> List<Reading> {
+  var day = List<Reading>(), second = rng.below(100_000)
+  for _ in 0..20 {
+    for _ in 0..rng.below(25) {
+      day.push(Reading {
+        at: second * 1_000,
+        force: rng.below(9_000),
+        speed: if rng.chance(0.05) { 0 } else { 9_000 + rng.below(2_000) },
+        slope: rng.below(500),
+        is_braking: rng.chance(0.05),
+      })
+
+      second += 1
+    }
+
+    second += [3, 60, 100, 110, 117, 118, 119][rng.below(7)]
+  }
+
+  day
+}
+
+// The legs' first and last times, by the words of README.md.
+fn model_spans(day: [Reading]) -> List<(Int, Int)> {
+  var spans = List<(Int, Int)>()
+  for reading in day {
+    if reading.speed < 500 { continue }
+    if edit spans.last() is some(span) and reading.at - span.1 < 120_000 {
+      span.1 = reading.at
+    } else {
+      spans.push((reading.at, reading.at))
+    }
+  }
+
+  spans
+}
+
+test "the legs are the same however late and often the readings arrive" (seed: u32) {
+  var rng = random.new(seed), prompt = State(), jumbled = State()
+  day = patchy_day(edit rng)
+  prompt.record("ada", 5.5, day)
+  expect prompt.all_legs().map(leg => (Int(leg.first), Int(leg.last))) == model_spans(day)
+
+  var arrivals = day + rng.sample(day, day.size / 4)
+  rng.shuffle(edit arrivals)
+  for batch in arrivals.chunks(7) { jumbled.record("ada", 5.5, batch) }
+  expect jumbled.all_legs() == prompt.all_legs()
+}
+
+test "the force and slope of a braking reading make no difference" (seed: u32) {
+  var rng = random.new(seed), plain = State(), altered = State()
+  var day = patchy_day(edit rng)
+  plain.record("ada", 5.5, day)
+  for edit reading in day {
+    if reading.is_braking {
+      reading = Reading { ..reading, force: -200_000, slope: 4_000 }
+    }
+  }
+
+  altered.record("ada", 5.5, day)
+  expect altered.all_legs() == plain.all_legs()
+}
+
+// Whether the rules allow this edit, after a leg from second 1,000 to second 1,019.
+fn is_allowed(make_edit: fn(edit State)) -> Bool {
+  var before = State()
+  before.record("ada", 5.5, cruise(1_000, 1_019))
+  var after = copy before, tx = saved_state.fake_tx("", Moment.epoch())
+  make_edit(edit after)
+  saved_state.run_rules(before, after, edit tx)
+  tx.broken_rule is none
+}
+
+fn State.force_leg(edit self, second: Int, sums: Sums = Sums {}) {
+  leg = legs.of_window([cruising(second)], sums) else panic("the truck moved")
+  @legs.put(("ada", leg.first), leg)
+}
+
+test "the rules refuse a leg that overlaps another or is too close to it" {
+  expect is_allowed(state => state.force_leg(880))
+  expect is_allowed(state => state.force_leg(1_139))
+  for second in [881, 1_010, 1_138] { expect not is_allowed(state => state.force_leg(second)) }
+}
+
+test "the rules refuse a stretch that no readings account for" {
+  expect not is_allowed(state => state.force_leg(0, Sums { count: 1 }))
+}
