@@ -14,7 +14,7 @@ const max_datagrams_in_progress = 1_024
 
 data Arrival { sender: net.Peer, bytes: List<u8> }
 
-// Returns once it's canceled, or the socket has failed.
+// Runs until it's canceled. If the socket fails, it ends the server, whose weights would go stale.
 pub fn serve(socket: net.Socket, trucks: Fleet) {
   tasks.workers<Arrival>(
     max_tasks: max_datagrams_in_progress,
@@ -25,6 +25,10 @@ pub fn serve(socket: net.Socket, trucks: Fleet) {
       _ = Udp.reply(socket, arrival.sender, receipt)
     },
   )
+  if not tasks.is_canceled() {
+    Log.line("the trucks' socket failed")
+    tasks.quit(1)
+  }
 }
 
 fn next_arrival(socket: net.Socket) -> tasks.Next<Arrival> {

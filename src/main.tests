@@ -1,15 +1,27 @@
 // These tests run the real main on a simulated network, disk and clock.
-import server/scenarios { checkpoint, set_disk_fault, udp_connect_to, write_bytes }
+import tasks
+import server/scenarios {
+  checkpoint, power_loss, send_sigterm, set_disk_fault, start, udp_connect_to, write_bytes,
+}
 import ./datagram { Status }
+import ./driving { Trip, drive }
 import ./readings { Reading }
 import ./sender
 
 with scenarios
 
+const token = "0123456789abcdef0123"
+
 fn with_server(scenario: fn()) {
   scenarios.run(
     main,
-    settings: ["--trucks", "127.0.0.1:8090", "--fleet", "fleet.json", "--data", "data"],
+    settings: [
+      "TOKENS=dana:{token}",
+      "--trucks=127.0.0.1:8091",
+      "--desk=127.0.0.1:8090",
+      "--fleet=fleet.json",
+      "--data=data",
+    ],
     files: [("fleet.json", sender.fleet_file)],
     scenario,
   )
@@ -17,7 +29,7 @@ fn with_server(scenario: fn()) {
 
 // Sends a datagram from the named socket, and returns the answer, which is empty if none came.
 fn exchange(socket: Str, bytes: [u8]) -> List<u8> {
-  udp_connect_to(socket, 8090)
+  udp_connect_to(socket, 8091)
   write_bytes(socket, bytes, 10s).bytes()
 }
 
@@ -28,6 +40,18 @@ fn upload_body(body: [u8], truck: Str = "ada", socket: Str = "radio") -> Status?
 
 fn upload(batch: [Reading], truck: Str = "ada", socket: Str = "radio") -> Status? {
   upload_body(sender.encode_readings(batch), truck, socket)
+}
+
+fn upload_all(log: [Reading], truck: Str = "ada") {
+  for batch in log.chunks(60) { expect upload(batch, truck) == :saved }
+}
+
+// Signs in on a new connection, and returns the lines of the answer.
+fn ask(request: Str) -> List<Text> {
+  expect write_bytes("desk", "AUTH {token}\r\n", 10s).bytes() == "OK 0\n"
+  reply = write_bytes("desk", "{request}\r\n", 10s).bytes().utf8_lossy()
+  scenarios.close("desk")
+  reply.lines().map(line => "{line}")
 }
 
 fn cruising(at: Int) -> Reading {
@@ -51,5 +75,93 @@ test "a datagram that isn't a report gets no answer" {
     for bytes in ["hello", "TWR1", "TWR1~ada", "TWA1\0"] {
       expect exchange("radio", bytes).is_empty()
     }
+  })
+}
+
+test "a dispatcher reads each leg's weight, or why it has none" {
+  with_server(() => {
+    upload_all(drive(Trip { minutes: 10, mass_kg: 30_000 }))
+    upload_all(drive(Trip { start_ms: 900_000, minutes: 5, is_steady: true }))
+    upload_all(drive(Trip { start_ms: 1_800_000, minutes: 1 }))
+    expect ask("LEGS ada") == [
+      "OK 3",
+      "1970-01-01T00:30:00.000Z 1970-01-01T00:30:59.000Z no_weight=too_short",
+      "1970-01-01T00:15:00.000Z 1970-01-01T00:19:59.000Z no_weight=too_steady",
+      "1970-01-01T00:00:00.000Z 1970-01-01T00:09:59.000Z gross_kg=29752 load_kg=20752 margin_kg=1121",
+    ]
+    expect ask("LEGS bo") == ["OK 0"]
+    expect ask("LEGS eve") == ["ERR unknown_truck"]
+    expect ask("TRUCKS") == ["OK 2", "ada empty_kg=9000", "bo empty_kg=7000"]
+  })
+}
+
+test "older legs come on the next page" {
+  with_server(() => {
+    upload_all(List.filled_by(101, i => cruising(i * 120_000)))
+    page = ask("LEGS ada")
+    expect page[0] == "OK 100"
+    expect ask("LEGS ada {page[100].cut(' ').0}")
+      == ["OK 1", "1970-01-01T00:00:00.000Z 1970-01-01T00:00:00.000Z no_weight=too_short"]
+  })
+}
+
+test "a report that's refused leaves nothing behind" {
+  with_server(() => {
+    expect upload([cruising(0), cruising(checkpoint().at + 310_000)]) == :in_the_future
+    expect upload_body(sender.encode_readings([cruising(0)]) + [0]) == :invalid
+    expect ask("LEGS ada") == ["OK 0"]
+  })
+}
+
+test "nothing is shown without a valid token" {
+  with_server(() => {
+    reply = write_bytes("stranger", "{each("TRUCKS", "AUTH ", "AUTH {token}x")}\nTRUCKS\n", 10s)
+    expect reply.bytes() == "ERR denied\n" and reply.is_closed()
+  })
+}
+
+test "a line that isn't a query closes the connection" {
+  with_server(() => {
+    line = each("HELLO", "LEGS", "LEGS ada yesterday", "x".repeat(2_000))
+    reply = write_bytes("desk", "AUTH {token}\n{line}\nTRUCKS\n", 10s)
+    expect reply.bytes() == "OK 0\nERR bad_request\n" and reply.is_closed()
+  })
+}
+
+const joined_leg = "1970-01-01T00:00:00.000Z 1970-01-01T00:03:20.000Z no_weight=too_short"
+
+test "reports that arrive together, even twice, make one leg" {
+  with_server(() => {
+    times = [0, 200_000, 100_000, 100_000]
+    statuses = simulate(only: [], () => {
+      tasks.map_index(times.size, i => upload([cruising(times[i])], socket: "radio-{i}"))
+    })
+
+    expect statuses.all(status => status == :saved)
+    expect ask("LEGS ada") == ["OK 1", joined_leg]
+  })
+}
+
+test "whatever fails, a confirmed reading is kept, and any other can be sent again" {
+  with_server(() => {
+    upload_all([cruising(0), cruising(200_000)])
+    statuses = simulate(() => {
+      tasks.map_index(2, i => upload([cruising(100_000)], socket: "radio-{i}"))
+    })
+
+    if not statuses.has(:saved) { upload_all([cruising(100_000)]) }
+
+    power_loss()
+    start([])
+    expect ask("LEGS ada") == ["OK 1", joined_leg]
+  })
+}
+
+test "a shutdown is clean, and doesn't wait for an idle client" {
+  with_server(() => {
+    expect write_bytes("desk", "AUTH {token}\n", 1s).bytes() == "OK 0\n"
+    since = checkpoint()
+    send_sigterm()
+    expect since.exit_codes() == [0] and checkpoint().at - since.at < 1_000
   })
 }

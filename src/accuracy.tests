@@ -1,0 +1,56 @@
+// Compares the estimates with the truth, on simulated trips.
+import ./driving { Trip, drive }
+import ./legs { Leg }
+import ./readings { Reading }
+import ./state { State }
+
+// Newest first.
+fn legs_of(log: [Reading]) -> List<Leg> {
+  var saved = State()
+  saved.record("ada", 5.5, log)
+  saved.legs_before("ada", Int.max_value(), 100)
+}
+
+test "in still air, ten trips average within 2% of the mass and 4 N a tonne of the resistance" {
+  (mass_kg, newtons_per_tonne) = (each(7_500, 18_000, 40_000), each(60.0, 120.0))
+  trip = Trip { mass_kg, newtons_per_tonne, wind: 0.0 }
+  estimates = List.filled_by(10, seed => legs_of(drive(trip, seed))[0].weigh())
+  expect (estimates.sum(found => Int(found.mass_kg)) / 10 - mass_kg).abs() <= mass_kg * 2 / 100
+  expect (estimates.sum(found => found.resistance) / 10.0 - newtons_per_tonne).abs() <= 4.0
+}
+
+test "in gusts, 95 margins in 100 hold the true mass, and they aren't needlessly wide" {
+  set_time_limit(120s)
+  trip = Trip { mass_kg: each(4_000, 30_000), minutes: each(8, 40), wind: 3.0 }
+  var weighed = 0, covered = 0, margins = 0
+  for seed in 0..100 {
+    estimate = legs_of(drive(trip, seed))[0].weigh() catch _ { continue }
+    weighed += 1
+    margins += estimate.margin_kg
+    if (estimate.mass_kg - trip.mass_kg).abs() <= estimate.margin_kg { covered += 1 }
+  }
+
+  // Some short trips are too steady, or too gusty, to be weighed.
+  expect weighed >= if trip.minutes == 8 { 90 } else { 100 }
+  expect covered * 100 >= weighed * 95
+
+  // Gusts push with some 300 N, which on a short trip can pass for 500 kg. The rest is calibration.
+  expect margins / weighed <= 500 + trip.mass_kg * 3 / 100
+}
+
+test "the sensors' noise doesn't get a steady trip a weight" {
+  log = drive(Trip { is_steady: true, minutes: 60 }, seed: each(0..5))
+  expect legs_of(log)[0].weigh() fails :too_steady
+}
+
+test "after a cargo stop, the leg is as if nothing had come before" {
+  loaded = drive(Trip { mass_kg: 36_000 })
+  emptied = drive(Trip { mass_kg: 12_000, start_ms: 22 * 60_000 })
+  expect legs_of(loaded + emptied) == legs_of(emptied) + legs_of(loaded)
+}
+
+test "a load that changes unseen, halfway through a leg, shows in the margin" {
+  before = drive(Trip { mass_kg: 24_000 })
+  after = drive(Trip { mass_kg: 16_000, start_ms: 21 * 60_000 })
+  expect legs_of(before + after)[0].weigh().margin_kg > 2_000
+}

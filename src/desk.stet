@@ -1,0 +1,58 @@
+// Handles one connection from a dispatcher or a mechanic, who signs in and then asks questions.
+import error
+import net
+import server/auth_throttle
+import server/config
+import server/listener
+import ./fleet { Fleet }
+import ./queries
+
+const max_line_size = 1_024
+
+pub const options: listener.Options = listener.Options { idle_timeout: 10m, shutdown_timeout: 4s }
+
+pub fn handle_connection(
+  edit connection: listener.Connection,
+  trucks: Fleet,
+  tokens: config.Tokens,
+) {
+  connection.mark_idle()
+  greeting = connection.read_line(max_line_size).utf8_lossy()
+  token = greeting.strip_prefix("AUTH ") else return connection.send("ERR denied\n")
+  match auth_throttle.verify_token_text(connection.socket, token.trim(), tokens) {
+    :valid(_) => connection.send("OK 0\n")
+    :invalid => return connection.send("ERR denied\n")
+    :try_later => return connection.send("ERR try_again\n")
+  }
+
+  loop {
+    connection.mark_idle()  // A shutdown doesn't wait for a connection that is between requests.
+    line = connection.read_line(max_line_size)
+
+    // A bad line closes the connection, since the client may be speaking some other protocol.
+    query = queries.parse(line) else return connection.send("ERR bad_request\n")
+    connection.send(reply(query, trucks))
+  }
+}
+
+fn reply(query: queries.Query, trucks: Fleet) -> Text {
+  lines = queries.answer(query, trucks) catch e {
+    match e {
+      queries.UnknownTruck(_) => return "ERR unknown_truck\n"
+      error.Error(failure) => {
+        Log.line("can't read the saved legs: {failure}")
+        return "ERR try_again\n"
+      }
+    }
+  }
+
+  "OK {lines.size}\n" + lines.map(line => "{line}\n").join("")
+}
+
+pub fn send_goodbye(socket: net.Conn, reason: listener.EndReason) {
+  match reason {
+    :full => _ = Net.write(socket, "ERR try_again\n")
+    :too_long => _ = Net.write(socket, "ERR bad_request\n")
+    :draining | :idle | :stopped(_) | :closed | :aborted => {}
+  }
+}
