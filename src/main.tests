@@ -165,3 +165,23 @@ test "a shutdown is clean, and doesn't wait for an idle client" {
     expect since.exit_codes() == [0] and checkpoint().at - since.at < 1_000
   })
 }
+
+test "mechanics see the truck whose resistance keeps rising, and not the one whose load does" {
+  set_time_limit(120s)
+  with_server(() => {
+    now = checkpoint().at
+    for day in 0..9 {
+      trip = Trip { start_ms: now - (9 - day) * 86_400_000, minutes: 8 }
+      upload_all(drive(Trip { ..trip, newtons_per_tonne: F64(70 + 5 * day) }), "ada")
+      upload_all(drive(Trip { ..trip, mass_kg: 10_000 + 3_000 * day }), "bo")
+    }
+
+    expect ask("DRAGGING") == ["OK 1", "ada rising newtons_per_tonne=68,73,78,83,88,93,98,103,108"]
+    expect ask("RESISTANCE bo")[..2] == ["OK 9", "2027-02-20 newtons_per_tonne=58 legs=1"]
+    expect ask("RESISTANCE eve") == ["ERR unknown_truck"]
+
+    // The first of the days is now the 31st from the end.
+    scenarios.move_clock(24h * 21)
+    expect ask("RESISTANCE bo")[0] == "OK 8"
+  })
+}

@@ -1,13 +1,16 @@
 // The questions that dispatchers and mechanics can ask, and the lines that answer them.
 import time
 import server/store
+import ./fit { Estimate }
 import ./fleet { Fleet, Truck }
 import ./legs { Leg }
 import ./state { database }
+import ./trend { Day }
 
 const legs_per_page = 100
+const trend_days = 30
 
-pub type Query = trucks | legs(truck: Text, before_ms: Int)
+pub type Query = trucks | legs(truck: Text, before_ms: Int) | resistance(truck: Text) | dragging
 
 pub data UnknownTruck {}
 
@@ -16,6 +19,8 @@ pub fn parse(line: [u8]) -> Query? {
     ["TRUCKS"] => :trucks
     ["LEGS", truck] => :legs(truck, Int.max_value())
     ["LEGS", truck, before] => :legs(truck, (try time.parse(before)).ms())
+    ["RESISTANCE", truck] => :resistance(truck)
+    ["DRAGGING"] => :dragging
     else => none
   }
 }
@@ -31,6 +36,11 @@ pub fn answer(query: Query, trucks: Fleet) -> List<Text> {
       )
       page.map(leg => leg_line(leg, truck))
     }
+    :resistance(name) => {
+      if not trucks.has(name) { fail UnknownTruck {} }
+      recent_days(name).map(day => "{day.date} newtons_per_tonne={day.resistance} legs={day.legs}")
+    }
+    :dragging => trucks.keys().filter_map(name => dragging_line(name, recent_days(name)))
   }
 }
 
@@ -39,4 +49,23 @@ fn leg_line(leg: Leg, truck: Truck) -> Text {
   estimate = leg.weigh() catch reason { return "{span} no_weight={reason.name}" }
   load_kg = estimate.mass_kg - truck.empty_kg
   "{span} gross_kg={estimate.mass_kg} load_kg={load_kg} margin_kg={estimate.margin_kg}"
+}
+
+fn dragging_line(name: Str, days: [Day]) -> Text? {
+  resistances = days.map(day => day.resistance)
+  verdict = trend.judge(resistances)
+  if not verdict.is_dragging { return none }
+  "{name} {verdict.name} newtons_per_tonne={resistances.map(value => "{value}").join(",")}"
+}
+
+// Returns the recent days on which the truck was weighed, oldest first.
+fn recent_days(name: Str) -> List<Day> {
+  start = time.date(Clock.now()).start_of_day() - 24h * (trend_days - 1)
+  var by_date = Map<time.Date, List<Estimate>>()
+  for leg in store.read_state(database.state(), state => state.legs_since(name, start.ms())) {
+    estimate = leg.weigh() catch _ { continue }  // A leg with no weight has no resistance either.
+    by_date.get_or_insert(time.date(Moment.from_ms(leg.first)), []).push(estimate)
+  }
+
+  by_date.map((date, estimates) => Day.of(date, estimates))
 }

@@ -83,3 +83,8 @@ fn State.legs_near(self, truck: Str, leg: Leg) -> List<Leg> {
 pub fn State.legs_before(self, truck: Str, end: Int, limit: Size) -> List<Leg> {
   @legs.all().under(truck).before((truck, end)).reversed().limit(limit).values()
 }
+
+// Returns the truck's legs that started at or after a time, oldest first.
+pub fn State.legs_since(self, truck: Str, start: Int) -> List<Leg> {
+  @legs.all().under(truck).from((truck, start)).values()
+}

@@ -1,0 +1,69 @@
+// Follows a truck's rolling resistance from day to day, in newtons for each tonne. A healthy truck
+// has about 70.
+import time
+import ./fit { Estimate }
+
+// These are well above what wind and rain add from one week to the next.
+const rising_step = 8
+const raised_step = 25
+
+// The largest force on the lightest truck is about half of this. A tailwind can make it negative.
+const max_resistance = 1_000_000
+pub type Resistance = Int where -max_resistance <= it <= max_resistance
+
+pub data Day { date: time.Date, resistance: Resistance, legs: Size }
+
+// Legs count by their amount of clean driving, so the wind on the way out and back tends to cancel.
+pub fn Day.of(date: time.Date, estimates: [Estimate]) -> Day {
+  weighted = estimates.sum(estimate => estimate.resistance * F64(estimate.stretches))
+  mean = weighted / F64(estimates.sum(estimate => estimate.stretches))
+  resistance = mean.round().to_int(-max_resistance, max_resistance)
+    else panic("a day has a weighed leg, and forces are bounded")
+  Day { date, resistance, legs: estimates.size }
+}
+
+// A leaking tire makes resistance keep `rising`. A stuck brake leaves it `raised` after one jump.
+pub table Trend | is_dragging: Bool {
+  unknown       | false
+  steady        | false
+  rising        | true
+  raised        | true
+}
+
+// The median of the three days before `end`, which one odd day can't carry off.
+fn level(days: [Resistance], end: Int) -> Int {
+  (a, b, c) = (days[end - 3], days[end - 2], days[end - 1])
+  max(min(a, b), min(max(a, b), c))
+}
+
+// `days` has the resistance on each day that the truck was weighed, oldest first.
+pub fn judge(days: [Resistance]) -> Trend {
+  if days.size < 6 { return :unknown }
+
+  now = level(days, days.size)
+  for span in 3..(days.size - 3) / 2 + 1 {
+    (earlier, between) = (level(days, days.size - 2 * span), level(days, days.size - span))
+    if between - earlier >= rising_step and now - between >= rising_step { return :rising }
+  }
+
+  for end in 3..days.size - 2 {
+    if now - level(days, end) >= raised_step { return :raised }
+  }
+
+  :steady
+}
+
+// **Rising resistance.** A rise of 3 N a tonne from each day to the next is seen by the ninth day.
+pub proof fn steady_rise_is_seen(days: [Resistance]) {
+  require days.size >= 9
+  require every i in days.size - 8..days.size { days[i] >= days[i - 1] + 3 }
+
+  claim judge(days) == :rising
+}
+
+// **False alarms.** One day, however bad, doesn't send a truck to the workshop.
+pub proof fn one_bad_day_is_ignored(days: [Resistance], bad_day: Int, usual: Int) {
+  require every i in 0..days.size { i == bad_day or usual - 3 <= days[i] <= usual + 3 }
+
+  claim not judge(days).is_dragging
+}
