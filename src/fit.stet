@@ -73,6 +73,16 @@ pub type NoWeight = too_short | too_steady | poor_fit
 pub fn weigh(parts: [Sums]) -> Estimate fails NoWeight {
   require parts.size <= max_parts
 
+  // **Enough change.** A weight takes 18 stretches, whose accelerations have a standard deviation
+  // of at least 0.1 m/s².
+  spec count = parts.sum(part => part.count)
+  spec x = parts.sum(part => part.x)
+  spec xx = parts.sum(part => part.xx)
+
+  claim if succeeds {
+    count >= 18 and count * xx - x * x >= count * count * 100 * 100
+  }
+
   whole = total(parts)
   driven = parts.filter(part => part.count > 0)
   if whole.count < min_stretches or driven.size < min_parts { fail :too_short }
@@ -102,4 +112,29 @@ fn margin(mass: F64, masses_without_a_part: [F64]) -> F64 {
   squares = masses_without_a_part.sum(other => (other - mass).powi(2))
   scatter = student_t[parts - min_parts] * (squares * F64(parts - 1) / F64(parts)).sqrt()
   scatter.hypot(calibration_error * mass)
+}
+
+// **Steady driving.** However long a truck drives, and whatever its motor does, there's too little
+// change if every stretch is within 0.1 m/s² of the same acceleration, or about 1% of one slope.
+pub proof fn steady_driving_is_not_enough(points: [Point], usual: Int) {
+  require points.size > 0
+  require every point in points { usual - 100 < point.acceleration < usual + 100 }
+
+  claim not Sums.of(points).has_enough_change()
+
+  squares_are_small(points, usual)
+  spec offset = points.sum(point => point.acceleration) - points.size * usual
+  prove offset * offset >= 0
+}
+
+// The left side is the sum of the squares of the points' distances from `usual`, multiplied out.
+proof fn squares_are_small(points: [Point], usual: Int) {
+  require every point in points { usual - 100 < point.acceleration < usual + 100 }
+
+  claim points.sum(point => point.acceleration * point.acceleration)
+      - 2 * usual * points.sum(point => point.acceleration)
+      + points.size * usual * usual
+    <= points.size * 99 * 99
+
+  if points.size > 0 { squares_are_small(points[..points.size - 1], usual) }
 }

@@ -2,6 +2,7 @@
 import net
 import tasks
 import server/rules
+import server/saved_state
 import ./datagram { Report, Status }
 import ./fleet { Fleet }
 import ./state { database }
@@ -46,6 +47,9 @@ fn answer(bytes: [u8], trucks: Fleet) -> List<u8>? {
 }
 
 fn save(report: Report) -> Status {
+  // **Receipts.** A truck is told that its readings are saved only once the store has synced them.
+  claim if result is :saved { saved_state.Database.change returned _ }
+
   batch = datagram.parse_readings(report.body) else return :invalid
   latest = (Clock.now() + max_clock_lead).ms()
   if batch.any(reading => reading.at > latest) { return :in_the_future }

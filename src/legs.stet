@@ -16,7 +16,7 @@ const shortest_part_ms = 60_000
 // `first` and `last` are the times of its first and last readings in motion. `parts` has the sums
 // of its stretches, for each period of `part_ms` that it touches, which its margin is found from.
 pub type Leg { pub readonly first: Instant, pub readonly last: Instant, parts: List<Sums> }
-  where first <= last and parts.size <= max_parts
+  where first <= last and parts.size == part_count(first, last)
 
 pub Leg is store.Row
 
@@ -40,13 +40,25 @@ fn part_ms(first: Instant, last: Instant) -> Int {
   length
 }
 
+fn part_count(first: Instant, last: Instant) -> Int {
+  length = part_ms(first, last)
+  last / length - first / length + 1
+}
+
 pub fn Leg.join(self, other: Leg) -> Leg {
   require not @is_apart_from(other)
 
+  claim result.first == min(@first, other.first) and result.last == max(@last, other.last)
+
+  // **One leg each.** A join stays two minutes clear of any leg that both halves were apart from.
+  claim every third: Leg {
+    if third.is_apart_from(self) and third.is_apart_from(other) {
+      third.last + 120_000 <= result.first or result.last + 120_000 <= third.first
+    }
+  }
+
   (first, last) = (min(@first, other.first), max(@last, other.last))
-  length = part_ms(first, last)
-  parts = List.filled(last / length - first / length + 1, Sums {})
-  var joined = Leg { first, last, parts }
+  var joined = Leg { first, last, parts: List.filled(part_count(first, last), Sums {}) }
   joined.add_parts(self)
   joined.add_parts(other)
   joined

@@ -28,7 +28,10 @@ pub type Stretch { readings: [Reading] }
 
 // A stretch's average acceleration, with gravity's share, in mm/s², and its average force, less the
 // air's drag, in newtons. They're whole numbers so that their sums are exact in any order.
-pub data Point { acceleration: Int, force: Int }
+pub data Point { acceleration: Average, force: Average }
+
+const max_average = 1_000_000
+pub type Average = Int where -max_average <= it <= max_average
 
 // The readings have to be in order of time.
 pub fn find(sorted: [Reading]) -> List<Stretch> {
@@ -85,6 +88,6 @@ fn air_drag(reading: Reading, drag_area: DragArea) -> F64 {
   0.5 * air_density * drag_area * speed * speed
 }
 
-fn nearest(value: F64) -> Int {
-  value.round().to_int() else panic("a reading's values are bounded")
+fn nearest(value: F64) -> Average {
+  value.round().to_int(-max_average, max_average) else panic("a reading's values are bounded")
 }
