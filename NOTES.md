@@ -17,3 +17,16 @@
 5. Every weight comes with a margin, and the true weight is nearly always within it.
 6. A truck whose resistance keeps rising is shown to the mechanics, and one bad day isn't enough.
 7. Only a truck itself can add to its readings, and those it was told are saved are never lost.
+
+## Other rules
+- A truck is moving at 0.5 m/s or more. Readings from a stop between two legs are in neither.
+- If a truck sends two different readings for one millisecond, the first to arrive stands.
+- Stretches don't cross the clock's ten-second marks. A jump in speed is a change of more than
+  3 m/s², plus 0.5 m/s for noise.
+- The load is the gross weight less the empty weight, so an empty truck's may be a little negative.
+- A leg counts toward the UTC day on which it started, in proportion to its clean stretches.
+- A truck needs six weighed days to be `raised`, and nine to be `rising`. One that stays high drops
+  off the list once its good days are over 30 days old.
+- A new drag area in the fleet's file doesn't refit earlier driving. A new empty weight changes the
+  load shown for every leg.
+- Readings are never removed. At one a second, they take about 130 KB of disk for each truck's hour.

@@ -1,3 +1,120 @@
 # Truckweigh
 
-A server that collects motor force, speed and slope from electric trucks, to estimate their loads.
+A server that weighs electric trucks by their effort. Trucks stream motor force, speed and slope
+over UDP. It splits their driving into legs at each stop where cargo may have changed, and fits each
+leg's mass and rolling resistance by least squares. Over TCP, dispatchers read each leg's weight
+with a margin, and mechanics see which trucks are dragging.
+
+## Try it
+
+    stet build
+    TOKENS=dana:a-token-only-for-this-demo tmp/main --trucks 127.0.0.1:7000 \
+      --desk 127.0.0.1:7001 --fleet demo/fleet.json --data data
+
+Then, in another bash, play a truck that hauls 15 tonnes on a leaking tire, and ask about it:
+
+    python3 demo/truck.py 7000
+    exec 3<>/dev/tcp/127.0.0.1/7001
+    printf 'AUTH a-token-only-for-this-demo\nDRAGGING\nLEGS ada\n' >&3
+    head -n 6 <&3
+
+That prints, with yesterday's date:
+
+    OK 0
+    OK 1
+    ada rising newtons_per_tonne=71,74,78,81,85,92,95,99,103
+    OK 18
+    2027-01-07T09:00:00.000Z 2027-01-07T09:19:59.000Z gross_kg=8943 load_kg=-57 margin_kg=273
+    2027-01-07T08:00:00.000Z 2027-01-07T08:19:59.000Z gross_kg=23959 load_kg=14959 margin_kg=735
+
+`TOKENS` has comma-separated `name:token` pairs for the staff. The fleet's file gives each truck's
+secret key, empty weight and drag area (drag coefficient times frontal area). Both are read at
+startup. Make keys and tokens random. Nothing is encrypted, so keep `--desk` on a trusted network.
+
+## How it weighs
+
+- A **leg** ends once the truck hasn't been known to move for two minutes.
+- A **clean stretch** is five to ten seconds at 2 m/s or more, with no friction braking, no jump in
+  speed and no gap of over 1.5 s. Braking by the motor is fine.
+- Each stretch gives one point of `force - air drag = mass × (acceleration + g sin slope) +
+  resistance`, and a line is fitted through a leg's points.
+- The **margin** aims at 95%. It comes from refitting without each part of the leg in turn, and
+  allows 3% for the sensors' calibration. A force sensor that's further off than that will fool it.
+- A day's **resistance** is the average of its weighed legs, in newtons a tonne. Among the last 30
+  days, take the median of each three weighed days in a row. A truck is `rising` if that went up by
+  8 twice, over equal spans that end now, and otherwise `raised` if it's 25 above an earlier one.
+
+## What trucks send
+
+A report is one datagram of up to 1,200 bytes, which always has room for 66 readings. Take at least
+one reading a second. Numbers are big-endian, and demo/truck.py is a whole sender.
+
+| Bytes | Field |
+|-|-|
+| 4 | `TWR1` |
+| 1 + n | the length of the truck's name, and the name |
+| 17 each | one or more readings, in any order |
+| 32 | the HMAC-SHA-256 of all the above, under the truck's key |
+
+| Type | Field of a reading |
+|-|-|
+| u64 | time, in milliseconds since 1970 |
+| i32 | motor force at the wheels, in newtons, within ±200,000, and negative when regenerating |
+| u16 | forward speed, in mm/s, which is 0 in reverse |
+| i16 | slope, in hundredths of a percent, within ±4,000, and positive uphill |
+| u8 | 1 if the friction brakes were on at any time since the previous reading, and otherwise 0 |
+
+The receipt is `TWA1`, a status byte, the first 8 bytes of the report's HMAC, and the HMAC of those
+13 bytes. A datagram that no known truck signed gets no answer. Sending a report again is harmless.
+
+| Status | Meaning |
+|-|-|
+| 0 | The readings are on disk. |
+| 1, or no receipt | They may not be. Send the report again later. |
+| 2 | The whole report is refused, since a reading is malformed or out of range. |
+| 3 | The whole report is refused, since a reading is over five minutes in the future. |
+
+## What staff can ask
+
+A request is one line. The reply is `OK n` and then n lines, or `ERR` and one of `denied`,
+`bad_request`, `unknown_truck` and `try_again`. The first two close the connection. Times are UTC.
+
+| Request | Lines of the reply |
+|-|-|
+| `AUTH token` | None. This has to come first, and any error closes the connection. |
+| `TRUCKS` | Each truck's name and empty weight. |
+| `LEGS truck [time]` | The latest 100 legs, or those that started before an RFC 3339 time, newest first. |
+| `RESISTANCE truck` | The resistance on each of the last 30 days that has a weighed leg. |
+| `DRAGGING` | Each truck that's `rising` or `raised`, with those days' figures, oldest first. |
+
+In place of a weight, a leg may have `no_weight=` and a reason:
+
+- `too_short`: it has under 18 clean stretches, or they're in fewer than four of its parts. A leg
+  has up to 16 parts, of a minute or more each.
+- `too_steady`: acceleration and slope together have a standard deviation under 0.1 m/s², which is
+  about 1% of slope, or they would without one of its parts.
+- `poor_fit`: the mass isn't from 500 kg to 200 tonnes, or its margin is over a quarter of it.
+
+## What's proved, and what isn't
+
+**Proved,** of calls that don't panic:
+
+- No clean stretch holds a reading that's marked as braking. Reading that mark from the datagram,
+  and the way from stretches to a leg's sums, are only tested.
+- A leg gets a weight only if its sums show 18 stretches and that standard deviation. Stretches that
+  all lie closer than 0.1 m/s² to one value never have it.
+- A ten-second window keeps one reading for each instant, and a repeat changes nothing in it.
+- When two legs are joined, they stay two minutes clear of any leg that both were clear of. Finding
+  which legs to join is only tested.
+- Daily figures that rise by 3 or more each day are called `rising` by the ninth. One bad day, among
+  others that are within 3 of the usual, is never called dragging. Working out those figures is only
+  tested.
+- Status 0 is chosen only after the store has confirmed a change.
+
+**Checked on every change,** which isn't saved otherwise: a truck's legs are two minutes apart, so
+no reading is in two, and the legs count as many stretches as the readings have.
+
+**Only tested:** everything else. That includes signatures and tokens, that the legs are the same in
+any order of arrival, and that confirmed readings survive crashes and a failing disk. The accuracy
+of weights and margins is tested on simulated trucks with noisy sensors in gusty wind, and has not
+been tried on real ones.
