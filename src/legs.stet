@@ -28,6 +28,8 @@ pub fn of_window(sorted: [Reading], sums: Sums) -> Leg? {
 
 // Whether the cargo may have changed between the two.
 pub fn Leg.is_apart_from(self, other: Leg) -> Bool {
+  claim result == (max(@first, other.first) - min(@last, other.last) >= 120_000)
+
   other.first - @last >= cargo_stop_ms or @first - other.last >= cargo_stop_ms
 }
 
