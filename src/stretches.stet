@@ -26,6 +26,17 @@ pub type Stretch { readings: [Reading] }
   claim every reading in @readings { not reading.is_braking }
   claim @readings.size >= 2
 
+  // **Clean driving.** It's five seconds or more at 2 m/s or more, with no gap of over 1.5 s and no
+  // jump in speed.
+  claim @readings[@readings.size - 1].at - @readings[0].at >= 5_000
+  claim every reading in @readings { reading.speed >= 2_000 }
+  claim every i in 1..@readings.size { follows_closely(@readings[i - 1], @readings[i]) }
+
+spec fn follows_closely(earlier: Reading, later: Reading) -> Bool {
+  gap_ms = later.at - earlier.at
+  gap_ms <= 1_500 and (later.speed - earlier.speed).abs() <= 3 * gap_ms + 500
+}
+
 // A stretch's average acceleration, with gravity's share, in mm/s², and its average force, less the
 // air's drag, in newtons. They're whole numbers so that their sums are exact in any order.
 pub data Point { acceleration: Average, force: Average }
@@ -35,10 +46,18 @@ pub type Average = Int where -max_average <= it <= max_average
 
 // The readings have to be in order of time.
 pub fn find(sorted: [Reading]) -> List<Stretch> {
+  claim every stretch in result {
+    every reading in stretch.readings { sorted.has(reading) }
+  }
+
   var found = List<Stretch>()
   for clean in sorted.split_where(reading => reading.is_braking or reading.speed < min_speed) {
     var first = 0
     for last in 0..clean.size {
+      invariant every i in first + 1..min(last + 1, clean.size) {
+        follows_closely(clean[i - 1], clean[i])
+      }
+
       if clean.get(last + 1) is some(next) and is_smooth(clean[last], next) { continue }
       if clean[last].at - clean[first].at >= min_duration_ms {
         found.push(Stretch { readings: clean[first..last + 1] })

@@ -32,6 +32,39 @@ test "braking, a missing reading or a jump in speed splits a stretch" {
   expect spans(drive) == [(0, 5), (7, 13)]
 }
 
+fn cruise_at(times: [Int]) -> List<Reading> { times.map(at => Reading { ..cruise(1)[0], at }) }
+
+test "a stretch takes five seconds, to the millisecond" {
+  expect find(cruise_at([0, 1_000, 2_000, 3_000, 4_000, 5_000])).size == 1
+  expect find(cruise_at([0, 1_000, 2_000, 3_000, 4_000, 4_999])).size == 0
+}
+
+test "a stretch may have a gap of 1,500 ms, and no more" {
+  expect spans(cruise_at([0, 1_500, 3_000, 4_500, 6_000])) == [(0, 6)]
+  expect spans(cruise_at([0, 1_500, 3_001, 4_500, 6_000])) == []
+}
+
+test "a stretch may be as slow as 2 m/s" {
+  expect spans(cruise(6).map(reading => Reading { ..reading, speed: 2_000 })) == [(0, 5)]
+}
+
+test "the speed may change by 3 m/s² and 0.5 m/s more, either way" {
+  (gap_ms, most) = each((500, 2_000), (1_000, 3_500))
+  direction = each(-1, 1)
+  var drive = cruise_at([0, gap_ms, 2_000, 3_000, 4_000, 5_000])
+  drive[0].speed += direction * most
+  expect spans(drive) == [(0, 5)]
+
+  drive[0].speed += direction
+  expect spans(drive) == []
+}
+
+test "a tap of the brakes splits a stretch, though the readings around it are close enough" {
+  var drive = cruise(12)
+  drive.insert(6, Reading { ..drive[0], at: 5_500, is_braking: true })
+  expect spans(drive) == [(0, 5), (6, 11)]
+}
+
 test "the air's drag is taken off the force" {
   expect points(cruise(10), drag_area: 4.0) == [Point { acceleration: 0, force: 3_000 - 980 }]
 }
