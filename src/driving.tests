@@ -8,6 +8,7 @@ pub data Trip {
   minutes: Int = 20,
   mass_kg: Int = 20_000,
   newtons_per_tonne: F64 = 70.0,
+  drag_area: F64 = 5.5,
   is_steady: Bool = false,  // one speed, on a flat road
   wind: F64 = 2.0,          // its standard deviation in m/s. A gust lasts about a minute.
 }
@@ -33,7 +34,7 @@ pub fn drive(trip: Trip, seed: Int = 1) -> List<Reading> {
     acceleration = ((target - speed) / 6.0).clamp(-1.5, 0.6)
     needed = mass * (acceleration + 9.81 * angle.sin())
       + mass / 1_000.0 * trip.newtons_per_tonne * angle.cos()
-      + 0.6 * 5.5 * (speed + wind) * (speed + wind).abs()
+      + 0.6 * trip.drag_area * (speed + wind) * (speed + wind).abs()
     if needed < -most_regeneration { has_braked = true }
 
     if step % 10 == 0 {
@@ -53,4 +54,15 @@ pub fn drive(trip: Trip, seed: Int = 1) -> List<Reading> {
   }
 
   log
+}
+
+// Drives at 20 m/s in still air with perfect sensors, so a test knows the exact answer. The road
+// climbs at 3% for ten seconds, and then falls for ten.
+pub fn drive_exactly(trip: Trip) -> List<Reading> {
+  List.filled_by(trip.minutes * 60, second => {
+    slope = if second / 10 % 2 == 0 { 300 } else { -300 }
+    pull = 9.81 * (F64(slope) / 10_000.0).atan().sin() + trip.newtons_per_tonne / 1_000.0
+    force = whole(F64(trip.mass_kg) * pull + 0.6125 * trip.drag_area * 20.0 * 20.0)
+    Reading { at: trip.start_ms + second * 1_000, force, speed: 20_000, slope, is_braking: false }
+  })
 }

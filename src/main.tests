@@ -4,7 +4,7 @@ import server/scenarios {
   checkpoint, power_loss, send_sigterm, set_disk_fault, start, udp_connect_to, write_bytes,
 }
 import ./datagram { Status }
-import ./driving { Trip, drive }
+import ./driving { Trip, drive, drive_exactly }
 import ./readings { Reading }
 import ./sender
 
@@ -91,7 +91,7 @@ test "a dispatcher reads each leg's weight, or why it has none" {
     ]
     expect ask("LEGS bo") == ["OK 0"]
     expect ask("LEGS eve") == ["ERR unknown_truck"]
-    expect ask("TRUCKS") == ["OK 2", "ada empty_kg=9000", "bo empty_kg=7000"]
+    expect ask("TRUCKS") == ["OK 3", "ada empty_kg=9000", "bo empty_kg=7000", "cy empty_kg=12000"]
   })
 }
 
@@ -183,5 +183,77 @@ test "mechanics see the truck whose resistance keeps rising, and not the one who
     // The first of the days is now the 31st from the end.
     scenarios.move_clock(24h * 21)
     expect ask("RESISTANCE bo")[0] == "OK 8"
+  })
+}
+
+// A scene's today is 2027-03-01.
+fn midnight(days_ago: Int) -> Int { (checkpoint().at / 86_400_000 - days_ago) * 86_400_000 }
+
+fn upload_leg(start_ms: Int, resistance: Int, minutes: Int = 4, truck: Str = "ada") {
+  upload_all(drive_exactly(Trip { start_ms, minutes, newtons_per_tonne: F64(resistance) }), truck)
+}
+
+test "mechanics see every truck with a stuck brake, and not the one that had a bad day" {
+  set_time_limit(120s)
+  with_server(() => {
+    for day in 0..6 {
+      upload_leg(midnight(days_ago: 6 - day), if day < 4 { 70 } else { 95 }, truck: "ada")
+      upload_leg(midnight(days_ago: 6 - day), if day < 5 { 70 } else { 300 }, truck: "bo")
+
+      // This one is driven with less drag than the fleet's file says, which shifts all its days.
+      upload_leg(midnight(days_ago: 6 - day), if day < 3 { 100 } else { 200 }, truck: "cy")
+    }
+
+    expect ask("DRAGGING") == [
+      "OK 2",
+      "ada raised newtons_per_tonne=70,70,70,70,95,95",
+      "cy raised newtons_per_tonne=69,69,69,169,169,169",
+    ]
+  })
+}
+
+test "a leg with no weight hides no other driving from the mechanics" {
+  with_server(() => {
+    yesterday = midnight(days_ago: 1)
+    upload_leg(midnight(days_ago: 2), 500, minutes: 1)
+    upload_leg(yesterday, 60, minutes: 12)
+    upload_all(drive(Trip { start_ms: yesterday + 3_600_000, minutes: 5, is_steady: true }))
+    upload_leg(yesterday + 7_200_000, 100, minutes: 4)
+    upload_leg(midnight(days_ago: 0), 90)
+    expect ask("RESISTANCE ada") == [
+      "OK 2",
+      "2027-02-28 newtons_per_tonne=70 legs=2",
+      "2027-03-01 newtons_per_tonne=90 legs=1",
+    ]
+    expect ask("RESISTANCE bo") == ["OK 0"]
+    expect ask("DRAGGING") == ["OK 0"]
+  })
+}
+
+test "a leg that runs past midnight counts toward the day on which it started" {
+  with_server(() => {
+    upload_leg(midnight(days_ago: 0) - 10_000, 80)
+    expect ask("RESISTANCE ada") == ["OK 1", "2027-02-28 newtons_per_tonne=80 legs=1"]
+  })
+}
+
+test "the last 30 days begin at a midnight" {
+  with_server(() => {
+    upload_leg(midnight(days_ago: 29), 80, truck: "ada")
+    upload_leg(midnight(days_ago: 29) - 10_000, 80, truck: "bo")
+    expect ask("RESISTANCE ada") == ["OK 1", "2027-01-31 newtons_per_tonne=80 legs=1"]
+    expect ask("RESISTANCE bo") == ["OK 0"]
+  })
+}
+
+test "each truck is weighed with its own drag area and empty weight" {
+  with_server(() => {
+    // Both weigh 20 tonnes. Rounding each stretch to whole newtons and mm/s² adds a little.
+    (truck, drag_area, weight) =
+      each(("ada", 5.5, "gross_kg=20014 load_kg=11014"), ("cy", 8.0, "gross_kg=20010 load_kg=8010"))
+    trip = Trip { start_ms: midnight(days_ago: 0), minutes: 4, drag_area }
+    upload_all(drive_exactly(trip), truck)
+    expect ask("RESISTANCE {truck}") == ["OK 1", "2027-03-01 newtons_per_tonne=70 legs=1"]
+    expect ask("LEGS {truck}")[1].ends_with(" {weight} margin_kg=601")
   })
 }

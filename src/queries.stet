@@ -52,6 +52,8 @@ fn leg_line(leg: Leg, truck: Truck) -> Text {
 }
 
 fn dragging_line(name: Str, days: [Day]) -> Text? {
+  claim (result is not none) == trend.judge(days.map(day => day.resistance)).is_dragging
+
   resistances = days.map(day => day.resistance)
   verdict = trend.judge(resistances)
   if not verdict.is_dragging { return none }

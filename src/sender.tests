@@ -5,7 +5,8 @@ import ./readings { Reading }
 pub const fleet_file = """
   \{
     "ada": \{"key": "the secret key of ada", "empty_kg": 9000, "drag_area_m2": 5.5},
-    "bo": \{"key": "the secret key of bo", "empty_kg": 7000, "drag_area_m2": 5.5}
+    "bo": \{"key": "the secret key of bo", "empty_kg": 7000, "drag_area_m2": 5.5},
+    "cy": \{"key": "the secret key of cy", "empty_kg": 12000, "drag_area_m2": 8}
   }
   """
 

@@ -58,7 +58,19 @@ pub proof fn steady_rise_is_seen(days: [Resistance]) {
   require days.size >= 9
   require every i in days.size - 8..days.size { days[i] >= days[i - 1] + 3 }
 
-  claim judge(days) == :rising
+  claim judge(days) == :rising and judge(days).is_dragging
+}
+
+// **A stuck brake.** A truck is shown on its second day at 25 N a tonne above three earlier days in
+// a row, whatever came between.
+pub proof fn stuck_brake_is_seen(days: [Resistance], first_good_day: Size, usual: Int) {
+  require first_good_day + 6 <= days.size
+  require every i in first_good_day..first_good_day + 3 { days[i] <= usual }
+  require every i in days.size - 2..days.size { days[i] >= usual + 25 }
+
+  claim judge(days).is_dragging
+
+  prove level(days, days.size) - level(days, first_good_day + 3) >= 25
 }
 
 // **False alarms.** One day, however bad, doesn't send a truck to the workshop.
