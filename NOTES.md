@@ -1,6 +1,11 @@
 # Notes
 
 ## Open questions
+- **Should `DRAGGING` risk missing a fault, to have fewer false alarms?** Here it doesn't, since the
+  spec asks only that rising resistance is seen. So wind lists about half of healthy 12-tonne trucks
+  that drive one way each day (README.md has the table). Thresholds that grow with a truck's scatter
+  would quiet that, but would hide a real rise of the same size. A reading of airspeed would tell
+  the two apart.
 - **Which stops may have changed the cargo?** Trucks send no door signal, so it's any two minutes
   in which a truck isn't known to have moved. A quicker drop goes unnoticed, and a long red light
   starts a new leg.

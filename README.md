@@ -44,6 +44,23 @@ startup. Make keys and tokens random. Nothing is encrypted, so keep `--desk` on 
   days, take the median of each three weighed days in a row. A truck is `rising` if that went up by
   8 twice, over equal spans that end now, and otherwise `raised` if it's 25 above an earlier one.
 
+### Wind causes false alarms
+
+The server can't tell a headwind from a dragging brake. Gusts average out, and so does a wind that a
+truck drives both ways in. **But a light truck that drives one way each day is often in `DRAGGING`
+with nothing wrong.** Its figures then jump up and down, so read them before calling it in.
+
+This is the share of healthy simulated trucks that were listed after 30 days, out of 200 for each
+cell, with the standard deviation of a day's figure. A leg took 20 minutes. The gusts had a standard
+deviation of 2 m/s, and the day's head or tail wind had one of 3 m/s.
+
+| Gross weight | One leg a day, gusts only | Out and back, in a day's wind | One way, in a day's wind |
+|-|-|-|-|
+| 7.5 t | 4% (8 N/t) | 2% (9 N/t) | 72% (37 N/t) |
+| 12 t | 0% (5 N/t) | 0% (6 N/t) | 51% (23 N/t) |
+| 24 t | 0% (3 N/t) | 0% (3 N/t) | 15% (12 N/t) |
+| 40 t | 0% (2 N/t) | 0% (2 N/t) | 4% (7 N/t) |
+
 ## What trucks send
 
 A report is one datagram of up to 1,200 bytes, which always has room for 66 readings. Take at least

@@ -11,6 +11,7 @@ pub data Trip {
   drag_area: F64 = 5.5,
   is_steady: Bool = false,  // one speed, on a flat road
   wind: F64 = 2.0,          // its standard deviation in m/s. A gust lasts about a minute.
+  headwind: F64 = 0.0,      // in m/s, for the whole trip
 }
 
 const step_seconds = 0.1
@@ -32,9 +33,10 @@ pub fn drive(trip: Trip, seed: Int = 1) -> List<Reading> {
     wind += -wind / 600.0 + trip.wind * (2.0 / 600.0).sqrt() * rng.normal()
     angle = hills * ((distance / 400.0).sin() + 0.5 * (distance / 170.0).sin())
     acceleration = ((target - speed) / 6.0).clamp(-1.5, 0.6)
+    airspeed = speed + wind + trip.headwind
     needed = mass * (acceleration + 9.81 * angle.sin())
       + mass / 1_000.0 * trip.newtons_per_tonne * angle.cos()
-      + 0.6 * trip.drag_area * (speed + wind) * (speed + wind).abs()
+      + 0.6 * trip.drag_area * airspeed * airspeed.abs()
     if needed < -most_regeneration { has_braked = true }
 
     if step % 10 == 0 {

@@ -3,7 +3,8 @@
 import time
 import ./fit { Estimate }
 
-// These are well above what wind and rain add from one week to the next.
+// These suit daily figures that scatter by about 5. A wind that lasts all day can move a light
+// truck's by far more, and then they give false alarms (weather.tests).
 const rising_step = 8
 const raised_step = 25
 

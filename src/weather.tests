@@ -1,0 +1,93 @@
+// Measures what wind does to the daily figures, over simulated months of 20-minute legs. README.md
+// and the test of false alarms in trend.tests rely on these numbers.
+import random
+import time
+import ./driving { Trip, drive }
+import ./state { State }
+import ./trend { Day, Resistance, judge }
+
+type Route = one_way | out_and_back
+
+data Conditions {
+  mass_kg: Int = 12_000,
+  route: Route = :one_way,
+  daily_wind: F64 = 0.0,  // the standard deviation of a wind that lasts all day, besides the gusts
+  daily_leak: F64 = 0.0,  // in newtons a tonne
+}
+
+fn daily_figure(out: Trip, route: Route, seed: Int) -> Resistance? {
+  var saved = State()
+  saved.record("ada", 5.5, drive(out, seed))
+  if route is :out_and_back {
+    back = Trip { ..out, start_ms: 3_600_000, headwind: -out.headwind }
+    saved.record("ada", 5.5, drive(back, seed + 1))
+  }
+
+  estimates =
+    saved.legs_since("ada", 0).filter_map(leg => some(leg.weigh() catch _ { return none }))
+  if estimates.is_empty() { return none }
+  Day.of(time.date(Moment.epoch()), estimates).resistance
+}
+
+// Returns 30 days' figures for each of ten trucks.
+fn months(conditions: Conditions) -> List<List<Resistance>> {
+  var rng = random.new(1)
+  List.filled_by(10, _ => {
+    var figures = List<Resistance>()
+    for day in 0..30 {
+      trip = Trip {
+        mass_kg: conditions.mass_kg,
+        headwind: conditions.daily_wind * rng.normal(),
+        newtons_per_tonne: 70.0 + conditions.daily_leak * F64(day),
+      }
+
+      if daily_figure(trip, conditions.route, rng.below(1 << 30)) is some(figure) {
+        figures.push(figure)
+      }
+    }
+
+    figures
+  })
+}
+
+// How far healthy trucks' figures are from the true 70, as a root mean square.
+fn scatter(trucks: [List<Resistance>]) -> F64 {
+  squares = trucks.sum(days => days.sum(figure => (figure - 70).pow(2)))
+  (F64(squares) / F64(trucks.sum(days => days.size))).sqrt()
+}
+
+fn flagged(trucks: [List<Resistance>]) -> Int { trucks.count(days => judge(days).is_dragging) }
+
+test "gusts move a 12-tonne truck's figure by about 5, and flag no healthy one" {
+  set_time_limit(120s)
+  trucks = months(Conditions {})
+  expect scatter(trucks) <= 5.5
+  expect flagged(trucks) == 0
+}
+
+test "a wind that lasts all day cancels out on the way back" {
+  set_time_limit(120s)
+  trucks = months(Conditions { route: :out_and_back, daily_wind: 3.0 })
+  expect scatter(trucks) <= 7.0
+  expect flagged(trucks) == 0
+}
+
+// This isn't wanted. If a change improves on it, change README.md and NOTES.md too.
+test "known limit: on one-way days, a lasting wind flags about half of healthy 12-tonne trucks" {
+  set_time_limit(120s)
+  trucks = months(Conditions { daily_wind: 3.0 })
+  expect 20.0 <= scatter(trucks) <= 26.0
+  expect 3 <= flagged(trucks) <= 7
+}
+
+test "the same wind moves a 40-tonne truck's figure by about 7" {
+  set_time_limit(120s)
+  trucks = months(Conditions { mass_kg: 40_000, daily_wind: 3.0 })
+  expect scatter(trucks) <= 8.0
+  expect flagged(trucks) <= 1
+}
+
+test "wind doesn't hide a month's leak" {
+  set_time_limit(120s)
+  expect flagged(months(Conditions { daily_wind: 3.0, daily_leak: 3.0 })) == 10
+}
