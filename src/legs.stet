@@ -75,6 +75,6 @@ fn Leg.add_parts(edit self, inner: Leg) {
   }
 }
 
-pub fn Leg.stretch_count(self) -> Int { fit.total(@parts).count }
+pub fn Leg.sums(self) -> Sums { fit.total(@parts) }
 
 pub fn Leg.weigh(self) -> Estimate fails NoWeight { fit.weigh(@parts) }

@@ -33,11 +33,40 @@ pub State is saved_state.Stored {
     })
 
     tx.guard_rule("a truck's legs are a cargo stop apart, so no reading is in two", are_apart)
-
-    in_legs = after.legs.total_change(before.legs, leg => leg.stretch_count())
-    in_windows = after.windows.total_change(before.windows, row => row.fitted.count)
-    tx.guard_rule("the legs have as many stretches as the readings do", in_legs == in_windows)
+    tx.guard_rule("a leg's sums move only with those of its own windows", sums_agree(before, after))
   }
+}
+
+// Sums that belong in the truck's leg that touches the window at `start`.
+data Share { truck: Text, start: Int, sums: Sums }
+
+// Whether each changed leg holds just the legs that it replaced, and what its own windows gained.
+fn sums_agree(before: State, after: State) -> Bool {
+  var shares = List<Share>(), changed = List<(Text, Leg)>()
+  _ = after.legs.all_changes(before.legs, ((truck, _), was, now) => {
+    if was is some(leg) {
+      shares.push(Share { truck, start: window_start(leg.first), sums: leg.sums() })
+    }
+
+    if now is some(leg) { changed.push((truck, leg)) }
+    true
+  })
+
+  _ = after.windows.all_changes(before.windows, ((truck, start), was, now) => {
+    gain = (now?.fitted else Sums {}).minus(was?.fitted else Sums {})
+    if gain != Sums {} { shares.push(Share { truck, start, sums: gain }) }
+    true
+  })
+
+  shares.all(share => changed.any(((truck, leg)) => share.belongs_in(truck, leg)))
+    and changed.all(((truck, leg)) => {
+      own = shares.filter(share => share.belongs_in(truck, leg))
+      leg.sums() == fit.total(own.map(share => share.sums))
+    })
+}
+
+fn Share.belongs_in(self, truck: Str, leg: Leg) -> Bool {
+  @truck == truck and window_start(leg.first) <= @start <= leg.last
 }
 
 // Adds a truck's readings, which may be in any order, and may repeat earlier ones.

@@ -12,7 +12,7 @@ fn State.all_legs(self, truck: Str = "ada") -> List<Leg> { @legs.all().under(tru
 
 // Each leg's first and last second, and its number of stretches.
 fn State.outline(self, truck: Str = "ada") -> List<(Int, Int, Int)> {
-  @all_legs(truck).map(leg => (leg.first / 1_000, leg.last / 1_000, leg.stretch_count()))
+  @all_legs(truck).map(leg => (leg.first / 1_000, leg.last / 1_000, leg.sums().count))
 }
 
 test "two minutes of standing or of silence start a new leg, and a shorter wait doesn't" {
@@ -128,4 +128,37 @@ test "the rules refuse a leg that overlaps another or is too close to it" {
 
 test "the rules refuse a stretch that no readings account for" {
   expect not is_allowed(state => state.force_leg(0, Sums { count: 1 }))
+}
+
+test "the rules allow a leg to grow either way, to join another, and to lose a stretch" {
+  expect is_allowed(state => state.record("ada", 5.5, cruise(985, 999) + cruise(1_020, 1_029)))
+  expect is_allowed(state => state.record("ada", 5.5, cruise(1_200, 1_209) + cruise(1_100, 1_109)))
+
+  late_braking = Reading { ..cruising(0), at: 1_004_500, is_braking: true }
+  expect is_allowed(state => state.record("ada", 5.5, [late_braking]))
+}
+
+fn State.force_window(edit self, truck: Str, second: Int, fitted: Sums) {
+  @windows.put((truck, second * 1_000), FittedWindow { fitted })
+}
+
+test "the rules refuse sums in the wrong leg, in another truck's, or of the wrong amount" {
+  sums = Sums { count: 1, x: 2, y: 3, xx: 4, xy: 6 }
+  (truck, second, fitted, is_right) = each(
+    ("ada", 0, sums, true),
+    ("bo", 0, sums, false),
+    ("ada", 10, sums, false),
+    ("ada", 500, sums, false),
+    ("ada", 0, Sums { ..sums, xy: 7 }, false),
+  )
+  expect is_right == is_allowed(state => {
+    state.force_leg(0, sums)
+    state.force_leg(500)
+    state.force_window(truck, second, fitted)
+  })
+}
+
+test "the rules refuse to lose a leg or a window" {
+  expect not is_allowed(state => state.legs.remove(("ada", 1_000_000)))
+  expect not is_allowed(state => state.windows.remove(("ada", 1_000_000)))
 }
