@@ -5,3 +5,4 @@ limits src/main.stet
   may listen on $--trucks, $--desk
   may read $BACKUP_SENT, $--fleet
   may edit $--data
+  nobody may use saved_state.Tx.skip_proof

@@ -22,8 +22,28 @@ pub Leg is store.Row
 
 // Returns a leg for the motion in one window's readings, or none if the truck didn't move.
 pub fn of_window(sorted: [Reading], sums: Sums) -> Leg? {
-  moving = sorted.filter(reading => reading.speed >= min_moving_speed)
-  Leg { first: (try moving.first()).at, last: (try moving.last()).at, parts: [sums] }
+  proved require every i in 1..sorted.size { sorted[i - 1].at < sorted[i].at }
+
+  claim if result is some(leg) {
+    leg.spans_motion_in(sorted)
+  } else {
+    every reading in sorted { reading.speed < 500 }
+  }
+
+  first = try sorted.first_where(reading => reading.speed >= min_moving_speed)
+  last = try sorted.last_where(reading => reading.speed >= min_moving_speed)
+  Leg { first: first.at, last: last.at, parts: [sums] }
+}
+
+// Whether it runs from the first of these readings that's in motion to the last.
+pub spec fn Leg.spans_motion_in(self, log: [Reading]) -> Bool {
+  has_motion_at(log, @first) and has_motion_at(log, @last) and every reading in log {
+    if reading.speed >= 500 { @first <= reading.at <= @last }
+  }
+}
+
+pub spec fn has_motion_at(log: [Reading], at: Int) -> Bool {
+  any reading in log { reading.at == at and reading.speed >= 500 }
 }
 
 // Whether the cargo may have changed between the two.
@@ -64,6 +84,28 @@ pub fn Leg.join(self, other: Leg) -> Leg {
   joined.add_parts(self)
   joined.add_parts(other)
   joined
+}
+
+pub fn Leg.join_all(self, others: [Leg]) -> Leg {
+  claim result.just_covers(self, others)
+
+  var joined = self
+  for done, other in others {
+    invariant joined.just_covers(self, others[..done])
+
+    joined = joined.join(other)
+  }
+
+  joined
+}
+
+// Whether it runs from the earliest start of these legs to their latest end.
+pub spec fn Leg.just_covers(self, one: Leg, others: [Leg]) -> Bool {
+  @first <= one.first
+    and one.last <= @last
+    and (every other in others { @first <= other.first and other.last <= @last })
+    and (@first == one.first or any other in others { @first == other.first })
+    and (@last == one.last or any other in others { @last == other.last })
 }
 
 fn Leg.add_parts(edit self, inner: Leg) {

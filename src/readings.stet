@@ -14,7 +14,11 @@ pub data Reading { at: Instant, force: Force, speed: Speed, slope: Slope, is_bra
 const window_ms = 10_000
 
 // Windows are fixed to the clock, so a reading's window doesn't depend on when it arrives.
-pub fn window_start(at: Instant) -> Instant { at - at % window_ms }
+pub fn window_start(at: Instant) -> Instant {
+  claim result % 10_000 == 0 and result <= at < result + 10_000
+
+  at - at % window_ms
+}
 
 // One truck's readings from one window of time.
 pub type Window { pub readonly readings: List<Reading> = [] }
@@ -35,4 +39,24 @@ pub fn Window.add(edit self, reading: Reading) {
 
   place = @readings.partition_point(known => known.at < reading.at)
   if @readings.get(place)?.at != reading.at { @readings.insert(place, reading) }
+}
+
+pub fn Window.add_all(edit self, arrivals: [Reading]) {
+  claim every reading in old @readings { @readings.has(reading) }
+  claim every arrival in arrivals {
+    any reading in @readings { reading.at == arrival.at }
+  }
+
+  claim every reading in @readings { (old @readings).has(reading) or arrivals.has(reading) }
+
+  for done, arrival in arrivals {
+    invariant every reading in old @readings { @readings.has(reading) }
+    invariant every i in 0..done {
+      any reading in @readings { reading.at == arrivals[i].at }
+    }
+
+    invariant every reading in @readings { (old @readings).has(reading) or arrivals.has(reading) }
+
+    @add(arrival)
+  }
 }

@@ -1,10 +1,12 @@
 // The stored data, and the rules that every change to it has to follow.
+part validity, proofs/recording
+
 import server/saved_state
 import server/store
 import ./fit { Sums }
 import ./fleet { DragArea }
 import ./legs { Leg }
-import ./readings { Reading, Window, window_start }
+import ./readings { Instant, Reading, Window, window_start }
 import ./stretches
 
 // Rows are keyed by their truck's name and their start.
@@ -12,6 +14,8 @@ type RowKey = (Text, Int)
 
 // `fitted` is what this window has added to its leg, so that a late reading can take it back.
 data FittedWindow { window: Window = Window(), fitted: Sums = Sums {} }
+
+type Legs = store.Table<RowKey, Leg, store.OnDisk>
 
 pub type State {
   // Readings are kept for good, since one may arrive late, or again, at any time.
@@ -28,12 +32,18 @@ pub fn State.new() -> State { State {} }
 pub State is saved_state.Stored {
   // This runs after every change, and nothing is saved if a rule is broken.
   fn rules(before: State, after: State, edit tx: saved_state.Tx) {
-    are_apart = after.legs.all_changes(before.legs, ((truck, _), _, changed) => {
-      if changed is some(leg) { after.legs_near(truck, leg).size == 1 } else { true }
+    stay_apart = after.legs.all_changes(before.legs, ((truck, _), _, changed) => {
+      if changed is some(leg) { legs_near(after.legs, truck, leg).size == 1 } else { true }
     })
 
-    tx.guard_rule("a truck's legs are a cargo stop apart, so no reading is in two", are_apart)
+    tx.guard_rule("a truck's legs are a cargo stop apart, so no reading is in two", stay_apart)
     tx.guard_rule("a leg's sums move only with those of its own windows", sums_agree(before, after))
+
+    // These are proved of every change, and never run. Only tests skip the proof.
+    if not tx.skips_proof {
+      proved require if before.is_valid() { after.is_valid() }
+      proved require after.has_all_readings_of(before)
+    }
   }
 }
 
@@ -71,36 +81,115 @@ fn Share.belongs_in(self, truck: Str, leg: Leg) -> Bool {
 
 // Adds a truck's readings, which may be in any order, and may repeat earlier ones.
 pub fn State.record(edit self, truck: Str, drag_area: DragArea, batch: [Reading]) {
-  for start, arrivals in batch.group_by(reading => window_start(reading.at)) {
-    known = @windows.get((truck, start)) else FittedWindow {}
-    var window = known.window
-    for reading in arrivals { window.add(reading) }
-    if window == known.window { continue }
+  claim if (old self).is_valid() { @is_valid() }
 
-    fitted = Sums.of(stretches.find(window.readings).map(stretch => stretch.point(drag_area)))
-    if legs.of_window(window.readings, fitted.minus(known.fitted)) is some(piece) {
-      @add_to_legs(truck, piece)
+  // **Readings.** None is lost, each instant in the batch gets one, and nothing else is added.
+  claim @has_all_readings_of(old self)
+  claim every reading in batch { @has_instant(truck, reading.at) }
+  claim @adds_only(old self, truck, batch)
+
+  groups = batch.group_by(reading => window_start(reading.at))
+  for start, arrivals in groups {
+    invariant if (old self).is_valid() { @is_valid() }
+    invariant @has_all_readings_of(old self) and @adds_only(old self, truck, batch)
+    invariant every reading in batch {
+      _rest.has(window_start(reading.at)) or @has_instant(truck, reading.at)
     }
 
-    @windows.put((truck, start), FittedWindow { window, fitted })
+    prove every reading in arrivals { batch.has(reading) and window_start(reading.at) == start }
+    prove every reading in batch {
+      if window_start(reading.at) == start { arrivals.has(reading) }
+    }
+
+    @record_window(truck, drag_area, start, arrivals)
   }
 }
 
-fn State.add_to_legs(edit self, truck: Str, piece: Leg) {
-  var joined = piece
-  for leg in @legs_near(truck, piece) {
-    @legs.remove((truck, leg.first))
-    joined = joined.join(leg)
-  }
+fn State.record_window(
+  edit self,
+  truck: Str,
+  drag_area: DragArea,
+  start: Instant,
+  arrivals: [Reading],
+) {
+  proved require every reading in arrivals { window_start(reading.at) == start }
 
-  @legs.insert((truck, joined.first), joined)
+  claim if (old self).is_valid() { @is_valid() }
+  claim @has_all_readings_of(old self)
+  claim every reading in arrivals { @has_instant(truck, reading.at) }
+  claim @adds_only(old self, truck, arrivals)
+
+  known = @windows.get((truck, start)) else FittedWindow {}
+  var window = known.window
+  window.add_all(arrivals)
+  if window == known.window { return }
+
+  fitted = Sums.of(stretches.find(window.readings).map(stretch => stretch.point(drag_area)))
+  motion = legs.of_window(window.readings, fitted.minus(known.fitted))
+  @windows.put((truck, start), FittedWindow { window, fitted })
+  prove if (old self).is_valid() { is_window_update(old self, self, truck, start) }
+
+  if motion is some(piece) {
+    near = legs_near(@legs, truck, piece)
+    joined = piece.join_all(near)
+    spec stored = joined
+    replace_legs(edit @legs, truck, near, joined)
+    prove if (old self).is_valid() { @is_valid() } by {
+      joining_keeps_valid(old self, self, truck, start, piece, near, stored)
+    }
+  } else {
+    prove if (old self).is_valid() { @is_valid() } by {
+      standing_keeps_valid(old self, self, truck, start)
+    }
+  }
 }
 
-// Returns the truck's legs that no cargo stop separates from this one.
-fn State.legs_near(self, truck: Str, leg: Leg) -> List<Leg> {
+fn replace_legs(edit saved: Legs, truck: Str, gone: [Leg], take joined: Leg) {
+  claim is_replacement(old saved, saved, truck, gone, old joined)
+
+  for done, leg in gone {
+    invariant every key: RowKey {
+      if key.0 == truck and has_start(gone[..done], key.1) {
+        saved.row(key) is none
+      } else {
+        identical(saved.row(key), (old saved).row(key))
+      }
+    }
+
+    saved.remove((truck, leg.first))
+  }
+
+  saved.insert((truck, joined.first), joined)
+}
+
+// Returns the truck's legs that no cargo stop separates from this one, newest first.
+fn legs_near(saved: Legs, truck: Str, leg: Leg) -> List<Leg> {
+  claim if are_apart(saved) { are_just_the_near(saved, truck, leg, result) }
+
   var near = List<Leg>()
-  for row in @legs.all().under(truck).before((truck, leg.last + legs.cargo_stop_ms)).reversed() {
+  end = leg.last + legs.cargo_stop_ms
+  for row in saved.all().under(truck).before((truck, end)).reversed() {
+    invariant every other in near { not other.is_apart_from(leg) }
+    invariant if are_apart(saved) { are_stored_newest_first(saved, truck, near) }
+    invariant if are_apart(saved) {
+      every key: RowKey {
+        if key.0 == truck and key.1 < end and saved.row(key) is not none {
+          has_start(near, key.1) or _rest.rows_left().has(key)
+        }
+      }
+    }
+
+    invariant if are_apart(saved) {
+      every key: RowKey {
+        if _rest.rows_left().has(key) {
+          key.0 == truck and every other in near { key.1 < other.first }
+        }
+      }
+    }
+
     other = row.value()
+    prove row.key().0 == truck and row.key().1 < end
+    prove identical(saved.row(row.key()), some(other))
     if other.is_apart_from(leg) { break }
     near.push(other)
   }
