@@ -3,7 +3,10 @@
 part of state
 
 spec fn State.is_valid(self) -> Bool {
-  @has_readings_in_place() and are_apart(@legs) and @has_all_motion_in_legs()
+  @has_readings_in_place()
+    and are_apart(@legs)
+    and @has_all_motion_in_legs()
+    and @has_no_stop_in_a_leg()
 }
 
 pub proof fn new_state_is_valid() { claim State {}.is_valid() }
@@ -49,6 +52,25 @@ spec fn State.has_all_motion_in_legs(self) -> Bool {
   every truck: Text, at: Instant {
     if @was_moving(truck, at) { is_in_a_leg(@legs, truck, at) }
   }
+}
+
+// **Starting afresh.** No leg reaches across a stop at which the cargo may have changed.
+spec fn State.has_no_stop_in_a_leg(self) -> Bool {
+  every key: RowKey {
+    if @legs.row(key) is some(leg) { @kept_moving(key.0, leg) }
+  }
+}
+
+// The truck moved at both ends of the leg, and between them it always moved again in under two
+// minutes.
+spec fn State.kept_moving(self, truck: Str, leg: Leg) -> Bool {
+  @was_moving(truck, leg.first)
+    and @was_moving(truck, leg.last)
+    and every at in leg.first..leg.last { @moved_soon_after(truck, at) }
+}
+
+spec fn State.moved_soon_after(self, truck: Str, at: Int) -> Bool {
+  any next: Instant { at < next < at + 120_000 and @was_moving(truck, next) }
 }
 
 spec fn is_in_a_leg(saved: Legs, truck: Str, at: Int) -> Bool {

@@ -48,6 +48,32 @@ proof fn standing_keeps_valid(before: State, after: State, truck: Str, start: In
   require every reading in after.readings_in((truck, start)) { reading.speed < 500 }
 
   claim after.is_valid()
+
+  motion_is_kept(before, after)
+}
+
+proof fn motion_is_kept(before: State, after: State) {
+  require after.has_all_readings_of(before) and before.has_no_stop_in_a_leg()
+
+  claim every key: RowKey {
+    if before.legs.row(key) is some(leg) { after.kept_moving(key.0, leg) }
+  }
+
+  prove every truck: Text, at: Instant {
+    if before.was_moving(truck, at) { after.was_moving(truck, at) }
+  }
+}
+
+proof fn join_has_no_stop(state: State, truck: Str, piece: Leg, near: [Leg], joined: Leg) {
+  require state.was_moving(truck, piece.first) and state.was_moving(truck, piece.last)
+  require piece.last - piece.first < 10_000
+  require every leg in near {
+    state.kept_moving(truck, leg) and not leg.is_apart_from(piece)
+  }
+
+  require joined.just_covers(piece, near)
+
+  claim state.kept_moving(truck, joined)
 }
 
 proof fn joining_keeps_valid(
@@ -64,6 +90,11 @@ proof fn joining_keeps_valid(
   require is_join(before.legs, after.legs, truck, piece, near, joined)
 
   claim after.is_valid()
+
+  motion_is_kept(before, after)
+  prove window_start(piece.first) == start and window_start(piece.last) == start
+  join_has_no_stop(after, truck, piece, near, joined)
+  prove after.has_no_stop_in_a_leg()
 
   joining_keeps_apart(before.legs, after.legs, truck, piece, near, joined)
   prove every name: Text, at: Instant {
