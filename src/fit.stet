@@ -20,6 +20,19 @@ const student_t = [3.18, 2.78, 2.57, 2.45, 2.36, 2.31, 2.26, 2.23, 2.20, 2.18, 2
 // All that least squares needs to know of some points, where x is acceleration and y is force.
 pub data Sums { count: Int = 0, x: Int = 0, y: Int = 0, xx: Int = 0, xy: Int = 0 }
 
+// This lets one claim cover all five sums.
+pub type Term = count | x | y | xx | xy
+
+pub spec fn Sums.get(self, term: Term) -> Int {
+  match term {
+    :count => @count
+    :x => @x
+    :y => @y
+    :xx => @xx
+    :xy => @xy
+  }
+}
+
 pub fn Sums.of(points: [Point]) -> Sums {
   Sums {
     count: points.size,

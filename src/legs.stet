@@ -3,8 +3,10 @@
 // Such a stop is a long enough time in which the truck isn't known to have moved, whether it stood
 // or was silent. So a late reading can start a leg, lengthen one or join two, but never split one,
 // and the legs come out the same in whatever order the readings arrive.
+part proofs/parts
+
 import server/store
-import ./fit { Estimate, NoWeight, Sums, max_parts }
+import ./fit { Estimate, NoWeight, Sums, Term, max_parts }
 import ./readings { Instant, Reading }
 
 const min_moving_speed = 500  // mm/s
@@ -29,6 +31,8 @@ pub fn of_window(sorted: [Reading], sums: Sums) -> Leg? {
   } else {
     every reading in sorted { reading.speed < 500 }
   }
+
+  claim if result is some(leg) { leg.has_only(sums) }
 
   first = try sorted.first_where(reading => reading.speed >= min_moving_speed)
   last = try sorted.last_where(reading => reading.speed >= min_moving_speed)
@@ -56,8 +60,15 @@ pub fn Leg.is_apart_from(self, other: Leg) -> Bool {
 // Parts are fixed to the clock, and double in length as a leg grows. So each part of a leg lies
 // within one part of any leg that it's joined into.
 fn part_ms(first: Instant, last: Instant) -> Int {
+  claim result == doubled_to_fit(first, last, 60_000)
+
   var length = shortest_part_ms
-  while last / length - first / length >= max_parts { length *= 2 }
+  while last / length - first / length >= max_parts {
+    invariant length > 0
+      and doubled_to_fit(first, last, length) == doubled_to_fit(first, last, 60_000)
+
+    length *= 2
+  }
 
   length
 }
@@ -66,6 +77,21 @@ fn part_count(first: Instant, last: Instant) -> Int {
   length = part_ms(first, last)
   last / length - first / length + 1
 }
+
+pub spec fn Leg.part_length(self) -> Int { doubled_to_fit(@first, @last, 60_000) }
+
+// A mark is a time at which one of the leg's parts could begin.
+pub spec fn Leg.has_mark(self, mark: Int) -> Bool { mark >= 0 and mark % @part_length() == 0 }
+
+spec fn Leg.parts_before(self, mark: Int) -> Int {
+  min(max(mark / @part_length() - @first / @part_length(), 0), @parts.size)
+}
+
+pub spec fn Leg.sum_before(self, mark: Int, term: Term) -> Int {
+  sum_of_first(@parts, @parts_before(mark), term)
+}
+
+pub spec fn Leg.has_only(self, sums: Sums) -> Bool { @parts == [sums] }
 
 pub fn Leg.join(self, other: Leg) -> Leg {
   require not @is_apart_from(other)
@@ -79,19 +105,33 @@ pub fn Leg.join(self, other: Leg) -> Leg {
     }
   }
 
+  // **Counted once.** Each stretch of either half is in the join, in the part for its time.
+  claim every mark: Int, term: Term {
+    if result.has_mark(mark) {
+      @has_mark(mark)
+        and other.has_mark(mark)
+        and result.sum_before(mark, term) == @sum_before(mark, term) + other.sum_before(mark, term)
+    }
+  }
+
   (first, last) = (min(@first, other.first), max(@last, other.last))
   var joined = Leg { first, last, parts: List.filled(part_count(first, last), Sums {}) }
+  prove every mark: Int, term: Term { joined.sum_before(mark, term) == 0 } by {
+    empty_parts_sum_to_zero(joined.parts, joined.parts_before(mark), term)
+  }
+
   joined.add_parts(self)
   joined.add_parts(other)
   joined
 }
 
 pub fn Leg.join_all(self, others: [Leg]) -> Leg {
-  claim result.just_covers(self, others)
+  claim result.just_covers(self, others) and result.is_sum_of(self, others)
 
   var joined = self
   for done, other in others {
     invariant joined.just_covers(self, others[..done])
+    invariant joined.is_sum_of(self, others[..done])
 
     joined = joined.join(other)
   }
@@ -108,12 +148,66 @@ pub spec fn Leg.just_covers(self, one: Leg, others: [Leg]) -> Bool {
     and (@last == one.last or any other in others { @last == other.last })
 }
 
+pub spec fn Leg.is_sum_of(self, one: Leg, others: [Leg]) -> Bool {
+  every mark: Int, term: Term {
+    if @has_mark(mark) {
+      one.has_mark(mark)
+        and (every other in others { other.has_mark(mark) })
+        and @sum_before(mark, term)
+          == one.sum_before(mark, term) + others.sum(other => other.sum_before(mark, term))
+    }
+  }
+}
+
 fn Leg.add_parts(edit self, inner: Leg) {
+  proved require @first <= inner.first and inner.last <= @last
+
+  claim @first == old @first and @last == old @last
+  claim every mark: Int, term: Term {
+    if @has_mark(mark) {
+      inner.has_mark(mark)
+        and @sum_before(mark, term)
+          == (old self).sum_before(mark, term) + inner.sum_before(mark, term)
+    }
+  }
+
+  prove every mark: Int {
+    if @has_mark(mark) { inner.has_mark(mark) }
+  } by {
+    marks_are_shared(self, inner, mark)
+  }
+
   (length, inner_length) = (part_ms(@first, @last), part_ms(inner.first, inner.last))
   for inner_index, sums in inner.parts {
+    invariant @first == old @first and @last == old @last and @parts.size == (old @parts).size
+    invariant every mark: Int, term: Term {
+      if @has_mark(mark) {
+        @sum_before(mark, term)
+          == (old self).sum_before(mark, term)
+            + sum_of_first(inner.parts, min(inner_index, inner.parts_before(mark)), term)
+      }
+    }
+
     start = (inner.first / inner_length + inner_index) * inner_length
     index = start / length - @first / length
+    spec was = @parts
     @parts[index] = @parts[index].plus(sums)
+
+    prove every mark: Int {
+      if @has_mark(mark) {
+        (index < @parts_before(mark)) == (inner_index < inner.parts_before(mark))
+      }
+    } by {
+      same_side_of_mark(inner.first / inner_length + inner_index, inner_length, length, mark)
+    }
+
+    prove every mark: Int, term: Term {
+      sum_of_first(@parts, @parts_before(mark), term)
+        == sum_of_first(was, @parts_before(mark), term)
+          + if index < @parts_before(mark) { sums.get(term) } else { 0 }
+    } by {
+      one_part_gains(was, @parts, index, sums.get(term), @parts_before(mark), term)
+    }
   }
 }
 
