@@ -1,6 +1,7 @@
 // Fits a line to force against acceleration, by least squares. Its slope is the truck's mass, and
 // the force that's left at no acceleration is the rolling resistance.
-import ./fleet { Kilograms }
+import ./fleet { DragArea, Kilograms }
+import ./readings { Reading }
 import ./stretches { Point }
 
 const min_stretches = 18
@@ -41,6 +42,28 @@ pub fn Sums.of(points: [Point]) -> Sums {
     xx: points.sum(point => point.acceleration * point.acceleration),
     xy: points.sum(point => point.acceleration * point.force),
   }
+}
+
+pub fn Sums.of_readings(sorted: [Reading], drag_area: DragArea) -> Sums {
+  claim result == Sums {}
+    or any reading in sorted { not reading.is_braking and reading.speed >= 2_000 }
+
+  found = stretches.find(sorted)
+  prove if found.size > 0 { sorted.has(found[0].readings[0]) }
+  Sums.of(found.map(stretch => stretch.point(drag_area)))
+}
+
+// **Brakes.** Nothing that's measured while the friction brakes are on makes a difference to the
+// sums.
+pub proof fn braking_is_left_out(one: [Reading], other: [Reading], drag_area: DragArea) {
+  require stretches.differ_only_in_braking(one, other)
+
+  claim if Sums.of_readings(one, drag_area) returns sums
+      and Sums.of_readings(other, drag_area) returns again {
+    sums == again
+  }
+
+  stretches.braking_changes_no_stretch(one, other)
 }
 
 pub fn Sums.plus(self, other: Sums) -> Sums {

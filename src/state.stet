@@ -7,7 +7,6 @@ import ./fit { Sums }
 import ./fleet { DragArea }
 import ./legs { Leg }
 import ./readings { Instant, Reading, Window, window_start }
-import ./stretches
 
 // Rows are keyed by their truck's name and their start.
 type RowKey = (Text, Int)
@@ -124,7 +123,7 @@ fn State.record_window(
   window.add_all(arrivals)
   if window == known.window { return }
 
-  fitted = Sums.of(stretches.find(window.readings).map(stretch => stretch.point(drag_area)))
+  fitted = Sums.of_readings(window.readings, drag_area)
   motion = legs.of_window(window.readings, fitted.minus(known.fitted))
   @windows.put((truck, start), FittedWindow { window, fitted })
   prove if (old self).is_valid() { is_window_update(old self, self, truck, start) }

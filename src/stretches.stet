@@ -21,7 +21,7 @@ const max_acceleration = 3  // m/s²
 const speed_jitter = 500    // mm/s
 
 // The fit sees readings only through this type.
-pub type Stretch { readings: [Reading] }
+pub type Stretch { pub readonly readings: [Reading] }
   // **Brakes.** No reading in a stretch was taken while the friction brakes were on.
   claim every reading in @readings { not reading.is_braking }
   claim @readings.size >= 2
@@ -50,8 +50,24 @@ pub fn find(sorted: [Reading]) -> List<Stretch> {
     every reading in stretch.readings { sorted.has(reading) }
   }
 
+  split_at_jumps(sorted.split_where(is_unusable))
+}
+
+fn is_unusable(reading: Reading) -> Bool { reading.is_braking or reading.speed < min_speed }
+
+fn split_at_jumps(runs: [[Reading]]) -> List<Stretch> {
+  proved require every run in runs {
+    every reading in run { not reading.is_braking and reading.speed >= 2_000 }
+  }
+
+  claim every stretch in result {
+    any run in runs {
+      every reading in stretch.readings { run.has(reading) }
+    }
+  }
+
   var found = List<Stretch>()
-  for clean in sorted.split_where(reading => reading.is_braking or reading.speed < min_speed) {
+  for clean in runs {
     var first = 0
     for last in 0..clean.size {
       invariant every i in first + 1..min(last + 1, clean.size) {
@@ -109,4 +125,35 @@ fn air_drag(reading: Reading, drag_area: DragArea) -> F64 {
 
 fn nearest(value: F64) -> Average {
   value.round().to_int(-max_average, max_average) else panic("a reading's values are bounded")
+}
+
+// Whether two logs are the same, but for what was measured while the brakes were on.
+pub spec fn differ_only_in_braking(one: [Reading], other: [Reading]) -> Bool {
+  one.size == other.size and every i in 0..one.size {
+    one[i] == other[i] or (one[i].is_braking and other[i].is_braking)
+  }
+}
+
+pub proof fn braking_changes_no_stretch(one: [Reading], other: [Reading]) {
+  require differ_only_in_braking(one, other)
+
+  claim if find(one) returns found and find(other) returns again { identical(found, again) }
+
+  braking_changes_no_run(one, other)
+}
+
+proof fn braking_changes_no_run(one: [Reading], other: [Reading]) {
+  require differ_only_in_braking(one, other)
+
+  claim identical(one.split_where(is_unusable), other.split_where(is_unusable))
+
+  prove one.map(is_unusable) == other.map(is_unusable)
+  prove one.find_where(is_unusable) == other.find_where(is_unusable)
+
+  if one.find_where(is_unusable) is some(end) {
+    prove one[..end] == other[..end]
+    braking_changes_no_run(one[end + 1..], other[end + 1..])
+  } else {
+    prove one == other
+  }
 }
