@@ -211,6 +211,13 @@ fn Leg.add_parts(edit self, inner: Leg) {
   }
 }
 
+pub spec fn Leg.total(self, term: Term) -> Int { @parts.sum(sums => sums.get(term)) }
+
 pub fn Leg.sums(self) -> Sums { fit.total(@parts) }
 
-pub fn Leg.weigh(self) -> Estimate fails NoWeight { fit.weigh(@parts) }
+pub fn Leg.weigh(self) -> Estimate fails NoWeight {
+  // It's weighed from the parts that the claims above are about, and nothing else.
+  claim if succeeds { identical(result, fit.weigh(@parts)) }
+
+  fit.weigh(@parts)
+}

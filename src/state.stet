@@ -1,9 +1,9 @@
 // The stored data, and the rules that every change to it has to follow.
-part validity, proofs/recording
+part validity, proofs/recording, proofs/sums
 
 import server/saved_state
 import server/store
-import ./fit { Sums }
+import ./fit { Sums, Term }
 import ./fleet { DragArea }
 import ./legs { Leg }
 import ./readings { Instant, Reading, Window, window_start }
@@ -81,6 +81,7 @@ fn Share.belongs_in(self, truck: Str, leg: Leg) -> Bool {
 // Adds a truck's readings, which may be in any order, and may repeat earlier ones.
 pub fn State.record(edit self, truck: Str, drag_area: DragArea, batch: [Reading]) {
   claim if (old self).is_valid() { @is_valid() }
+  claim @refits_only_with(old self, drag_area)
 
   // **Readings.** None is lost, each instant in the batch gets one, and nothing else is added.
   claim @has_all_readings_of(old self)
@@ -90,6 +91,7 @@ pub fn State.record(edit self, truck: Str, drag_area: DragArea, batch: [Reading]
   groups = batch.group_by(reading => window_start(reading.at))
   for start, arrivals in groups {
     invariant if (old self).is_valid() { @is_valid() }
+    invariant @refits_only_with(old self, drag_area)
     invariant @has_all_readings_of(old self) and @adds_only(old self, truck, batch)
     invariant every reading in batch {
       _rest.has(window_start(reading.at)) or @has_instant(truck, reading.at)
@@ -114,6 +116,7 @@ fn State.record_window(
   proved require every reading in arrivals { window_start(reading.at) == start }
 
   claim if (old self).is_valid() { @is_valid() }
+  claim @refits_only_with(old self, drag_area)
   claim @has_all_readings_of(old self)
   claim every reading in arrivals { @has_instant(truck, reading.at) }
   claim @adds_only(old self, truck, arrivals)
@@ -124,9 +127,12 @@ fn State.record_window(
   if window == known.window { return }
 
   fitted = Sums.of_readings(window.readings, drag_area)
-  motion = legs.of_window(window.readings, fitted.minus(known.fitted))
+  gain = fitted.minus(known.fitted)
+  motion = legs.of_window(window.readings, gain)
   @windows.put((truck, start), FittedWindow { window, fitted })
   prove if (old self).is_valid() { is_window_update(old self, self, truck, start) }
+  prove @windows.row((truck, start)) is some(row) and row.is_fitted_with(drag_area)
+  prove if (old self).is_valid() { @has_windows_fitted() }
 
   if motion is some(piece) {
     near = legs_near(@legs, truck, piece)
@@ -134,7 +140,7 @@ fn State.record_window(
     spec stored = joined
     replace_legs(edit @legs, truck, near, joined)
     prove if (old self).is_valid() { @is_valid() } by {
-      joining_keeps_valid(old self, self, truck, start, piece, near, stored)
+      joining_keeps_valid(old self, self, truck, start, gain, piece, near, stored)
     }
   } else {
     prove if (old self).is_valid() { @is_valid() } by {

@@ -3,7 +3,7 @@ part of legs
 
 spec fn doubled_to_fit(first: Instant, last: Instant, length: Int) -> Int {
   decreases max(last - length + 1, 0)
-  claim result > 0
+  claim 0 < result <= max(max(length, 1), 2 * last)
 
   if length <= 0 { return 1 }
   if length > last or last / length - first / length < 16 { return length }
@@ -102,4 +102,16 @@ pub proof fn one_window_is_on_one_side(piece: Leg, sums: Sums, mark: Int, term: 
 
   doubling_keeps_marks(piece.first, piece.last, 60_000, mark)
   is_before_mark(piece.first, piece.part_length(), mark)
+}
+
+pub spec fn Leg.end_mark(self) -> Int { (@last / @part_length() + 1) * @part_length() }
+
+pub proof fn all_parts_are_before_the_end(leg: Leg, term: Term) {
+  claim leg.has_mark(leg.end_mark()) and leg.last < leg.end_mark() <= Int.max_value()
+  claim leg.sum_before(leg.end_mark(), term) == leg.total(term)
+
+  index_splits(leg.last / leg.part_length() + 1, 0, leg.part_length())
+  prove every count in 0..=leg.parts.size {
+    sum_of_first(leg.parts, count, term) == leg.parts[..count].sum(sums => sums.get(term))
+  }
 }

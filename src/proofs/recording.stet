@@ -1,4 +1,4 @@
-// Why recording one window's readings keeps the state valid.
+// Why recording one window's readings keeps the legs where they should be.
 part of state
 
 // One window has gained readings, and the others are as they were.
@@ -42,12 +42,12 @@ spec fn is_replacement(before: Legs, after: Legs, truck: Str, gone: [Leg], joine
   }
 }
 
-proof fn standing_keeps_valid(before: State, after: State, truck: Str, start: Instant) {
-  require before.is_valid() and is_window_update(before, after, truck, start)
+proof fn standing_keeps_legs_right(before: State, after: State, truck: Str, start: Instant) {
+  require before.has_right_legs() and is_window_update(before, after, truck, start)
   require identical(after.legs, before.legs)
   require every reading in after.readings_in((truck, start)) { reading.speed < 500 }
 
-  claim after.is_valid()
+  claim after.has_right_legs()
 
   motion_is_kept(before, after)
 }
@@ -76,7 +76,7 @@ proof fn join_has_no_stop(state: State, truck: Str, piece: Leg, near: [Leg], joi
   claim state.kept_moving(truck, joined)
 }
 
-proof fn joining_keeps_valid(
+proof fn joining_keeps_legs_right(
   before: State,
   after: State,
   truck: Str,
@@ -85,11 +85,11 @@ proof fn joining_keeps_valid(
   near: [Leg],
   joined: Leg,
 ) {
-  require before.is_valid() and is_window_update(before, after, truck, start)
+  require before.has_right_legs() and is_window_update(before, after, truck, start)
   require piece.spans_motion_in(after.readings_in((truck, start)))
   require is_join(before.legs, after.legs, truck, piece, near, joined)
 
-  claim after.is_valid()
+  claim after.has_right_legs()
 
   motion_is_kept(before, after)
   prove window_start(piece.first) == start and window_start(piece.last) == start
