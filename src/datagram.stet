@@ -27,6 +27,16 @@ pub table Status | code: u8 {
 
 // Returns none for a datagram that isn't a report from one of the fleet's trucks.
 pub fn authenticate(bytes: [u8], trucks: Fleet) -> Report? {
+  // **Signatures.** The named truck's key signed every byte of the name and the body.
+  claim if result is some(report) {
+    trucks.get(report.name) is some(truck)
+      and identical(report.truck, truck)
+      and bytes.size == 5 + report.name.size + report.body.size + 32
+      and report.name == bytes[5..5 + report.name.size]
+      and report.body == bytes[5 + report.name.size..bytes.size - 32]
+      and truck.has_signed(bytes[..bytes.size - 32], bytes[bytes.size - 32..])
+  }
+
   signed = try bytes.slice(0, bytes.size - signature_size)
   signature = bytes[signed.size..]
   rest = try signed.strip_prefix(report_prefix)
@@ -40,6 +50,12 @@ pub fn authenticate(bytes: [u8], trucks: Fleet) -> Report? {
 type OutOfRange {}
 
 fn read_reading(edit input: cursor.Cursor) -> Reading {
+  claim if succeeds {
+    (old input.rest).size >= 17
+      and input.rest == (old input.rest)[17..]
+      and result.is_braking == ((old input.rest)[16] != 0)
+  }
+
   Reading {
     at: Instant.of(input.be64()) else fail OutOfRange {},
     force: Force.of(i32.wrap(input.be32())) else fail OutOfRange {},
@@ -55,8 +71,17 @@ fn read_reading(edit input: cursor.Cursor) -> Reading {
 
 // Returns none unless the body is one or more whole readings, each with its values in range.
 pub fn parse_readings(body: [u8]) -> List<Reading>? {
+  // **Brakes.** No reading is left out, and each is marked as braking unless its last byte is 0.
+  claim if result is some(parsed) {
+    body.size == 17 * parsed.size
+      and every i, reading in parsed { reading.is_braking == (body[17 * i + 16] != 0) }
+  }
+
   var input = cursor.new(body), batch = List<Reading>()
   loop {
+    invariant 17 * batch.size <= body.size and input.rest == body[17 * batch.size..]
+    invariant every i, reading in batch { reading.is_braking == (body[17 * i + 16] != 0) }
+
     batch.push(read_reading(edit input) catch _ { return none })
     if input.is_at_end() { return batch }
   }

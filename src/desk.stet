@@ -16,6 +16,9 @@ pub fn handle_connection(
   trucks: Fleet,
   tokens: config.Tokens,
 ) {
+  // **Staff only.** No query is answered until this connection has given a valid token.
+  claim before queries.answer(_, _) { auth_throttle.verify_token_text returned :valid(_) }
+
   connection.mark_idle()
   greeting = connection.read_line(max_line_size).utf8_lossy()
   token = greeting.strip_prefix("AUTH ") else return connection.send("ERR denied\n")

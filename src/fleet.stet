@@ -22,3 +22,7 @@ pub type Fleet = Map<Name, Truck>
 
 // Only this truck and the server can make its signatures.
 pub fn Truck.signature(self, message: [u8]) -> sha256.Mac { sha256.hmac(@key, message) }
+
+pub spec fn Truck.has_signed(self, message: [u8], signature: [u8]) -> Bool {
+  signature == sha256.hmac_of(@key, message)
+}

@@ -50,6 +50,15 @@ fn save(report: Report) -> Status {
   // **Receipts.** A truck is told that its readings are saved only once the store has synced them.
   claim if result is :saved { saved_state.Database.change returned _ }
 
+  // What's recorded is this report's readings, for the truck that signed it, with its own drag
+  // area.
+  claim before state.State.record(_, truck, drag_area, recorded) {
+    truck == report.name
+      and identical(drag_area, report.truck.drag_area_m2)
+      and datagram.parse_readings(report.body) is some(sent)
+      and recorded == sent
+  }
+
   batch = datagram.parse_readings(report.body) else return :invalid
   latest = (Clock.now() + max_clock_lead).ms()
   if batch.any(reading => reading.at > latest) { return :in_the_future }

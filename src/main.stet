@@ -15,6 +15,9 @@ import ./fleet { Fleet }
 import ./intake
 import ./state { database }
 
+// **Only a truck adds to its readings.** `save` takes a Report, which is proved to be signed.
+claim never uses state.State.record except [intake.save]
+
 data Options is cli.Cli {
   trucks: net.Address,  // where trucks send their readings, over UDP
   desk: net.Address,    // where dispatchers and mechanics connect, over TCP
