@@ -4,7 +4,7 @@ import net
 import server/auth_throttle
 import server/config
 import server/listener
-import ./fleet { Fleet }
+import ./fleet { Roster }
 import ./queries
 
 const max_line_size = 1_024
@@ -13,7 +13,7 @@ pub const options: listener.Options = listener.Options { idle_timeout: 10m, shut
 
 pub fn handle_connection(
   edit connection: listener.Connection,
-  trucks: Fleet,
+  trucks: Roster,
   tokens: config.Tokens,
 ) {
   // **Staff only.** No query is answered until this connection has given a valid token.
@@ -38,7 +38,7 @@ pub fn handle_connection(
   }
 }
 
-fn reply(query: queries.Query, trucks: Fleet) -> Text {
+fn reply(query: queries.Query, trucks: Roster) -> Text {
   lines = queries.answer(query, trucks) catch e {
     match e {
       queries.UnknownTruck(_) => return "ERR unknown_truck\n"

@@ -20,6 +20,13 @@ pub Truck is Json
 
 pub type Fleet = Map<Name, Truck>
 
+// Each truck's empty weight. The desk is given this and not the Fleet, so it has no key to leak.
+pub type Roster = Map<Name, Kilograms>
+
+pub fn roster(trucks: Fleet) -> Roster {
+  Map.of_pairs(trucks.map((name, truck) => (name, truck.empty_kg)))
+}
+
 // Only this truck and the server can make its signatures.
 pub fn Truck.signature(self, message: [u8]) -> sha256.Mac { sha256.hmac(@key, message) }
 

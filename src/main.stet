@@ -27,12 +27,13 @@ data Options is cli.Cli {
 
 fn serve(options: Options, trucks: Fleet, tokens: config.Tokens) {
   socket = net.listen_udp(options.trucks.host, options.trucks.port)
+  roster = fleet.roster(trucks)
   has_listened = listener.serve(
     options.desk.host,
     options.desk.port,
     desk.options,
     port => Console.line("listening on {options.desk.line_with_port(port)}"),
-    connection => desk.handle_connection(edit connection, trucks, tokens),
+    connection => desk.handle_connection(edit connection, roster, tokens),
     desk.send_goodbye,
     background: () => intake.serve(socket, trucks),
   )

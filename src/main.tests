@@ -257,3 +257,59 @@ test "each truck is weighed with its own drag area and empty weight" {
     expect ask("LEGS {truck}")[1].ends_with(" {weight} margin_kg=601")
   })
 }
+
+const key = "the secret key of"
+const colleague_token = "a-colleague's-own-token"
+
+// All that a stranger and then Dana are told, refusals too.
+fn every_reply() -> List<Text> {
+  refusals = ["TRUCKS", "AUTH not-any-member's-token"].map(line => {
+    reply = write_bytes("stranger", "{line}\n", 10s).bytes().utf8_lossy()
+    scenarios.close("stranger")
+    reply
+  })
+
+  requests = [
+    "TRUCKS", "LEGS ada", "LEGS eve", "RESISTANCE ada", "RESISTANCE eve", "DRAGGING", "HELLO",
+  ]
+  refusals + requests.flat_map(request => ask(request))
+}
+
+test "no reply from the desk depends on a truck's key or on someone else's token" {
+  with_server(() => {
+    upload_leg(midnight(days_ago: 0), 70)
+    before = every_reply()
+    scenarios.write_file("fleet.json", sender.fleet_file.replace(key, "quite another key, for"))
+    start(["TOKENS=dana:{token},max:{colleague_token}"])
+    expect every_reply() == before
+    expect upload([cruising(0)]) is none  // The keys did change.
+  })
+}
+
+test "no key or token reaches the log or the saved data" {
+  with_server(() => {
+    since = checkpoint()
+    start([])
+    upload_all([cruising(0)])
+    expect upload([cruising(0)], truck: "eve") is none
+    _ = every_reply()
+    set_disk_fault(:full)
+    expect upload([cruising(1_000)]) == :try_again
+
+    expect since.places_reached(key) == [] and since.places_reached(token) == []
+    expect scenarios.count_files_containing(key) == 1  // fleet.json
+    expect scenarios.count_files_containing(token) == 0
+  })
+}
+
+test "a mistake in the fleet's file stops the server, and doesn't log a key" {
+  with_server(() => {
+    (right, wrong) = each((key, "secret key"), (`ada", "empty`, `ada" "empty`), ("9000", "9"))
+    scenarios.write_file("fleet.json", sender.fleet_file.replace(right, wrong))
+    send_sigterm()
+    since = checkpoint()
+    start([])
+    expect since.exit_codes() == [2]
+    expect since.places_reached("secret key") == []
+  })
+}

@@ -2,7 +2,7 @@
 import time
 import server/store
 import ./fit { Estimate }
-import ./fleet { Fleet, Truck }
+import ./fleet { Kilograms, Roster }
 import ./legs { Leg }
 import ./state { database }
 import ./trend { Day }
@@ -25,16 +25,16 @@ pub fn parse(line: [u8]) -> Query? {
   }
 }
 
-pub fn answer(query: Query, trucks: Fleet) -> List<Text> {
+pub fn answer(query: Query, trucks: Roster) -> List<Text> {
   match query {
-    :trucks => trucks.map((name, truck) => "{name} empty_kg={truck.empty_kg}")
+    :trucks => trucks.map((name, empty_kg) => "{name} empty_kg={empty_kg}")
     :legs(name, before_ms) => {
-      truck = trucks.get(name) else fail UnknownTruck {}
+      empty_kg = trucks.get(name) else fail UnknownTruck {}
       page = store.read_state(
         database.state(),
         state => state.legs_before(name, before_ms, legs_per_page),
       )
-      page.map(leg => leg_line(leg, truck))
+      page.map(leg => leg_line(leg, empty_kg))
     }
     :resistance(name) => {
       if not trucks.has(name) { fail UnknownTruck {} }
@@ -44,10 +44,10 @@ pub fn answer(query: Query, trucks: Fleet) -> List<Text> {
   }
 }
 
-fn leg_line(leg: Leg, truck: Truck) -> Text {
+fn leg_line(leg: Leg, empty_kg: Kilograms) -> Text {
   span = "{time.format(Moment.from_ms(leg.first))} {time.format(Moment.from_ms(leg.last))}"
   estimate = leg.weigh() catch reason { return "{span} no_weight={reason.name}" }
-  load_kg = estimate.mass_kg - truck.empty_kg
+  load_kg = estimate.mass_kg - empty_kg
   "{span} gross_kg={estimate.mass_kg} load_kg={load_kg} margin_kg={estimate.margin_kg}"
 }
 
