@@ -1,3 +1,5 @@
+import ./model
+
 // Points of a 20-tonne truck whose rolling resistance is 1,400 N.
 fn part(accelerations: [Int], tonnes: Int = 20) -> Sums {
   Sums.of(accelerations.map(x => Point { acceleration: x, force: tonnes * x + 1_400 }))
@@ -6,6 +8,11 @@ fn part(accelerations: [Int], tonnes: Int = 20) -> Sums {
 fn swinging(by: Int, tonnes: Int = 20) -> Sums { part([-by, by, -by, by, -by, by], tonnes) }
 
 expect student_t.size == max_parts - min_parts + 1
+
+test "each of Student's factors is the one for 95%" {
+  parts = each(4..=16)
+  expect student_t[parts - min_parts] == model.student_factor(parts - 1)
+}
 
 test "exact points give the exact mass and resistance, and only the calibration's margin" {
   estimate = weigh(List.filled(each(4, 16), part([0, 100, 200, 300, 900])))
@@ -30,6 +37,13 @@ test "a leg needs eighteen stretches, in four parts" {
   expect weigh(four + [part([0, 0])]).stretches == 18
 }
 
+test "a part with one stretch counts, and one with none doesn't" {
+  expect weigh(List.filled(3, swinging(300)) + [part([0])]).stretches == 19
+
+  driven = [19, 21, 19, 21].map(tonnes => swinging(300, tonnes))
+  expect weigh(driven + List.filled(12, Sums {})) == weigh(driven)
+}
+
 test "a leg needs enough change, however hard the truck is working" {
   expect weigh(List.filled(8, swinging(100))).mass_kg == 20_000
   expect weigh(List.filled(8, swinging(99))) fails :too_steady
@@ -43,4 +57,9 @@ test "change in only one part isn't enough" {
 test "a mass that no truck has, or that's little better than a guess, isn't given" {
   expect weigh(List.filled(4, swinging(300, tonnes: each(-20, 0, 201)))) fails :poor_fit
   expect weigh([10, 30, 10, 30].map(tonnes => swinging(300, tonnes))) fails :poor_fit
+}
+
+test "a margin may be up to a quarter of the mass" {
+  expect weigh([87, 113, 87, 113].map(tonnes => swinging(300, tonnes))).margin_kg == 24_056
+  expect weigh([86, 114, 86, 114].map(tonnes => swinging(300, tonnes))) fails :poor_fit
 }

@@ -1,0 +1,151 @@
+// Compares the server's weights with those of a plain model, which sees a whole trip at once. It's
+// written from README.md and NOTES.md, and has to stay apart from the code that it checks.
+import random
+import ./driving { Trip, drive }
+import ./fit { NoWeight }
+import ./readings { Reading }
+import ./state { State }
+
+fn is_clean(reading: Reading) -> Bool { not reading.is_braking and reading.speed >= 2_000 }
+
+fn continues(earlier: Reading, later: Reading) -> Bool {
+  gap_ms = later.at - earlier.at
+  is_clean(earlier)
+    and earlier.at / 10_000 == later.at / 10_000
+    and gap_ms <= 1_500
+    and (later.speed - earlier.speed).abs() <= 3 * gap_ms + 500
+}
+
+fn clean_stretches(log: [Reading]) -> List<List<Reading>> {
+  var runs = List<List<Reading>>()
+  for i, reading in log {
+    if not is_clean(reading) { continue }
+    if i == 0 or not continues(log[i - 1], reading) { runs.push([]) }
+    runs[runs.size - 1].push(reading)
+  }
+
+  runs.filter(run => run[run.size - 1].at - run[0].at >= 5_000)
+}
+
+// In m/s² and newtons, rounded to the units that the server keeps.
+data Effort { at: Int, acceleration: F64, force: F64 }
+
+fn effort(run: [Reading], drag_area: F64) -> Effort {
+  (first, last) = (run[0], run[run.size - 1])
+  duration_ms = F64(last.at - first.at)
+  var acceleration = F64(last.speed - first.speed) / duration_ms, force = 0.0
+  for i, reading in run {
+    // A reading stands for the time that's nearer to it than to any other.
+    share = F64(run[min(i + 1, run.size - 1)].at - run[max(i - 1, 0)].at) / 2.0 / duration_ms
+    drag = 1.225 / 2.0 * drag_area * (F64(reading.speed) / 1_000.0).powi(2)
+    acceleration += share * 9.81 * (F64(reading.slope) / 10_000.0).atan().sin()
+    force += share * (F64(reading.force) - drag)
+  }
+
+  Effort {
+    at: first.at,
+    acceleration: (acceleration * 1_000.0).round() / 1_000.0,
+    force: force.round(),
+  }
+}
+
+// Returns the mass in kilograms, and the resistance in newtons a tonne.
+fn least_squares(efforts: [Effort]) -> (F64, F64) {
+  mean_acceleration = efforts.sum(one => one.acceleration) / F64(efforts.size)
+  mean_force = efforts.sum(one => one.force) / F64(efforts.size)
+  mass = efforts.sum(one => (one.acceleration - mean_acceleration) * (one.force - mean_force))
+    / efforts.sum(one => (one.acceleration - mean_acceleration).powi(2))
+  (mass, (mean_force - mass * mean_acceleration) / mass * 1_000.0)
+}
+
+fn deviation(efforts: [Effort]) -> F64 {
+  mean = efforts.sum(one => one.acceleration) / F64(efforts.size)
+  (efforts.sum(one => (one.acceleration - mean).powi(2)) / F64(efforts.size)).sqrt()
+}
+
+// With t = √freedom × tan(angle), Student's density is in proportion to cos(angle)^(freedom - 1).
+fn student_area(freedom: Int, t: F64) -> F64 {
+  step = (t / F64(freedom).sqrt()).atan() / 1_000.0
+  List.filled_by(1_000, i => step * ((F64(i) + 0.5) * step).cos().powi(freedom - 1)).sum()
+}
+
+// Student's t for 95%, to two places.
+pub fn student_factor(freedom: Int) -> F64 {
+  wanted = 0.95 * student_area(freedom, F64.infinity())
+  var hundredths = 200
+  while student_area(freedom, (F64(hundredths) + 0.5) / 100.0) < wanted { hundredths += 1 }
+
+  F64(hundredths) / 100.0
+}
+
+data Weight { mass: F64, margin: F64, resistance: F64, stretches: Int }
+
+// The log has to be of one leg.
+fn weigh(log: [Reading], drag_area: F64) -> Weight fails NoWeight {
+  var part_ms = 60_000
+  while log[log.size - 1].at / part_ms - log[0].at / part_ms >= 16 { part_ms *= 2 }
+
+  efforts = clean_stretches(log).map(run => effort(run, drag_area))
+  parts = Set.of(efforts.map(one => one.at / part_ms)).keys()
+  if efforts.size < 18 or parts.size < 4 { fail :too_short }
+
+  remainders = parts.map(part => efforts.filter(one => one.at / part_ms != part))
+  if deviation(efforts) < 0.1 or remainders.any(rest => deviation(rest) < 0.1) { fail :too_steady }
+
+  (mass, resistance) = least_squares(efforts)
+  squares = remainders.sum(rest => (least_squares(rest).0 - mass).powi(2))
+  error = (squares * F64(parts.size - 1) / F64(parts.size)).sqrt()
+  margin = (student_factor(parts.size - 1) * error).hypot(0.03 * mass).ceil()
+  if not 500.0 <= mass.round() <= 200_000.0 or margin > mass.round() / 4.0 { fail :poor_fit }
+  Weight { mass: mass.round(), margin, resistance, stretches: efforts.size }
+}
+
+// A trip whose readings are unevenly timed, and some of which are lost.
+fn ragged_trip(edit rng: random.Rng, drag_area: F64) -> List<Reading> {
+  trip = Trip {
+    start_ms: rng.below(1 << 40),
+    minutes: 3 + rng.below(40),
+    mass_kg: 3_000 + rng.below(37_000),
+    drag_area,
+  }
+
+  var log = List<Reading>()
+  for reading in drive(trip, seed: rng.below(1 << 30)) {
+    if rng.chance(0.95) {
+      log.push(Reading { ..reading, at: reading.at + rng.below(700) })
+    }
+  }
+
+  log
+}
+
+fn compare_with_model(seed: u32) {
+  var rng = random.new(seed), saved = State()
+  drag_area = 3.0 + 6.0 * rng.float()
+  log = ragged_trip(edit rng, drag_area)
+  var arrivals = log + rng.sample(log, 100)
+  rng.shuffle(edit arrivals)
+  for batch in arrivals.chunks(66) { saved.record("ada", drag_area, batch) }
+
+  found = saved.legs_since("ada", 0)
+  expect found.size == 1
+
+  expected = weigh(log, drag_area) catch reason {
+    expect found[0].weigh() fails given and given == reason
+    return
+  }
+
+  estimate = found[0].weigh()
+  expect F64(estimate.mass_kg) == expected.mass and F64(estimate.margin_kg) == expected.margin
+  expect estimate.stretches == expected.stretches
+  expect (estimate.resistance - expected.resistance).abs() < 0.000_001
+}
+
+test "a ragged trip that arrives in any order gets the plain model's answer" (seed: u32) {
+  compare_with_model(seed)
+}
+
+test "so do the same two hundred trips on every run" {
+  set_time_limit(120s)
+  for seed in 0..200 { compare_with_model(u32(seed)) }
+}
