@@ -52,6 +52,11 @@ test "neither a stranger nor another truck can report for a truck" {
   expect authenticate(sender.sign("bo", concat(["TWR1", [3], "adabody"])), test_fleet()) is none
 }
 
+test "nothing else that a truck's key has signed passes for a report" {
+  message = concat([each("TWA1", "TWR2"), [3], "adabody"])
+  expect authenticate(sender.sign("ada", message), test_fleet()) is none
+}
+
 test "a receipt names its report, is signed, and is the smaller of the two" (reading: Reading) {
   bytes = sender.encode_report("bo", sender.encode_readings([reading]))
   report = authenticate(bytes, test_fleet()) else panic("bo signed it")

@@ -39,6 +39,9 @@ pub fn handle_connection(
 }
 
 fn reply(query: queries.Query, trucks: Roster) -> Text {
+  // A disk that can't be read mustn't look like a fleet with nothing wrong.
+  claim if queries.answer failed _ { result.starts_with("ERR ") }
+
   lines = queries.answer(query, trucks) catch e {
     match e {
       queries.UnknownTruck(_) => return "ERR unknown_truck\n"

@@ -10,6 +10,7 @@ fn is_accepted(
 
 expect is_accepted()
 expect not is_accepted(name: "")
+expect is_accepted(name: "x".repeat(32)) and not is_accepted(name: "x".repeat(33))
 expect not is_accepted(name: "two words")
 expect not is_accepted(key: "guessable")
 expect not is_accepted(empty_kg: 9)

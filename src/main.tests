@@ -35,7 +35,8 @@ fn exchange(socket: Str, bytes: [u8]) -> List<u8> {
 
 fn upload_body(body: [u8], truck: Str = "ada", socket: Str = "radio") -> Status? {
   code = try exchange(socket, sender.encode_report(truck, body)).get(4)
-  Status.all.first_where(status => status.code == code)
+  statuses: [Status] = [:saved, :try_again, :invalid, :in_the_future]  // as README.md numbers them
+  statuses[code]
 }
 
 fn upload(batch: [Reading], truck: Str = "ada", socket: Str = "radio") -> Status? {
@@ -67,6 +68,21 @@ test "a receipt says whether the readings were saved" {
 
     set_disk_fault(:full)
     expect upload([cruising(now)]) == :try_again
+  })
+}
+
+test "a truck's clock may be five minutes ahead, and no more" {
+  with_server(() => {
+    expect upload([cruising(checkpoint().at + 300_000)]) == :saved
+    expect upload([cruising(checkpoint().at + 300_500)]) == :in_the_future
+  })
+}
+
+test "a report may have 1,200 bytes, and no more" {
+  with_server(() => {
+    // The header and the signature take 40 bytes.
+    expect upload_body("x".repeat(1_160)) == :invalid
+    expect upload_body("x".repeat(1_161)) is none
   })
 }
 
@@ -117,6 +133,18 @@ test "nothing is shown without a valid token" {
   with_server(() => {
     reply = write_bytes("stranger", "{each("TRUCKS", "AUTH ", "AUTH {token}x")}\nTRUCKS\n", 10s)
     expect reply.bytes() == "ERR denied\n" and reply.is_closed()
+  })
+}
+
+// Only public addresses are slowed down, and a scene's clients are local.
+test "someone who keeps guessing is shown nothing, and doesn't lock the staff out" {
+  with_server(() => {
+    replies = List.filled_by(100, guess => {
+      write_bytes("stranger-{guess}", "AUTH {guess}\nTRUCKS\n", 10s).bytes().utf8_lossy()
+    })
+
+    expect Set.of(replies).keys() == ["ERR denied\n"]
+    expect ask("LEGS ada") == ["OK 0"]
   })
 }
 
@@ -209,6 +237,23 @@ test "mechanics see every truck with a stuck brake, and not the one that had a b
       "ada raised newtons_per_tonne=70,70,70,70,95,95",
       "cy raised newtons_per_tonne=69,69,69,169,169,169",
     ]
+  })
+}
+
+test "mechanics see a leak that takes the whole month to show" {
+  set_time_limit(120s)
+  with_server(() => {
+    figures = List.filled_by(30, day => 70 + day * 2 / 3)
+    for day, figure in figures {
+      morning = midnight(days_ago: 29 - day)
+      upload_leg(morning, figure)
+
+      // These moves in the yard give the month more legs than fit on a page.
+      upload_all(List.filled_by(4, hour => cruising(morning + (hour + 1) * 3_600_000)))
+    }
+
+    expect ask("DRAGGING")
+      == ["OK 1", "ada rising newtons_per_tonne={figures.map(figure => "{figure}").join(",")}"]
   })
 }
 

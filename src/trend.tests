@@ -10,6 +10,11 @@ expect judge([70, 70, 70, 70, 94, 94]) == :steady
 expect judge([70, 70, 70, 70, 70, 500]) == :steady
 expect judge(List.filled_by(30, day => 160 - 3 * day)) == :steady
 
+test "the three-day spells that are compared don't overlap" {
+  expect judge([70, 70, 70, 78, 78, 86, 86]) == :steady
+  expect judge([95, 95, 70, 70, 95, 95]) == :steady
+}
+
 test "a slow leak is seen within the month" {
   expect judge(List.filled_by(30, day => 70 + day * 2 / 3)) == :rising
 }

@@ -17,3 +17,7 @@ head -n 22 <&3 | tee replies
 grep -q '^ada rising ' replies
 test "$(grep -Ec ' load_kg=(14[7-9]|15[0-2])[0-9]{2} ' replies)" = 9
 test "$(grep -Ec ' load_kg=-?[12]?[0-9]{1,2} ' replies)" = 9
+
+# Other users of the machine can't read what was saved.
+test -n "$(find data -type f)"
+test -z "$(find data -perm /077)"
