@@ -80,7 +80,6 @@ pub fn parse_readings(body: [u8]) -> List<Reading>? {
   var input = cursor.new(body), batch = List<Reading>()
   loop {
     invariant 17 * batch.size <= body.size and input.rest == body[17 * batch.size..]
-    invariant every i, reading in batch { reading.is_braking == (body[17 * i + 16] != 0) }
 
     batch.push(read_reading(edit input) catch _ { return none })
     if input.is_at_end() { return batch }

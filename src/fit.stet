@@ -49,7 +49,6 @@ pub fn Sums.of_readings(sorted: [Reading], drag_area: DragArea) -> Sums {
     or any reading in sorted { not reading.is_braking and reading.speed >= 2_000 }
 
   found = stretches.find(sorted)
-  prove if found.size > 0 { sorted.has(found[0].readings[0]) }
   Sums.of(found.map(stretch => stretch.point(drag_area)))
 }
 

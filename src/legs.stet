@@ -63,12 +63,7 @@ fn part_ms(first: Instant, last: Instant) -> Int {
   claim result == doubled_to_fit(first, last, 60_000)
 
   var length = shortest_part_ms
-  while last / length - first / length >= max_parts {
-    invariant length > 0
-      and doubled_to_fit(first, last, length) == doubled_to_fit(first, last, 60_000)
-
-    length *= 2
-  }
+  while last / length - first / length >= max_parts { length *= 2 }
 
   length
 }
@@ -179,7 +174,6 @@ fn Leg.add_parts(edit self, inner: Leg) {
 
   (length, inner_length) = (part_ms(@first, @last), part_ms(inner.first, inner.last))
   for inner_index, sums in inner.parts {
-    invariant @first == old @first and @last == old @last and @parts.size == (old @parts).size
     invariant every mark: Int, term: Term {
       if @has_mark(mark) {
         @sum_before(mark, term)

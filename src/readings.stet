@@ -49,14 +49,5 @@ pub fn Window.add_all(edit self, arrivals: [Reading]) {
 
   claim every reading in @readings { (old @readings).has(reading) or arrivals.has(reading) }
 
-  for done, arrival in arrivals {
-    invariant every reading in old @readings { @readings.has(reading) }
-    invariant every i in 0..done {
-      any reading in @readings { reading.at == arrivals[i].at }
-    }
-
-    invariant every reading in @readings { (old @readings).has(reading) or arrivals.has(reading) }
-
-    @add(arrival)
-  }
+  for arrival in arrivals { @add(arrival) }
 }

@@ -90,16 +90,8 @@ pub fn State.record(edit self, truck: Str, drag_area: DragArea, batch: [Reading]
 
   groups = batch.group_by(reading => window_start(reading.at))
   for start, arrivals in groups {
-    invariant if (old self).is_valid() { @is_valid() }
-    invariant @refits_only_with(old self, drag_area)
-    invariant @has_all_readings_of(old self) and @adds_only(old self, truck, batch)
     invariant every reading in batch {
       _rest.has(window_start(reading.at)) or @has_instant(truck, reading.at)
-    }
-
-    prove every reading in arrivals { batch.has(reading) and window_start(reading.at) == start }
-    prove every reading in batch {
-      if window_start(reading.at) == start { arrivals.has(reading) }
     }
 
     @record_window(truck, drag_area, start, arrivals)

@@ -70,10 +70,6 @@ fn split_at_jumps(runs: [[Reading]]) -> List<Stretch> {
   for clean in runs {
     var first = 0
     for last in 0..clean.size {
-      invariant every i in first + 1..min(last + 1, clean.size) {
-        follows_closely(clean[i - 1], clean[i])
-      }
-
       if clean.get(last + 1) is some(next) and is_smooth(clean[last], next) { continue }
       if clean[last].at - clean[first].at >= min_duration_ms {
         found.push(Stretch { readings: clean[first..last + 1] })
@@ -148,12 +144,8 @@ proof fn braking_changes_no_run(one: [Reading], other: [Reading]) {
   claim identical(one.split_where(is_unusable), other.split_where(is_unusable))
 
   prove one.map(is_unusable) == other.map(is_unusable)
-  prove one.find_where(is_unusable) == other.find_where(is_unusable)
 
   if one.find_where(is_unusable) is some(end) {
-    prove one[..end] == other[..end]
     braking_changes_no_run(one[end + 1..], other[end + 1..])
-  } else {
-    prove one == other
   }
 }

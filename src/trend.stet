@@ -70,8 +70,6 @@ pub proof fn stuck_brake_is_seen(days: [Resistance], first_good_day: Size, usual
   require every i in days.size - 2..days.size { days[i] >= usual + 25 }
 
   claim judge(days).is_dragging
-
-  prove level(days, days.size) - level(days, first_good_day + 3) >= 25
 }
 
 // **False alarms.** One day, however bad, doesn't send a truck to the workshop.

@@ -55,8 +55,6 @@ proof fn inner_doubles_no_more(
 
   claim mark % doubled_to_fit(inner_first, inner_last, length) == 0
 
-  prove first / length <= inner_first / length and inner_last / length <= last / length
-
   if length > inner_last or inner_last / length - inner_first / length < 16 {
     doubling_keeps_marks(first, last, length, mark)
   } else {
@@ -72,7 +70,6 @@ proof fn doubling_keeps_marks(first: Instant, last: Instant, length: Int, mark: 
 
   if length <= last and last / length - first / length >= 16 {
     doubling_keeps_marks(first, last, length * 2, mark)
-    index_splits(mark / (length * 2) * 2, 0, length)
   }
 }
 
@@ -82,16 +79,6 @@ proof fn same_side_of_mark(number: Int, short: Int, long: Int, mark: Int) {
   require mark >= 0 and mark % short == 0 and mark % long == 0
 
   claim (number * short / long < mark / long) == (number < mark / short)
-
-  index_splits(number, 0, short)
-  is_before_mark(number * short, short, mark)
-  is_before_mark(number * short, long, mark)
-}
-
-proof fn is_before_mark(at: Int, length: Int, mark: Int) {
-  require at >= 0 and length > 0 and mark >= 0 and mark % length == 0
-
-  claim (at / length < mark / length) == (at < mark)
 }
 
 pub proof fn one_window_is_on_one_side(piece: Leg, sums: Sums, mark: Int, term: Term) {
@@ -101,7 +88,6 @@ pub proof fn one_window_is_on_one_side(piece: Leg, sums: Sums, mark: Int, term: 
     == if readings.window_start(piece.first) < mark { sums.get(term) } else { 0 }
 
   doubling_keeps_marks(piece.first, piece.last, 60_000, mark)
-  is_before_mark(piece.first, piece.part_length(), mark)
 }
 
 pub spec fn Leg.end_mark(self) -> Int { (@last / @part_length() + 1) * @part_length() }
@@ -109,9 +95,4 @@ pub spec fn Leg.end_mark(self) -> Int { (@last / @part_length() + 1) * @part_len
 pub proof fn all_parts_are_before_the_end(leg: Leg, term: Term) {
   claim leg.has_mark(leg.end_mark()) and leg.last < leg.end_mark() <= Int.max_value()
   claim leg.sum_before(leg.end_mark(), term) == leg.total(term)
-
-  index_splits(leg.last / leg.part_length() + 1, 0, leg.part_length())
-  prove every count in 0..=leg.parts.size {
-    sum_of_first(leg.parts, count, term) == leg.parts[..count].sum(sums => sums.get(term))
-  }
 }

@@ -131,30 +131,6 @@ proof fn joining_keeps_apart(
   require is_join(before, after, truck, piece, near, joined)
 
   claim are_apart(after)
-
-  prove every key: RowKey {
-    if key.0 == truck and before.row(key) is some(leg) and not has_start(near, key.1) {
-      leg.last + 120_000 <= joined.first or joined.last + 120_000 <= leg.first
-    }
-  } by {
-    others_stay_clear(before, truck, piece, near, joined, key)
-  }
-}
-
-proof fn others_stay_clear(
-  before: Legs,
-  truck: Str,
-  piece: Leg,
-  near: [Leg],
-  joined: Leg,
-  key: RowKey,
-) {
-  require are_apart(before) and are_just_the_near(before, truck, piece, near)
-  require joined.just_covers(piece, near)
-
-  claim if key.0 == truck and before.row(key) is some(leg) and not has_start(near, key.1) {
-    leg.last + 120_000 <= joined.first or joined.last + 120_000 <= leg.first
-  }
 }
 
 proof fn joining_covers(
@@ -171,6 +147,4 @@ proof fn joining_covers(
   require is_in_a_leg(before, name, at) or (name == truck and piece.first <= at <= piece.last)
 
   claim is_in_a_leg(after, name, at)
-
-  others_stay_clear(before, truck, piece, near, joined, (truck, joined.first))
 }

@@ -16,7 +16,6 @@ proof fn standing_keeps_valid(before: State, after: State, truck: Str, start: In
       after.fitted_at(truck, start, term) == before.fitted_at(truck, start, term)
     } by {
       sums_need_motion(before, truck, start, term)
-      sums_need_motion(after, truck, start, term)
     }
 
     if before.legs.row(key) is some(leg) {
@@ -69,7 +68,6 @@ proof fn joining_keeps_valid(
       after.accounts_for(key.0, leg)
     }
   } by {
-    others_stay_clear(before.legs, truck, piece, near, joined, key)
     if before.legs.row(key) is some(leg) {
       other_leg_is_unaffected(before, after, truck, start, key.0, leg)
     }
@@ -137,14 +135,7 @@ proof fn total_follows_window(
 
   if from < to {
     total_follows_window(before, after, truck, start, name, from, to - 1, term)
-    one_more_instant(before, name, to, term)
-    one_more_instant(after, name, to, term)
   }
-}
-
-proof fn one_more_instant(state: State, truck: Str, end: Int, term: Term) {
-  claim state.fitted_before(truck, end, term)
-    == state.fitted_before(truck, end - 1, term) + state.fitted_at(truck, end - 1, term)
 }
 
 proof fn sums_need_motion(state: State, truck: Str, start: Int, term: Term) {
@@ -163,11 +154,8 @@ proof fn sums_are_in_a_leg(state: State, truck: Str, start: Int, term: Term) {
     key.0 == truck and state.legs.row(key) is some(leg) and touches(leg, start)
   }
 
+  // The window has a reading in motion, and every such reading is in a leg.
   sums_need_motion(state, truck, start, term)
-  if state.readings_in((truck, start)).first_where(reading => reading.speed >= 500)
-      is some(moving) {
-    prove window_start(moving.at) == start and state.was_moving(truck, moving.at)
-  }
 }
 
 proof fn near_legs_hold_everything(
@@ -184,14 +172,6 @@ proof fn near_legs_hold_everything(
   require mark <= Int.max_value() and every leg in near { leg.has_mark(mark) }
 
   claim near.sum(leg => leg.sum_before(mark, term)) == state.fitted_in(truck, joined, mark, term)
-
-  prove every key: RowKey {
-    if key.0 == truck and state.legs.row(key) is some(leg) and not has_start(near, key.1) {
-      leg.last + 120_000 <= joined.first or joined.last + 120_000 <= leg.first
-    }
-  } by {
-    others_stay_clear(state.legs, truck, piece, near, joined, key)
-  }
 
   prove every start in joined.first - 9_999..joined.last + 1 {
     if state.fitted_at(truck, start, term) != 0 {
@@ -239,8 +219,6 @@ proof fn legs_add_up(
   if near.last() is some(oldest) {
     gap_adds_nothing(state, truck, from, min(mark, oldest.first - 9_999), term)
     legs_add_up(state, truck, near[..near.size - 1], oldest.last + 1, to, mark, term)
-  } else {
-    gap_adds_nothing(state, truck, from, min(mark, to), term)
   }
 }
 
@@ -250,8 +228,5 @@ proof fn gap_adds_nothing(state: State, truck: Str, from: Int, to: Int, term: Te
 
   claim state.fitted_between(truck, from, to, term) == 0
 
-  if from < to {
-    gap_adds_nothing(state, truck, from, to - 1, term)
-    one_more_instant(state, truck, to, term)
-  }
+  if from < to { gap_adds_nothing(state, truck, from, to - 1, term) }
 }
