@@ -29,7 +29,8 @@ That prints, with yesterday's date:
 
 `TOKENS` has comma-separated `name:token` pairs for the staff. The fleet's file gives each truck's
 secret key, empty weight and drag area (drag coefficient times frontal area). Both are read at
-startup. Make keys and tokens random. Nothing is encrypted, so keep `--desk` on a trusted network.
+startup. Make keys and tokens random. Nothing is encrypted, and wrong tokens from a private address
+aren't slowed down, so keep `--desk` on a trusted network.
 
 ## How it weighs
 
@@ -43,6 +44,7 @@ startup. Make keys and tokens random. Nothing is encrypted, so keep `--desk` on 
 - A day's **resistance** is the average of its weighed legs, in newtons a tonne. Among the last 30
   days, take the median of each three weighed days in a row. A truck is `rising` if that went up by
   8 twice, over equal spans that end now, and otherwise `raised` if it's 25 above an earlier one.
+  The threes that are compared have no day in common.
 
 ### Wind causes false alarms
 
@@ -114,24 +116,41 @@ In place of a weight, a leg may have `no_weight=` and a reason:
 
 ## What's proved, and what isn't
 
-**Proved,** of calls that don't panic:
+The proofs are of calls that don't panic, and take the store's tables on trust.
 
-- No clean stretch holds a reading that's marked as braking. Reading that mark from the datagram,
-  and the way from stretches to a leg's sums, are only tested.
-- A leg gets a weight only if its sums show 18 stretches and that standard deviation. Stretches that
-  all lie closer than 0.1 m/s² to one value never have it.
-- A ten-second window keeps one reading for each instant, and a repeat changes nothing in it.
-- When two legs are joined, they stay two minutes clear of any leg that both were clear of. Finding
-  which legs to join is only tested.
-- Daily figures that rise by 3 or more each day are called `rising` by the ninth. One bad day, among
-  others that are within 3 of the usual, is never called dragging. Working out those figures is only
-  tested.
-- Status 0 is chosen only after the store has confirmed a change.
+**Proved of the saved data.** A new server starts with all of this true, and every change keeps it
+so, however late or often readings arrive (src/validity.stet). Data that's already on disk isn't
+checked for it at startup.
 
-**Checked on every change,** which isn't saved otherwise: a truck's legs are two minutes apart, so
-no reading is in two, and the legs count as many stretches as the readings have.
+- A reading that has been stored is never changed or removed, and a truck has one for each instant
+  at most. Recording a report leaves a reading at each of its instants, and adds no others.
+- No reading is in two legs, and each one in motion is in one. A truck's legs are two minutes or
+  more apart, and none has two minutes without motion in it.
+- The sums that a leg is weighed from are, part by part, just those of the ten-second windows that
+  it touches, and a window's are those of its readings. So a stretch counts once, and nothing counts
+  from across a cargo stop.
 
-**Only tested:** everything else. That includes signatures and tokens, that the legs are the same in
-any order of arrival, and that confirmed readings survive crashes and a failing disk. The accuracy
-of weights and margins is tested on simulated trucks with noisy sensors in gusty wind, and has not
-been tried on real ones.
+**Proved of the rest,** with where each proof stops:
+
+| Proved | Only tested |
+|-|-|
+| A reading's brake flag is read as it was sent. No clean stretch has a braking reading, and what such a reading measured makes no difference to its window's sums. | Reading the other fields. |
+| Every stretch meets the limits on length, speed, gaps and jumps. | That every such stretch is found, and the physics that makes it a point. |
+| A leg gets a weight only if its sums show 18 stretches and that standard deviation. Stretches that all lie closer than 0.1 m/s² to one value never have it. | The other reasons for no weight, that a good leg gets one, and the mass, margin and resistance themselves. |
+| Daily figures that rise by 3 or more each day are `rising` by the ninth. The last two days at 25 or more above three earlier days in a row, with a day or more between, are dragging too. One bad day, among others within 3 of the usual, never is. Dragging figures get a line for `DRAGGING`. | Working out those figures from the legs, and collecting every truck's line. |
+| Readings are recorded only from a report whose HMAC is that of the truck that it names, and under that truck's name and drag area. | That a valid report is accepted, and the refusals for range and time. |
+| Status 0 is chosen only after the store has confirmed a change. | The receipt's bytes, and that confirmed readings survive crashes and a failing disk. |
+| A connection's queries are answered only after the library has accepted its token. A query that fails gets `ERR`, and not an empty list. | Which tokens are accepted, and what the replies say. |
+
+**Also checked on every change,** which isn't saved otherwise: each changed leg is two minutes from
+its truck's others, and its five sums are those of the legs that it replaced, plus what its own
+windows gained.
+
+**Only tested:** everything else.
+
+- Weights, margins and refusals match a plain model's, for ragged trips that arrive in any order.
+- No key or token reaches a desk reply, the log or the saved data. The desk's code isn't given the
+  trucks' keys.
+- The accuracy of weights and margins, and the false alarms in wind, are tested on simulated trucks
+  with noisy sensors, and have not been tried on real ones. The tests repeat four cells of the table
+  on wind, with ten trucks each. Rain, cold and rough roads aren't simulated.
