@@ -221,6 +221,8 @@ fn upload_leg(start_ms: Int, resistance: Int, minutes: Int = 4, truck: Str = "ad
   upload_all(drive_exactly(Trip { start_ms, minutes, newtons_per_tonne: F64(resistance) }), truck)
 }
 
+fn with_commas(figures: [Int]) -> Text { figures.map(figure => "{figure}").join(",") }
+
 test "mechanics see every truck with a stuck brake, and not the one that had a bad day" {
   set_time_limit(120s)
   with_server(() => {
@@ -252,8 +254,40 @@ test "mechanics see a leak that takes the whole month to show" {
       upload_all(List.filled_by(4, hour => cruising(morning + (hour + 1) * 3_600_000)))
     }
 
-    expect ask("DRAGGING")
-      == ["OK 1", "ada rising newtons_per_tonne={figures.map(figure => "{figure}").join(",")}"]
+    expect ask("DRAGGING") == ["OK 1", "ada rising newtons_per_tonne={with_commas(figures)}"]
+  })
+}
+
+test "mechanics see a leak that takes months to show" {
+  set_time_limit(120s)
+  with_server(() => {
+    figures = List.filled_by(70, day => 70 + day / 2)
+    for day, figure in figures { upload_leg(midnight(days_ago: 69 - day), figure) }
+
+    expect ask("DRAGGING") == ["OK 1", "ada raised newtons_per_tonne={with_commas(figures)}"]
+  })
+}
+
+test "mechanics see a leak on a truck that's driven once a week" {
+  with_server(() => {
+    for week in 0..6 {
+      upload_leg(midnight(days_ago: 7 * (5 - week)), 70 + 15 * week)
+    }
+
+    expect ask("DRAGGING") == ["OK 1", "ada raised newtons_per_tonne=70,85,100,115,130,145"]
+  })
+}
+
+test "a brake that has been stuck for over a month is shown until it's repaired" {
+  set_time_limit(120s)
+  with_server(() => {
+    figures = List.filled(15, 70) + List.filled(35, 140)
+    for day, figure in figures { upload_leg(midnight(days_ago: 51 - day), figure) }
+
+    expect ask("DRAGGING") == ["OK 1", "ada raised newtons_per_tonne={with_commas(figures)}"]
+
+    for days_ago in [1, 0] { upload_leg(midnight(days_ago), 70) }
+    expect ask("DRAGGING") == ["OK 0"]
   })
 }
 
