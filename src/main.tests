@@ -1,4 +1,5 @@
 // These tests run the real main on a simulated network, disk and clock.
+import random
 import tasks
 import server/scenarios {
   checkpoint, power_loss, send_sigterm, set_disk_fault, start, udp_connect_to, write_bytes,
@@ -288,6 +289,24 @@ test "a brake that has been stuck for over a month is shown until it's repaired"
 
     for days_ago in [1, 0] { upload_leg(midnight(days_ago), 70) }
     expect ask("DRAGGING") == ["OK 0"]
+  })
+}
+
+test "a fault from the past year is shown, however slowly it grew and however seldom the truck ran" {
+  set_time_limit(120s)
+  var rng = random.new(each(0..20))
+  (healthy, failing, failed) = (15 + rng.below(10), rng.below(60), 2 + rng.below(40))
+  figures = List.filled(healthy, 70)
+    + List.filled_by(failing, day => 70 + 25 * day / failing)
+    + List.filled(failed, 95)
+  period = figures.size + rng.below(366 - figures.size)
+  days_driven = rng.sample(List.filled_by(period, days_ago => days_ago), figures.size).sorted()
+
+  with_server(() => {
+    for day, days_ago in days_driven.reversed() { upload_leg(midnight(days_ago), figures[day]) }
+
+    reply = ask("DRAGGING")
+    expect reply[0] == "OK 1" and reply[1].starts_with("ada ") and reply[1].ends_with(",95,95")
   })
 }
 
