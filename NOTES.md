@@ -30,8 +30,9 @@
   3 m/s², plus 0.5 m/s for noise.
 - The load is the gross weight less the empty weight, so an empty truck's may be a little negative.
 - A leg counts toward the UTC day on which it started, in proportion to its clean stretches.
-- A truck needs six weighed days to be `raised`, and nine to be `rising`. One that stays high drops
-  off the list once its good days are over 30 days old.
+- A truck needs six weighed days to be `raised`, and nine to be `rising`. It stays listed while it's
+  parked. One that stays high drops off the list once its good days are a year old, or, if it had
+  fewer than eight, once they're not among its latest 30.
 - A new drag area in the fleet's file doesn't refit earlier driving. A new empty weight changes the
   load shown for every leg.
 - Readings are never removed. At one a second, they take about 130 KB of disk for each truck's hour.

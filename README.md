@@ -41,10 +41,11 @@ aren't slowed down, so keep `--desk` on a trusted network.
   resistance`, and a line is fitted through a leg's points.
 - The **margin** aims at 95%. It comes from refitting without each part of the leg in turn, and
   allows 3% for the sensors' calibration. A force sensor that's further off than that will fool it.
-- A day's **resistance** is the average of its weighed legs, in newtons a tonne. Among the last 30
-  days, take the median of each three weighed days in a row. A truck is `rising` if that went up by
-  8 twice, over equal spans that end now, and otherwise `raised` if it's 25 above an earlier one.
-  The threes that are compared have no day in common.
+- A day's **resistance** is the average of its weighed legs, in newtons a tonne. `DRAGGING` goes by
+  the days of the past year that have one. Among the latest 30 of those, take the median of each
+  three in a row. A truck is `rising` if that went up by 8 twice, over equal spans that end now.
+  Otherwise it's `raised` if that's 25 above an earlier one, or above the median of any fifteen in a
+  row in the year. The spells that are compared have no day in common.
 
 ### Wind causes false alarms
 
@@ -104,7 +105,7 @@ A request is one line. The reply is `OK n` and then n lines, or `ERR` and one of
 | `TRUCKS` | Each truck's name and empty weight. |
 | `LEGS truck [time]` | The latest 100 legs, or those that started before an RFC 3339 time, newest first. |
 | `RESISTANCE truck` | The resistance on each of the last 30 days that has a weighed leg. |
-| `DRAGGING` | Each truck that's `rising` or `raised`, with those days' figures, oldest first. |
+| `DRAGGING` | Each truck that's `rising` or `raised`, with its latest 30 figures, oldest first. If those don't show the fault, it has all of the past year's. |
 
 In place of a weight, a leg may have `no_weight=` and a reason:
 
@@ -137,7 +138,7 @@ checked for it at startup.
 | A reading's brake flag is read as it was sent. No clean stretch has a braking reading, and what such a reading measured makes no difference to its window's sums. | Reading the other fields. |
 | Every stretch meets the limits on length, speed, gaps and jumps. | That every such stretch is found, and the physics that makes it a point. |
 | A leg gets a weight only if its sums show 18 stretches and that standard deviation. Stretches that all lie closer than 0.1 m/s² to one value never have it. | The other reasons for no weight, that a good leg gets one, and the mass, margin and resistance themselves. |
-| Daily figures that rise by 3 or more each day are `rising` by the ninth. The last two days at 25 or more above three earlier days in a row, with a day or more between, are dragging too. One bad day, among others within 3 of the usual, never is. Dragging figures get a line for `DRAGGING`. | Working out those figures from the legs, and collecting every truck's line. |
+| Daily figures that rise by 3 or more each day are `rising` by the ninth. The last two days at 25 or more above three days in a row of the latest 30, or fifteen in a row of any age, with a day or more between, are dragging too. One bad UTC day, among others within 3 of the usual, never is. Two days back within 3 of the usual clear a truck that was never lower. Dragging figures get a line for `DRAGGING`. | Working out those figures from the past year's legs, and collecting every truck's line. |
 | Readings are recorded only from a report whose HMAC is that of the truck that it names, and under that truck's name and drag area. | That a valid report is accepted, and the refusals for range and time. |
 | Status 0 is chosen only after the store has confirmed a change. | The receipt's bytes, and that confirmed readings survive crashes and a failing disk. |
 | A connection's queries are answered only after the library has accepted its token. A query that fails gets `ERR`, and not an empty list. | Which tokens are accepted, and what the replies say. |

@@ -292,6 +292,26 @@ test "a brake that has been stuck for over a month is shown until it's repaired"
   })
 }
 
+test "a truck's line has just its latest 30 figures, if they show the fault" {
+  with_server(() => {
+    figures = List.filled(33, 70) + [95, 95]
+    for day, figure in figures { upload_leg(midnight(days_ago: 34 - day), figure) }
+
+    expect ask("DRAGGING") == ["OK 1", "ada raised newtons_per_tonne={with_commas(figures[5..])}"]
+  })
+}
+
+test "DRAGGING looks back 365 days" {
+  with_server(() => {
+    for day, figure in [70, 70, 70, 95, 95, 95] {
+      upload_leg(midnight(days_ago: 364 - day), figure, truck: "ada")
+      upload_leg(midnight(days_ago: 365 - day), figure, truck: "bo")
+    }
+
+    expect ask("DRAGGING") == ["OK 1", "ada raised newtons_per_tonne=70,70,70,95,95,95"]
+  })
+}
+
 test "a fault from the past year is shown, however slowly it grew and however seldom the truck ran" {
   set_time_limit(120s)
   var rng = random.new(each(0..20))

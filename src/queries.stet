@@ -8,7 +8,8 @@ import ./state { database }
 import ./trend { Day }
 
 const legs_per_page = 100
-const trend_days = 30
+const days_shown = 30    // by RESISTANCE
+const days_judged = 365  // by DRAGGING
 
 pub type Query = trucks | legs(truck: Text, before_ms: Int) | resistance(truck: Text) | dragging
 
@@ -38,9 +39,11 @@ pub fn answer(query: Query, trucks: Roster) -> List<Text> {
     }
     :resistance(name) => {
       if not trucks.has(name) { fail UnknownTruck {} }
-      recent_days(name).map(day => "{day.date} newtons_per_tonne={day.resistance} legs={day.legs}")
+      weighed_days(name, days_shown)
+        .map(day => "{day.date} newtons_per_tonne={day.resistance} legs={day.legs}")
     }
-    :dragging => trucks.keys().filter_map(name => dragging_line(name, recent_days(name)))
+    :dragging =>
+      trucks.keys().filter_map(name => dragging_line(name, weighed_days(name, days_judged)))
   }
 }
 
@@ -57,12 +60,16 @@ fn dragging_line(name: Str, days: [Day]) -> Text? {
   resistances = days.map(day => day.resistance)
   verdict = trend.judge(resistances)
   if not verdict.is_dragging { return none }
-  "{name} {verdict.name} newtons_per_tonne={resistances.map(value => "{value}").join(",")}"
+
+  // Older figures are left out, unless the fault can't be seen without them.
+  latest = resistances.last_items(trend.recent_days)
+  shown = if trend.judge(latest).is_dragging { latest } else { resistances[..] }
+  "{name} {verdict.name} newtons_per_tonne={shown.map(value => "{value}").join(",")}"
 }
 
-// Returns the recent days on which the truck was weighed, oldest first.
-fn recent_days(name: Str) -> List<Day> {
-  start = time.date(Clock.now()).start_of_day() - 24h * (trend_days - 1)
+// Returns those of the last so many days on which the truck was weighed, oldest first.
+fn weighed_days(name: Str, period_days: Int) -> List<Day> {
+  start = time.date(Clock.now()).start_of_day() - 24h * (period_days - 1)
   var by_date = Map<time.Date, List<Estimate>>()
   for leg in store.read_state(database.state(), state => state.legs_since(name, start.ms())) {
     estimate = leg.weigh() catch _ { continue }  // A leg with no weight has no resistance either.

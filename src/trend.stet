@@ -8,6 +8,11 @@ import ./fit { Estimate }
 const rising_step = 8
 const raised_step = 25
 
+// Among a truck's latest weighed days, three in a row set a level. Before those it takes fifteen,
+// since a whole year would nearly always have three that a tailwind had made low.
+pub const recent_days = 30
+const spell_days = 15
+
 // The largest force on the lightest truck is about half of this. A tailwind can make it negative.
 const max_resistance = 1_000_000
 pub type Resistance = Int where -max_resistance <= it <= max_resistance
@@ -37,18 +42,28 @@ fn level(days: [Resistance], end: Int) -> Int {
   max(min(a, b), min(max(a, b), c))
 }
 
+// Whether `now` is far enough above the spell's median.
+fn is_raised_from(spell: [Resistance], now: Int) -> Bool {
+  spell.count(day => day + raised_step <= now) > spell.size / 2
+}
+
 // `days` has the resistance on each day that the truck was weighed, oldest first.
 pub fn judge(days: [Resistance]) -> Trend {
   if days.size < 6 { return :unknown }
 
   now = level(days, days.size)
-  for span in 3..(days.size - 3) / 2 + 1 {
+  recent = min(days.size, recent_days)
+  for span in 3..(recent - 3) / 2 + 1 {
     (earlier, between) = (level(days, days.size - 2 * span), level(days, days.size - span))
     if between - earlier >= rising_step and now - between >= rising_step { return :rising }
   }
 
-  for end in 3..days.size - 2 {
+  for end in days.size - recent + 3..days.size - 2 {
     if now - level(days, end) >= raised_step { return :raised }
+  }
+
+  for end in spell_days..days.size - 2 {
+    if is_raised_from(days[end - spell_days..end], now) { return :raised }
   }
 
   :steady
@@ -62,19 +77,39 @@ pub proof fn steady_rise_is_seen(days: [Resistance]) {
   claim judge(days) == :rising and judge(days).is_dragging
 }
 
-// **A stuck brake.** A truck is shown on its second day at 25 N a tonne above three earlier days in
-// a row, whatever came between.
+// **A stuck brake.** A truck is shown on its second day at 25 N a tonne above three days in a row
+// of its latest 30, whatever came between.
 pub proof fn stuck_brake_is_seen(days: [Resistance], first_good_day: Size, usual: Int) {
-  require first_good_day + 6 <= days.size
+  require days.size - 30 <= first_good_day <= days.size - 6
   require every i in first_good_day..first_good_day + 3 { days[i] <= usual }
   require every i in days.size - 2..days.size { days[i] >= usual + 25 }
 
   claim judge(days).is_dragging
 }
 
+// **A slow or an old fault.** A truck is shown while it's 25 N a tonne above fifteen earlier days
+// in a row, however long ago they were, and whatever came between.
+pub proof fn lasting_fault_is_seen(days: [Resistance], first_good_day: Size, usual: Int) {
+  require first_good_day + 18 <= days.size
+  require every i in first_good_day..first_good_day + 15 { days[i] <= usual }
+  require every i in days.size - 2..days.size { days[i] >= usual + 25 }
+
+  claim judge(days).is_dragging
+
+  prove is_raised_from(days[first_good_day..first_good_day + 15], level(days, days.size))
+}
+
 // **False alarms.** One day, however bad, doesn't send a truck to the workshop.
 pub proof fn one_bad_day_is_ignored(days: [Resistance], bad_day: Int, usual: Int) {
   require every i in 0..days.size { i == bad_day or usual - 3 <= days[i] <= usual + 3 }
+
+  claim not judge(days).is_dragging
+}
+
+// **Repairs.** Two days back at its usual figure clear a truck, however long it was dragging.
+pub proof fn repair_clears_a_truck(days: [Resistance], usual: Int) {
+  require every day in days { day >= usual - 3 }
+  require days.size >= 2 and every i in days.size - 2..days.size { days[i] <= usual + 3 }
 
   claim not judge(days).is_dragging
 }

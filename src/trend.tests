@@ -19,6 +19,18 @@ test "a slow leak is seen within the month" {
   expect judge(List.filled_by(30, day => 70 + day * 2 / 3)) == :rising
 }
 
+test "three days set a level only among the latest thirty" {
+  expect judge([70, 70] + List.filled(28, 95)) == :raised
+  expect judge([70, 70] + List.filled(29, 95)) == :steady
+  expect judge(List.filled_by(60, day => 70 + day / 3)) == :steady
+}
+
+test "before those, it takes most of fifteen days, and a rise of 25" {
+  expect judge(List.filled(8, 70) + List.filled(357, 95)) == :raised
+  expect judge(List.filled(7, 70) + List.filled(358, 95)) == :steady
+  expect judge(List.filled(15, 70) + List.filled(350, 94)) == :steady
+}
+
 test "two good days after a repair clear a truck" {
   leak: List<Resistance> = List.filled_by(20, day => 70 + 3 * day)
   expect judge(leak + [70]) == :rising
@@ -27,9 +39,12 @@ test "two good days after a repair clear a truck" {
 
 test "weather of 5 N a tonne flags at most one healthy truck in a hundred" {
   var rng = random.new(1), flagged = 0
+  weighed_days = each(30, 365)
   for _ in 0..2_000 {
-    days: List<Resistance> =
-      List.filled_by(30, _ => (70.0 + 5.0 * rng.normal()).round().to_int() else panic("finite"))
+    days: List<Resistance> = List.filled_by(
+      weighed_days,
+      _ => (70.0 + 5.0 * rng.normal()).round().to_int() else panic("finite"),
+    )
     if judge(days).is_dragging { flagged += 1 }
   }
 
