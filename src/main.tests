@@ -122,6 +122,14 @@ test "older legs come on the next page" {
   })
 }
 
+test "a leg started before a time, even if by less than a millisecond" {
+  with_server(() => {
+    upload_all([cruising(1_000)])
+    expect ask("LEGS ada 1970-01-01T00:00:01.000000Z")[0] == "OK 0"
+    expect ask("LEGS ada 1970-01-01T00:00:01.000001Z")[0] == "OK 1"
+  })
+}
+
 test "a report that's refused leaves nothing behind" {
   with_server(() => {
     expect upload([cruising(0), cruising(checkpoint().at + 310_000)]) == :in_the_future
