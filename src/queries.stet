@@ -19,7 +19,7 @@ pub fn parse(line: [u8]) -> Query? {
   match (try line.utf8()).words().list() {
     ["TRUCKS"] => :trucks
     ["LEGS", truck] => :legs(truck, Int.max_value())
-    ["LEGS", truck, before] => :legs(truck, (try time.parse(before)).ms())
+    ["LEGS", truck, before] => :legs(truck, (try time.parse(before)).micros().ceil_div(1_000))
     ["RESISTANCE", truck] => :resistance(truck)
     ["DRAGGING"] => :dragging
     else => none
