@@ -128,7 +128,7 @@ checked for it at startup.
 - No reading is in two legs, and each one in motion is in one. A truck's legs are two minutes or
   more apart, and none has two minutes without motion in it.
 - The sums that a leg is weighed from are, part by part, just those of the ten-second windows that
-  it touches, and a window's are those of its readings. So a stretch counts once, and nothing counts
+  it touches, and a window's are those of its readings. So a window counts once, and nothing counts
   from across a cargo stop.
 
 **Proved of the rest,** with where each proof stops:
@@ -136,12 +136,12 @@ checked for it at startup.
 | Proved | Only tested |
 |-|-|
 | A reading's brake flag is read as it was sent. No clean stretch has a braking reading, and what such a reading measured makes no difference to its window's sums. | Reading the other fields. |
-| Every stretch meets the limits on length, speed, gaps and jumps. | That every such stretch is found, and the physics that makes it a point. |
+| Every stretch meets the limits on length, speed, gaps and jumps. | That every such stretch is found, and only once, and the physics that makes it a point. |
 | A leg gets a weight only if its sums show 18 stretches and that standard deviation. Stretches that all lie closer than 0.1 m/s² to one value never have it. | The other reasons for no weight, that a good leg gets one, and the mass, margin and resistance themselves. |
 | Daily figures that rise by 3 or more each day are `rising` by the ninth. The last two days at 25 or more above three days in a row of the latest 30, or fifteen in a row of any age, with a day or more between, are dragging too. One bad UTC day, among others within 3 of the usual, never is. Two days back within 3 of the usual clear a truck that was never lower. Dragging figures get a line for `DRAGGING`. | Working out those figures from the past year's legs, and collecting every truck's line. |
 | Readings are recorded only from a report whose HMAC is that of the truck that it names, and under that truck's name and drag area. | That a valid report is accepted, and the refusals for range and time. |
-| Status 0 is chosen only after the store has confirmed a change. | The receipt's bytes, and that confirmed readings survive crashes and a failing disk. |
-| A connection's queries are answered only after the library has accepted its token. A query that fails gets `ERR`, and not an empty list. | Which tokens are accepted, and what the replies say. |
+| A receipt is given status 0 only after the store has confirmed a change. | That this change records the report, the receipt's bytes, and that confirmed readings survive crashes and a failing disk. |
+| A connection's queries are answered only after the library has accepted its token. If any of the legs that a query needs can't be read, it gets `ERR`, and not a shorter list. | Which tokens are accepted, and what the replies say. |
 
 **Also checked on every change,** which isn't saved otherwise: each changed leg is two minutes from
 its truck's others, and its five sums are those of the legs that it replaced, plus what its own

@@ -42,6 +42,8 @@ fn next_arrival(socket: net.Socket) -> tasks.Next<Arrival> {
 }
 
 fn answer(bytes: [u8], trucks: Fleet) -> List<u8>? {
+  claim before Report.receipt(_, status) { last save returned outcome and status == outcome }
+
   report = try datagram.authenticate(bytes, trucks)
   report.receipt(save(report))
 }

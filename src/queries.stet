@@ -27,6 +27,9 @@ pub fn parse(line: [u8]) -> Query? {
 }
 
 pub fn answer(query: Query, trucks: Roster) -> List<Text> {
+  // Legs that can't be read are never passed over, as if the truck hadn't been driven.
+  claim if store.read_state failed _ { fails }
+
   match query {
     :trucks => trucks.map((name, empty_kg) => "{name} empty_kg={empty_kg}")
     :legs(name, before_ms) => {
