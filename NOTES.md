@@ -1,14 +1,26 @@
 # Notes
 
 ## Open questions
-- **Should `DRAGGING` risk missing a fault, to have fewer false alarms?** Here it doesn't, since the
-  spec asks only that rising resistance is seen. So wind lists about half of healthy 12-tonne trucks
+- **Should `DRAGGING` miss more faults, to have fewer false alarms?** Here it leans toward alarms,
+  since the spec asks only that rising resistance is seen. So wind lists about half of healthy 12-tonne trucks
   that drive one way each day (README.md has the table). Thresholds that grow with a truck's scatter
   would quiet that, but would hide a real rise of the same size. A reading of airspeed would tell
   the two apart.
+- **How far back should `DRAGGING` look?** Here it's a year, so it misses a rise of under 25 N/t a
+  year. A hard winter, harder-rolling tires or a lower drag area in the fleet's file can list a
+  healthy truck for months, and mechanics can't dismiss it. A shorter memory would miss slow leaks.
+- **When does a working day begin?** Here it's at midnight UTC, so one bad shift that runs past then
+  can list a truck. The cure is a setting for the fleet's quiet hour, or waiting for a third bad day.
+- **How good are the trucks' sensors?** Margins assume good ones, and no lasting wind. Otherwise a
+  truck can be 7% lighter on paper than it is, which is outside its margin and flatters its range
+  (README.md has the cases). Allowing for that would about triple the margins on gentle roads.
+- **Should a leg keep the weight that its start earned?** Here the whole leg needs enough change, so
+  ten minutes in town and then an hour on the flat has no weight, and no resistance for `DRAGGING`.
+  Weighing just its lively spells would cure that, but needs finer sums than a leg now saves.
 - **Which stops may have changed the cargo?** Trucks send no door signal, so it's any two minutes
-  in which a truck isn't known to have moved. A quicker drop goes unnoticed, and a long red light
-  starts a new leg.
+  in which a truck isn't known to have moved. A quicker drop goes unnoticed, and so does a stop of
+  under four minutes with one stray reading of speed in its middle. A long red light starts a new
+  leg. A door signal would settle all three.
 - **May a late reading change a leg that a dispatcher has seen?** Here it does. It can improve the
   weight, move the leg's start, or join two legs that only a radio silence had parted.
 - **How does the server know about the brakes and the air?** The spec lists force, speed and slope.
@@ -19,13 +31,15 @@
 2. A leg without enough change in speed or slope gets no weight.
 3. Each reading belongs to at most one leg and counts once, however late or often it arrives.
 4. Driving from before a stop where cargo may have changed never affects the weight after it.
-5. Every weight comes with a margin, and the true weight is nearly always within it.
+5. Every weight comes with a margin, and the true weight is nearly always within it. The open
+   questions have the known exceptions, to this rule and the next.
 6. A truck whose resistance keeps rising is shown to the mechanics, and one bad day isn't enough.
 7. Only a truck itself can add to its readings, and those it was told are saved are never lost.
 
 ## Other rules
 - A truck is moving at 0.5 m/s or more. Readings from a stop between two legs are in neither.
-- If a truck sends two different readings for one millisecond, the first to arrive stands.
+- If a truck sends two different readings for one millisecond, the first to arrive stands, and both
+  get status 0. So a truck whose clock is set back can lose readings, or mix two trips.
 - Stretches don't cross the clock's ten-second marks. A jump in speed is a change of more than
   3 m/s², plus 0.5 m/s for noise.
 - The load is the gross weight less the empty weight, so an empty truck's may be a little negative.
@@ -33,6 +47,6 @@
 - A truck needs six weighed days to be `raised`, and nine to be `rising`. It stays listed while it's
   parked. One that stays high drops off the list once its good days are a year old, or, if it had
   fewer than eight, once they're not among its latest 30.
-- A new drag area in the fleet's file doesn't refit earlier driving. A new empty weight changes the
-  load shown for every leg.
+- A new drag area in the fleet's file doesn't refit earlier driving, but for the ten seconds around
+  a late reading. A new empty weight changes the load shown for every leg.
 - Readings are never removed. At one a second, they take about 130 KB of disk for each truck's hour.

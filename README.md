@@ -40,12 +40,21 @@ aren't slowed down, so keep `--desk` on a trusted network.
 - Each stretch gives one point of `force - air drag = mass × (acceleration + g sin slope) +
   resistance`, and a line is fitted through a leg's points.
 - The **margin** aims at 95%. It comes from refitting without each part of the leg in turn, and
-  allows 3% for the sensors' calibration. A force sensor that's further off than that will fool it.
+  allows 3% for the sensors' calibration. It can't see an error that lasts the whole leg (below).
 - A day's **resistance** is the average of its weighed legs, in newtons a tonne. `DRAGGING` goes by
   the days of the past year that have one. Among the latest 30 of those, take the median of each
   three in a row. A truck is `rising` if that went up by 8 twice, over equal spans that end now.
   Otherwise it's `raised` if that's 25 above an earlier one, or above the median of any fifteen in a
   row in the year. The spells that are compared have no day in common.
+
+### When a weight is outside its margin
+
+- The force sensor is more than 3% off. Even a weight far below the truck's empty one is shown.
+- The sensors are noisy and the road is gentle. Tests assume noise of 0.05 m/s and 0.2% of slope. At
+  0.2 m/s, or 1% of slope, a truck on hills of 1.7% comes out 7% too light.
+- A light truck slows on climbs in a lasting wind. At 7.5 t, a 6 m/s headwind makes it 7% too light.
+- The cargo changed at a stop that wasn't seen. The weight is then a blend of both loads, and the
+  margin may not show it if the truck has driven much less since the stop than before.
 
 ### Wind causes false alarms
 
@@ -63,6 +72,10 @@ deviation of 2 m/s, and the day's head or tail wind had one of 3 m/s.
 | 12 t | 0% (5 N/t) | 0% (6 N/t) | 51% (23 N/t) |
 | 24 t | 0% (3 N/t) | 0% (3 N/t) | 15% (12 N/t) |
 | 40 t | 0% (2 N/t) | 0% (2 N/t) | 4% (7 N/t) |
+
+The seasons can too. A winter that's 20 N/t above the summer lists about a quarter of healthy
+trucks, and one that's 15 above lists 2%. And one bad shift that runs past midnight UTC counts as
+two bad days, which is enough to list a truck.
 
 ## What trucks send
 
@@ -112,7 +125,8 @@ In place of a weight, a leg may have `no_weight=` and a reason:
 - `too_short`: it has under 18 clean stretches, or they're in fewer than four of its parts. A leg
   has up to 16 parts, of a minute or more each.
 - `too_steady`: acceleration and slope together have a standard deviation under 0.1 m/s², which is
-  about 1% of slope, or they would without one of its parts.
+  about 1% of slope, or they would without one of its parts. That's over the whole leg, so one
+  that had a weight can lose it on a long, flat road.
 - `poor_fit`: the mass isn't from 500 kg to 200 tonnes, or its margin is over a quarter of it.
 
 ## What's proved, and what isn't
@@ -154,4 +168,5 @@ windows gained.
   trucks' keys.
 - The accuracy of weights and margins, and the false alarms in wind, are tested on simulated trucks
   with noisy sensors, and have not been tried on real ones. The tests repeat four cells of the table
-  on wind, with ten trucks each. Rain, cold and rough roads aren't simulated.
+  on wind, with ten trucks each. The seasons are simulated only as a swing in the daily figures, and
+  rain and rough roads not at all.

@@ -363,6 +363,19 @@ test "a leg that runs past midnight counts toward the day on which it started" {
   })
 }
 
+// This isn't wanted. If a change improves on it, change README.md and NOTES.md too.
+test "known limit: one bad shift that runs past midnight counts as two bad days" {
+  with_server(() => {
+    for day in 0..5 {
+      for hour in [20, 22, 24, 26] {
+        upload_leg(midnight(days_ago: 5 - day) + hour * 3_600_000, if day < 4 { 70 } else { 130 })
+      }
+    }
+
+    expect ask("DRAGGING") == ["OK 1", "ada raised newtons_per_tonne=70,70,70,70,100,130"]
+  })
+}
+
 test "the last 30 days begin at a midnight" {
   with_server(() => {
     upload_leg(midnight(days_ago: 29), 80, truck: "ada")
