@@ -2,10 +2,10 @@
 
 ## Open questions
 - **Should `DRAGGING` miss more faults, to have fewer false alarms?** Here it leans toward alarms,
-  since the spec asks only that rising resistance is seen. So wind lists about half of healthy 12-tonne trucks
-  that drive one way each day (README.md has the table). Thresholds that grow with a truck's scatter
-  would quiet that, but would hide a real rise of the same size. A reading of airspeed would tell
-  the two apart.
+  since the spec asks only that rising resistance is seen. So wind lists about half of healthy
+  12-tonne trucks that drive one way each day (README.md has the table). Thresholds that grow with a
+  truck's scatter would quiet that, but would hide a real rise of the same size. A reading of
+  airspeed would tell the two apart.
 - **How far back should `DRAGGING` look?** Here it's a year, so it misses a rise of under 25 N/t a
   year. A hard winter, harder-rolling tires or a lower drag area in the fleet's file can list a
   healthy truck for months, and mechanics can't dismiss it. A shorter memory would miss slow leaks.
