@@ -1,6 +1,7 @@
 // These tests run the real main on a simulated network, disk and clock.
 import random
 import tasks
+import time
 import server/scenarios {
   checkpoint, power_loss, send_sigterm, set_disk_fault, start, udp_connect_to, write_bytes,
 }
@@ -13,7 +14,9 @@ with scenarios
 
 const token = "0123456789abcdef0123"
 
-fn with_server(scenario: fn()) {
+fn with_server(scenario: fn()) { with_fleet(sender.fleet_file, scenario) }
+
+fn with_fleet(fleet_file: Str, scenario: fn()) {
   scenarios.run(
     main,
     settings: [
@@ -23,7 +26,7 @@ fn with_server(scenario: fn()) {
       "--fleet=fleet.json",
       "--data=data",
     ],
-    files: [("fleet.json", sender.fleet_file)],
+    files: [("fleet.json", fleet_file)],
     scenario,
   )
 }
@@ -451,4 +454,86 @@ test "a mistake in the fleet's file stops the server, and doesn't log a key" {
     expect since.exit_codes() == [2]
     expect since.places_reached("secret key") == []
   })
+}
+
+// The rest of these tests have a truck with no drag, which drives yesterday at 10 m/s.
+fn with_dragless_truck(scenario: fn()) {
+  with_fleet(sender.fleet_file.replace("5.5", "0"), scenario)
+}
+
+// Takes a time such as "09:03:30".
+fn yesterday_at(clock: Str) -> Int {
+  (time.parse("2027-02-28T{clock}Z") else panic("it isn't a time")).ms()
+}
+
+fn flat(tonnes: Int, from: Str, to: Str) -> List<Reading> {
+  start = yesterday_at(from)
+  List.filled_by((yesterday_at(to) - start) / 1_000, second => {
+    at = start + second * 1_000
+    Reading { at, force: 70 * tonnes, speed: 10_000, slope: 0, is_braking: false }
+  })
+}
+
+fn hills(tonnes: Int, from: Str, to: Str) -> List<Reading> {
+  flat(tonnes, from, to).map(reading => {
+    (slope, force) = if reading.at / 10_000 % 2 == 0 { (300, 364) } else { (-300, -224) }
+    Reading { ..reading, slope, force: force * tonnes }
+  })
+}
+
+// The truck's lines in LEGS and then in RESISTANCE, without their dates.
+fn desk_lines() -> List<Text> {
+  (ask("LEGS ada")[1..] + ask("RESISTANCE ada")[1..]).map(
+    line => line.replace("2027-02-28T", "").replace("2027-02-28 ", "").replace(".000Z", "")
+  )
+}
+
+// Sends the readings in order or shuffled, and asks before and after a restart.
+fn expect_lines(log: [Reading], expected: [Text]) {
+  var arrivals = copy log, rng = random.new(1)
+  if each(false, true) { rng.shuffle(edit arrivals) }
+  with_dragless_truck(() => {
+    upload_all(arrivals)
+    expect desk_lines() == expected
+    power_loss()
+    start([])
+    expect desk_lines() == expected
+  })
+}
+
+test "a leg keeps its weight when it goes on along a flat road" {
+  town = hills(20, "08:00:00", "08:10:00")
+  (highway, end) =
+    each((List<Reading>(), "08:09:59"), (flat(20, "08:10:00", "09:10:00"), "09:09:59"))
+  expect_lines(town + highway, [
+    "08:00:00 {end} gross_kg=20000 load_kg=11000 margin_kg=600",
+    "newtons_per_tonne=70 legs=1",
+  ])
+}
+
+test "a quarter hour that two legs share weighs a flat leg by its own driving" {
+  log = hills(24, "07:50:00", "08:03:00")
+    + hills(16, "08:06:00", "08:15:00")
+    + flat(16, "08:15:00", "10:00:00")
+  expect_lines(log, [
+    "08:06:00 09:59:59 gross_kg=16000 load_kg=7000 margin_kg=480",
+    "07:50:00 08:02:59 gross_kg=24000 load_kg=15000 margin_kg=720",
+    "newtons_per_tonne=70 legs=2",
+  ])
+}
+
+test "a flat leg takes the weight of the quarter hour with the smallest margin" {
+  log = hills(21, "08:00:00", "08:05:00")
+    + flat(20, "08:05:00", "10:00:00")
+    + hills(20, "10:00:00", "10:05:00")
+  expect_lines(log, [
+    "08:00:00 10:04:59 gross_kg=20000 load_kg=11000 margin_kg=600",
+    "newtons_per_tonne=70 legs=1",
+  ])
+}
+
+test "a flat leg has no weight if none of its quarter hours has enough change" {
+  middle = each(flat(20, "08:14:00", "08:16:00"), hills(20, "08:14:00", "08:16:00"))
+  log = flat(20, "08:00:00", "08:14:00") + middle + flat(20, "08:16:00", "10:00:00")
+  expect_lines(log, ["08:00:00 09:59:59 no_weight=too_steady"])
 }
