@@ -80,12 +80,7 @@ pub fn student_factor(freedom: Int) -> F64 {
 
 data Weight { mass: F64, margin: F64, resistance: F64, stretches: Int }
 
-// The log has to be of one leg.
-fn weigh(log: [Reading], drag_area: F64) -> Weight fails NoWeight {
-  var part_ms = 60_000
-  while log[log.size - 1].at / part_ms - log[0].at / part_ms >= 16 { part_ms *= 2 }
-
-  efforts = clean_stretches(log).map(run => effort(run, drag_area))
+fn weigh(efforts: [Effort], part_ms: Int) -> Weight fails NoWeight {
   parts = Set.of(efforts.map(one => one.at / part_ms)).keys()
   if efforts.size < 18 or parts.size < 4 { fail :too_short }
 
@@ -98,6 +93,34 @@ fn weigh(log: [Reading], drag_area: F64) -> Weight fails NoWeight {
   margin = (student_factor(parts.size - 1) * error).hypot(0.03 * mass).ceil()
   if not 500.0 <= mass.round() <= 200_000.0 or margin > mass.round() / 4.0 { fail :poor_fit }
   Weight { mass: mass.round(), margin, resistance, stretches: efforts.size }
+}
+
+// The log has to be of one leg.
+fn weigh_leg(log: [Reading], drag_area: F64) -> Weight fails NoWeight {
+  var part_ms = 60_000
+  while log[log.size - 1].at / part_ms - log[0].at / part_ms >= 16 { part_ms *= 2 }
+
+  efforts = clean_stretches(log).map(run => effort(run, drag_area))
+  weigh(efforts, part_ms) catch :too_steady {
+    quarters = efforts.chunks_by(one => one.at / 900_000)
+    weights = quarters.filter_map(quarter => some(weigh(quarter, 60_000) catch _ { return none }))
+    weights.sorted_by(weight => weight.margin).first() else fail :too_steady
+  }
+}
+
+// Each leg's readings, from its first motion to its last.
+fn split_into_legs(log: [Reading]) -> List<List<Reading>> {
+  var spans = List<(Int, Int)>()
+  for i, reading in log {
+    if reading.speed < 500 { continue }
+    if edit spans.last() is some(span) and reading.at - log[span.1].at < 120_000 {
+      span.1 = i
+    } else {
+      spans.push((i, i))
+    }
+  }
+
+  spans.map(((first, last)) => copy log[first..last + 1])
 }
 
 // A trip whose readings are unevenly timed, and some of which are lost.
@@ -119,33 +142,65 @@ fn ragged_trip(edit rng: random.Rng, drag_area: F64) -> List<Reading> {
   log
 }
 
-fn compare_with_model(seed: u32) {
-  var rng = random.new(seed), saved = State()
-  drag_area = 3.0 + 6.0 * rng.float()
-  log = ragged_trip(edit rng, drag_area)
-  var arrivals = log + rng.sample(log, 100)
+// Legs that are mostly highway, with short spells in town. Some share a quarter hour, and the load
+// differs from spell to spell, so a weight that's from the wrong driving shows.
+fn highway_day(edit rng: random.Rng, drag_area: F64) -> List<Reading> {
+  var log = List<Reading>(), start_ms = rng.below(1 << 40)
+  for spell in 0..7 {
+    is_steady = spell % 3 == 1
+    minutes = if is_steady { 40 + rng.below(40) } else { 3 + rng.below(8) }
+    trip = Trip { start_ms, minutes, is_steady, mass_kg: 15_000 + rng.below(3_000), drag_area }
+    log.append(drive(trip, seed: rng.below(1 << 30)))
+    start_ms += minutes * 60_000 + [0, 0, 0, 110_000, 119_000][rng.below(5)]
+  }
+
+  // A tap of the brakes that arrives late takes back a stretch that had counted.
+  taps = rng.sample(log, 40).map(one => Reading { ..one, at: one.at + 500, is_braking: true })
+  (log + taps).sorted_by(reading => reading.at)
+}
+
+// The server gets the readings shuffled, and some of them twice.
+fn compare_with_model(edit rng: random.Rng, log: [Reading], drag_area: F64) {
+  var saved = State(), arrivals = log + rng.sample(log, 100)
   rng.shuffle(edit arrivals)
   for batch in arrivals.chunks(66) { saved.record("ada", drag_area, batch) }
 
   found = saved.legs_since("ada", 0)
-  expect found.size == 1
+  leg_logs = split_into_legs(log)
+  expect found.size == leg_logs.size
 
-  expected = weigh(log, drag_area) catch reason {
-    expect found[0].weigh() fails given and given == reason
-    return
+  for i, leg_log in leg_logs {
+    expect found[i].first == leg_log[0].at and found[i].last == leg_log[leg_log.size - 1].at
+
+    expected = weigh_leg(leg_log, drag_area) catch reason {
+      expect found[i].weigh() fails given and given == reason
+      continue
+    }
+
+    estimate = found[i].weigh()
+    expect F64(estimate.mass_kg) == expected.mass and F64(estimate.margin_kg) == expected.margin
+    expect estimate.stretches == expected.stretches
+    expect (estimate.resistance - expected.resistance).abs() < 0.000_001
   }
+}
 
-  estimate = found[0].weigh()
-  expect F64(estimate.mass_kg) == expected.mass and F64(estimate.margin_kg) == expected.margin
-  expect estimate.stretches == expected.stretches
-  expect (estimate.resistance - expected.resistance).abs() < 0.000_001
+fn compare_drawn(seed: Int, draw: fn(edit random.Rng, F64) -> List<Reading>) {
+  var rng = random.new(seed)
+  drag_area = 3.0 + 6.0 * rng.float()
+  log = draw(edit rng, drag_area)
+  compare_with_model(edit rng, log, drag_area)
 }
 
 test "a ragged trip that arrives in any order gets the plain model's answer" (seed: u32) {
-  compare_with_model(seed)
+  compare_drawn(seed, ragged_trip)
 }
 
 test "so do the same two hundred trips on every run" {
   set_time_limit(120s)
-  for seed in 0..200 { compare_with_model(u32(seed)) }
+  for seed in 0..200 { compare_drawn(seed, ragged_trip) }
+}
+
+test "so do a hundred days of town and highway" {
+  set_time_limit(120s)
+  for seed in 0..100 { compare_drawn(seed, highway_day) }
 }
