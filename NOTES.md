@@ -14,9 +14,6 @@
 - **How good are the trucks' sensors?** Margins assume good ones, and no lasting wind. Otherwise a
   truck can be 7% lighter on paper than it is, which is outside its margin and flatters its range
   (README.md has the cases). Allowing for that would about triple the margins on gentle roads.
-- **Should a leg keep the weight that its start earned?** Here the whole leg needs enough change, so
-  ten minutes in town and then an hour on the flat has no weight, and no resistance for `DRAGGING`.
-  Weighing just its lively spells would cure that, but needs finer sums than a leg now saves.
 - **Which stops may have changed the cargo?** Trucks send no door signal, so it's any two minutes
   in which a truck isn't known to have moved. A quicker drop goes unnoticed, and so does a stop of
   under four minutes with one stray reading of speed in its middle. A long red light starts a new
@@ -28,7 +25,8 @@
 
 ## Rules that must always hold
 1. A reading taken while the friction brakes are on never enters the fit.
-2. A leg without enough change in speed or slope gets no weight.
+2. A weight comes only from driving with enough change in speed or slope, and only from its own leg,
+   in whatever order the readings arrive.
 3. Each reading belongs to at most one leg and counts once, however late or often it arrives.
 4. Driving from before a stop where cargo may have changed never affects the weight after it.
 5. Every weight comes with a margin, and the true weight is nearly always within it. The open
@@ -43,7 +41,8 @@
 - Stretches don't cross the clock's ten-second marks. A jump in speed is a change of more than
   3 m/s², plus 0.5 m/s for noise.
 - The load is the gross weight less the empty weight, so an empty truck's may be a little negative.
-- A leg counts toward the UTC day on which it started, in proportion to its clean stretches.
+- A leg counts toward the UTC day on which it started, in proportion to the clean stretches
+  that it was weighed from: all of its own, or those of its best quarter hour.
 - A truck needs six weighed days to be `raised`, and nine to be `rising`. It stays listed while it's
   parked. One that stays high drops off the list once its good days are a year old, or, if it had
   fewer than eight, once they're not among its latest 30.

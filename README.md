@@ -39,6 +39,9 @@ aren't slowed down, so keep `--desk` on a trusted network.
   speed and no gap of over 1.5 s. Braking by the motor is fine.
 - Each stretch gives one point of `force - air drag = mass × (acceleration + g sin slope) +
   resistance`, and a line is fitted through a leg's points.
+- A leg that's too steady as a whole is weighed by its **best quarter hour**. Each quarter of the
+  clock is judged like a leg, on just this leg's stretches and with its minutes as its parts. The
+  one with the smallest margin gives the weight, margin and resistance, and the earliest wins a tie.
 - The **margin** aims at 95%. It comes from refitting without each part of the leg in turn, and
   allows 3% for the sensors' calibration. It can't see an error that lasts the whole leg (below).
 - A day's **resistance** is the average of its weighed legs, in newtons a tonne. `DRAGGING` goes by
@@ -125,8 +128,10 @@ In place of a weight, a leg may have `no_weight=` and a reason:
 - `too_short`: it has under 18 clean stretches, or they're in fewer than four of its parts. A leg
   has up to 16 parts, of a minute or more each.
 - `too_steady`: acceleration and slope together have a standard deviation under 0.1 m/s², which is
-  about 1% of slope, or they would without one of its parts. That's over the whole leg, so one
-  that had a weight can lose it on a long, flat road.
+  about 1% of slope, or they would without one of its parts. That's over the whole leg, and none of
+  its quarter hours has a weight either. So a leg can still lose its weight, if its lively minutes
+  share their quarter with flat ones. That happened in 8 of 100 simulated trips of ten minutes in
+  town and an hour on the flat.
 - `poor_fit`: the mass isn't from 500 kg to 200 tonnes, or its margin is over a quarter of it.
 
 ## What's proved, and what isn't

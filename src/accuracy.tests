@@ -43,6 +43,22 @@ test "the sensors' noise doesn't get a steady trip a weight" {
   expect legs_of(log)[0].weigh() fails :too_steady
 }
 
+test "ten minutes in town usually weigh a leg that then has an hour on the flat" {
+  set_time_limit(120s)
+  var weighed = 0, covered = 0
+  for seed in 0..100 {
+    town = drive(Trip { minutes: 10 }, seed)
+    highway = drive(Trip { start_ms: 600_000, minutes: 60, is_steady: true }, seed)
+    estimate = legs_of(town + highway)[0].weigh() catch _ { continue }
+    weighed += 1
+    if (estimate.mass_kg - 20_000).abs() <= estimate.margin_kg { covered += 1 }
+  }
+
+  // In the rest, the quarter hour is too steady as well, since a third of it is on the flat.
+  expect weighed == 92
+  expect covered * 100 >= weighed * 95
+}
+
 test "after a cargo stop, the leg is as if nothing had come before" {
   loaded = drive(Trip { mass_kg: 36_000 })
   emptied = drive(Trip { mass_kg: 12_000, start_ms: 22 * 60_000 })

@@ -7,6 +7,7 @@ part proofs/parts
 
 import server/store
 import ./fit { Estimate, NoWeight, Sums, Term, max_parts }
+import ./quarters { QuarterWeight }
 import ./readings { Instant, Reading }
 
 const min_moving_speed = 500  // mm/s
@@ -17,8 +18,14 @@ const shortest_part_ms = 60_000
 
 // `first` and `last` are the times of its first and last readings in motion. `parts` has the sums
 // of its stretches, for each period of `part_ms` that it touches, which its margin is found from.
-pub type Leg { pub readonly first: Instant, pub readonly last: Instant, parts: List<Sums> }
-  where first <= last and parts.size == part_count(first, last)
+pub type Leg {
+  pub readonly first: Instant,
+  pub readonly last: Instant,
+  parts: List<Sums>,
+
+  // This is kept up to date as readings arrive, so that a query reads nothing but legs.
+  pub best_quarter: QuarterWeight? = none,
+} where first <= last and parts.size == part_count(first, last)
 
 pub Leg is store.Row
 
@@ -210,8 +217,16 @@ pub spec fn Leg.total(self, term: Term) -> Int { @parts.sum(sums => sums.get(ter
 pub fn Leg.sums(self) -> Sums { fit.total(@parts) }
 
 pub fn Leg.weigh(self) -> Estimate fails NoWeight {
-  // It's weighed from the parts that the claims above are about, and nothing else.
-  claim if succeeds { identical(result, fit.weigh(@parts)) }
+  // It's weighed from the parts that the claims above are about. Only if those are too steady does
+  // its best quarter stand in.
+  claim if fit.weigh(@parts) returns whole { succeeds and identical(result, whole) }
+  claim if fit.weigh(@parts) fails reason {
+    if reason is :too_steady and @best_quarter is some(best) {
+      succeeds and identical(result, best.estimate)
+    } else {
+      fails given and given == reason
+    }
+  }
 
-  fit.weigh(@parts)
+  fit.weigh(@parts) catch :too_steady { @best_quarter?.estimate else fail :too_steady }
 }

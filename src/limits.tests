@@ -67,14 +67,6 @@ test "known limit: so does a headwind, if a light truck slows on the climbs" {
   expect shortfall(Haul { ..hilly, headwind: 6.0, mass_kg: 40_000 }) == (2, 0)
 }
 
-test "known limit: a leg loses its weight if it goes on along a flat road" {
-  town = drive(Trip { minutes: 10 })
-  expect (weigh_as_one_leg(town).mass_kg - 20_000).abs() < 600
-  expect weigh_as_one_leg(
-    town + readings_of(Haul { start_ms: 600_000, steepest: 0.005 })
-  ) fails :too_steady
-}
-
 test "known limit: one reading in motion hides a stop, and the margin may not show it" {
   loaded = drive(Trip { mass_kg: 24_000, minutes: 60 })
   twitch = Reading { at: 3_705_000, force: 0, speed: 600, slope: 0, is_braking: true }

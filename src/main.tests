@@ -537,3 +537,56 @@ test "a flat leg has no weight if none of its quarter hours has enough change" {
   log = flat(20, "08:00:00", "08:14:00") + middle + flat(20, "08:16:00", "10:00:00")
   expect_lines(log, ["08:00:00 09:59:59 no_weight=too_steady"])
 }
+
+fn harder_by(newtons: Int, log: [Reading]) -> List<Reading> {
+  log.map(reading => Reading { ..reading, force: reading.force + newtons })
+}
+
+test "of two quarter hours with the same margin, the earlier gives the resistance" {
+  log = harder_by(200, hills(20, "08:00:00", "08:05:00") + flat(20, "08:05:00", "08:15:00"))
+    + flat(20, "08:15:00", "10:00:00")
+    + hills(20, "10:00:00", "10:05:00")
+    + flat(20, "10:05:00", "10:15:00")
+  expect_lines(log, [
+    "08:00:00 10:14:59 gross_kg=20000 load_kg=11000 margin_kg=600",
+    "newtons_per_tonne=80 legs=1",
+  ])
+}
+
+test "a quarter hour counts by its own stretches, toward the day on which its leg started" {
+  today = hills(20, "00:00:00", "00:05:00").map(one => Reading { ..one, at: one.at + 86_400_000 })
+  log = harder_by(800, hills(20, "08:00:00", "08:15:00")) + flat(20, "22:00:00", "23:59:59") + today
+
+  // There are 90 stretches at 110 N a tonne, and 30 at 70.
+  expect_lines(log, [
+    "22:00:00 2027-03-01T00:04:59 gross_kg=20000 load_kg=11000 margin_kg=600",
+    "08:00:00 08:14:59 gross_kg=20000 load_kg=11000 margin_kg=600",
+    "newtons_per_tonne=100 legs=2",
+  ])
+}
+
+test "a flat leg whose only lively quarter hour is a poor fit is still too steady" {
+  log = hills(10, "08:00:00", "08:02:00")
+    + hills(40, "08:02:00", "08:04:00")
+    + flat(20, "08:04:00", "10:00:00")
+  expect_lines(log, ["08:00:00 09:59:59 no_weight=too_steady"])
+}
+
+test "a leg that's a poor fit isn't weighed by a quarter hour" {
+  log = hills(9, "08:00:00", "08:15:00") + hills(40, "08:15:00", "08:30:00")
+  expect_lines(log, ["08:00:00 08:29:59 no_weight=poor_fit"])
+}
+
+test "when late braking spoils the best quarter hour, the next best gives the weight" {
+  (early, late) = each((20, 21), (21, 20))
+  log = hills(early, "08:00:00", "08:05:00")
+    + flat(early, "08:05:00", "10:00:00")
+    + hills(late, "10:00:00", "10:05:00")
+  taps = log
+    .filter(one => one.force == 364 * 20 or one.force == -224 * 20)
+    .map(one => Reading { ..one, at: one.at + 500, is_braking: true, speed: 0 })
+  expect_lines(log + taps, [
+    "08:00:00 10:04:59 gross_kg=21000 load_kg=12000 margin_kg=630",
+    "newtons_per_tonne=70 legs=1",
+  ])
+}

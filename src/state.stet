@@ -6,6 +6,7 @@ import server/store
 import ./fit { Sums, Term }
 import ./fleet { DragArea }
 import ./legs { Leg }
+import ./quarters { Quarter, QuarterWeight, quarter_start }
 import ./readings { Instant, Reading, Window, window_start }
 
 // Rows are keyed by their truck's name and their start.
@@ -20,6 +21,7 @@ pub type State {
   // Readings are kept for good, since one may arrive late, or again, at any time.
   windows: store.Table<RowKey, FittedWindow, store.OnDisk> = store.Table(),
   legs: store.Table<RowKey, Leg, store.OnDisk> = store.Table(),
+  quarters: store.Table<RowKey, Quarter, store.OnDisk> = store.Table(),
 }
 
 pub State is store.Tables
@@ -127,8 +129,14 @@ fn State.record_window(
   prove if (old self).is_valid() { @has_windows_fitted() }
 
   if motion is some(piece) {
+    start_of_quarter = quarter_start(start)
+    var quarter = @quarters.get((truck, start_of_quarter)) else Quarter {}
+    quarter.add(start, gain)
+    @quarters.put((truck, start_of_quarter), quarter)
+
     near = legs_near(@legs, truck, piece)
-    joined = piece.join_all(near)
+    var joined = piece.join_all(near)
+    joined.best_quarter = @best_after_change(truck, joined, near, start_of_quarter)
     spec stored = joined
     replace_legs(edit @legs, truck, near, joined)
     prove if (old self).is_valid() { @is_valid() } by {
@@ -139,6 +147,28 @@ fn State.record_window(
       standing_keeps_valid(old self, self, truck, start)
     }
   }
+}
+
+// Returns the best quarter of a leg that was joined from those `near` a change in one quarter. Only
+// that quarter can weigh differently, so the others are read only if it was the best and got worse.
+fn State.best_after_change(self, truck: Str, leg: Leg, near: [Leg], start: Int) -> QuarterWeight? {
+  var best: QuarterWeight? = none
+  for other in near { best = quarters.better(best, other.best_quarter) }
+
+  changed = @quarters.get((truck, start))?.weigh(start, leg.first, leg.last)
+  if not quarters.beats(best, changed) { return changed }
+  if best?.start != start { return best }
+  @find_best_quarter(truck, leg)
+}
+
+fn State.find_best_quarter(self, truck: Str, leg: Leg) -> QuarterWeight? {
+  var best: QuarterWeight? = none
+  first = quarter_start(leg.first)
+  for row in @quarters.all().under(truck).from((truck, first)).through((truck, leg.last)) {
+    best = quarters.better(best, row.value().weigh(row.key().1, leg.first, leg.last))
+  }
+
+  best
 }
 
 fn replace_legs(edit saved: Legs, truck: Str, gone: [Leg], take joined: Leg) {
