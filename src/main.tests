@@ -7,7 +7,7 @@ import server/scenarios {
 }
 import ./datagram { Status }
 import ./driving { Trip, drive, drive_exactly }
-import ./readings { Reading }
+import ./readings { Reading, Speed }
 import ./sender
 
 with scenarios
@@ -588,5 +588,36 @@ test "when late braking spoils the best quarter hour, the next best gives the we
   expect_lines(log + taps, [
     "08:00:00 10:04:59 gross_kg=21000 load_kg=12000 margin_kg=630",
     "newtons_per_tonne=70 legs=1",
+  ])
+}
+
+// Two trips with different loads, and one stray reading at the dock between them.
+fn trips_with_twitch(speed: Speed) -> List<Reading> {
+  twitch = Reading { at: yesterday_at("09:01:45"), force: 0, speed, slope: 0, is_braking: true }
+  hills(24, "08:00:00", "09:00:00") + [twitch] + hills(16, "09:03:30", "09:08:30")
+}
+
+test "a stray reading under 2 m/s doesn't hide a cargo stop" {
+  expect_lines(trips_with_twitch(each(600, 1_999)), [
+    "09:03:30 09:08:29 gross_kg=16000 load_kg=7000 margin_kg=480",
+    "08:00:00 08:59:59 gross_kg=24000 load_kg=15000 margin_kg=720",
+    "newtons_per_tonne=70 legs=2",
+  ])
+}
+
+test "known limit: a stray reading at 2 m/s hides a cargo stop" {
+  expect_lines(trips_with_twitch(2_000), [
+    "08:00:00 09:08:29 gross_kg=23385 load_kg=14385 margin_kg=1484",
+    "newtons_per_tonne=70 legs=1",
+  ])
+}
+
+test "inching forward under a loader doesn't hide a cargo stop" {
+  inching = flat(0, "09:00:00", "09:15:00")
+    .map(one => Reading { ..one, speed: if one.at % 60_000 >= 55_000 { 1_000 } else { 0 } })
+  expect_lines(hills(9, "08:00:00", "09:00:00") + inching + hills(30, "09:15:00", "09:20:00"), [
+    "09:15:00 09:19:59 gross_kg=30000 load_kg=21000 margin_kg=900",
+    "08:00:00 08:59:59 gross_kg=9000 load_kg=0 margin_kg=270",
+    "newtons_per_tonne=70 legs=2",
   ])
 }
