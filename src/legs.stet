@@ -36,7 +36,7 @@ pub fn of_window(sorted: [Reading], sums: Sums) -> Leg? {
   claim if result is some(leg) {
     leg.spans_motion_in(sorted)
   } else {
-    every reading in sorted { reading.speed < 500 }
+    every reading in sorted { reading.speed < 2_000 }
   }
 
   claim if result is some(leg) { leg.has_only(sums) }
@@ -49,12 +49,12 @@ pub fn of_window(sorted: [Reading], sums: Sums) -> Leg? {
 // Whether it runs from the first of these readings that's in motion to the last.
 pub spec fn Leg.spans_motion_in(self, log: [Reading]) -> Bool {
   has_motion_at(log, @first) and has_motion_at(log, @last) and every reading in log {
-    if reading.speed >= 500 { @first <= reading.at <= @last }
+    if reading.speed >= 2_000 { @first <= reading.at <= @last }
   }
 }
 
 pub spec fn has_motion_at(log: [Reading], at: Int) -> Bool {
-  any reading in log { reading.at == at and reading.speed >= 500 }
+  any reading in log { reading.at == at and reading.speed >= 2_000 }
 }
 
 // Whether the cargo may have changed between the two.

@@ -112,7 +112,7 @@ fn weigh_leg(log: [Reading], drag_area: F64) -> Weight fails NoWeight {
 fn split_into_legs(log: [Reading]) -> List<List<Reading>> {
   var spans = List<(Int, Int)>()
   for i, reading in log {
-    if reading.speed < 500 { continue }
+    if reading.speed < 2_000 { continue }
     if edit spans.last() is some(span) and reading.at - log[span.1].at < 120_000 {
       span.1 = i
     } else {

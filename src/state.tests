@@ -68,7 +68,7 @@ fn patchy_day(edit rng: random.Rng) -> List<Reading> {
 fn model_spans(day: [Reading]) -> List<(Int, Int)> {
   var spans = List<(Int, Int)>()
   for reading in day {
-    if reading.speed < 500 { continue }
+    if reading.speed < 2_000 { continue }
     if edit spans.last() is some(span) and reading.at - span.1 < 120_000 {
       span.1 = reading.at
     } else {
@@ -89,6 +89,23 @@ test "the legs are the same however late and often the readings arrive" (seed: u
   rng.shuffle(edit arrivals)
   for batch in arrivals.chunks(7) { jumbled.record("ada", 5.5, batch) }
   expect jumbled.all_legs() == prompt.all_legs()
+}
+
+test "nothing that a truck does under 2 m/s changes where its legs start or end" (seed: u32) {
+  var rng = random.new(seed), silent = State(), creeping = State()
+  day = patchy_day(edit rng)
+  first = day.first()?.at else 0
+  creeps = List.filled_by(rng.below(300), _ => {
+    speed = [rng.below(2_000), 1_999][rng.below(2)]
+    Reading { ..cruising(0), at: first + rng.below(2_500) * 1_000 + 500, speed }
+  })
+
+  var arrivals = day + creeps
+  rng.shuffle(edit arrivals)
+  creeping.record("ada", 5.5, arrivals)
+  silent.record("ada", 5.5, day)
+  expect creeping.all_legs().map(leg => (leg.first, leg.last))
+    == silent.all_legs().map(leg => (leg.first, leg.last))
 }
 
 test "the force and slope of a braking reading make no difference" (seed: u32) {

@@ -45,7 +45,7 @@ spec fn is_replacement(before: Legs, after: Legs, truck: Str, gone: [Leg], joine
 proof fn standing_keeps_legs_right(before: State, after: State, truck: Str, start: Instant) {
   require before.has_right_legs() and is_window_update(before, after, truck, start)
   require identical(after.legs, before.legs)
-  require every reading in after.readings_in((truck, start)) { reading.speed < 500 }
+  require every reading in after.readings_in((truck, start)) { reading.speed < 2_000 }
 
   claim after.has_right_legs()
 

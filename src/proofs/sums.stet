@@ -4,7 +4,7 @@ part of state
 proof fn standing_keeps_valid(before: State, after: State, truck: Str, start: Instant) {
   require before.is_valid() and is_window_update(before, after, truck, start)
   require after.has_windows_fitted() and identical(after.legs, before.legs)
-  require every reading in after.readings_in((truck, start)) { reading.speed < 500 }
+  require every reading in after.readings_in((truck, start)) { reading.speed < 2_000 }
 
   claim after.is_valid()
 
@@ -142,7 +142,7 @@ proof fn sums_need_motion(state: State, truck: Str, start: Int, term: Term) {
   require state.has_windows_fitted()
 
   claim if state.fitted_at(truck, start, term) != 0 {
-    any reading in state.readings_in((truck, start)) { reading.speed >= 500 }
+    any reading in state.readings_in((truck, start)) { reading.speed >= 2_000 }
   }
 }
 
