@@ -14,10 +14,6 @@
 - **How good are the trucks' sensors?** Margins assume good ones, and no lasting wind. Otherwise a
   truck can be 7% lighter on paper than it is, which is outside its margin and flatters its range
   (README.md has the cases). Allowing for that would about triple the margins on gentle roads.
-- **Which stops may have changed the cargo?** Trucks send no door signal, so it's any two minutes
-  in which a truck isn't known to have moved. A quicker drop goes unnoticed, and so does a stop of
-  under four minutes with one stray reading of speed in its middle. A long red light starts a new
-  leg. A door signal would settle all three.
 - **May a late reading change a leg that a dispatcher has seen?** Here it does. It can improve the
   weight, move the leg's start, or join two legs that only a radio silence had parted.
 - **How does the server know about the brakes and the air?** The spec lists force, speed and slope.
@@ -29,13 +25,14 @@
    in whatever order the readings arrive.
 3. Each reading belongs to at most one leg and counts once, however late or often it arrives.
 4. Driving from before a stop where cargo may have changed never affects the weight after it.
+   Nothing that a truck does below 2 m/s joins two legs.
 5. Every weight comes with a margin, and the true weight is nearly always within it. The open
    questions have the known exceptions, to this rule and the next.
 6. A truck whose resistance keeps rising is shown to the mechanics, and one bad day isn't enough.
 7. Only a truck itself can add to its readings, and those it was told are saved are never lost.
 
 ## Other rules
-- A truck is moving at 0.5 m/s or more. Readings from a stop between two legs are in neither.
+- Readings from a stop between two legs are in neither.
 - If a truck sends two different readings for one millisecond, the first to arrive stands, and both
   get status 0. So a truck whose clock is set back can lose readings, or mix two trips.
 - Stretches don't cross the clock's ten-second marks. A jump in speed is a change of more than

@@ -34,7 +34,9 @@ aren't slowed down, so keep `--desk` on a trusted network.
 
 ## How it weighs
 
-- A **leg** ends once the truck hasn't been known to move for two minutes.
+- A **leg** ends once the truck hasn't been known to move for two minutes. It's moving only at 2 m/s
+  or more, and a leg runs from its first such reading to its last. So two minutes of crawling, or a
+  long red light, start a new leg too.
 - A **clean stretch** is five to ten seconds at 2 m/s or more, with no friction braking, no jump in
   speed and no gap of over 1.5 s. Braking by the motor is fine.
 - Each stretch gives one point of `force - air drag = mass × (acceleration + g sin slope) +
@@ -57,7 +59,9 @@ aren't slowed down, so keep `--desk` on a trusted network.
   0.2 m/s, or 1% of slope, a truck on hills of 1.7% comes out 7% too light.
 - A light truck slows on climbs in a lasting wind. At 7.5 t, a 6 m/s headwind makes it 7% too light.
 - The cargo changed at a stop that wasn't seen. The weight is then a blend of both loads, and the
-  margin may not show it if the truck has driven much less since the stop than before.
+  margin may not show it if the truck has driven much less since the stop than before. A stop
+  isn't seen if it's under two minutes, or if a stray reading of 2 m/s or more cuts it into pieces
+  that are.
 
 ### Wind causes false alarms
 

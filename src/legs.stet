@@ -10,7 +10,7 @@ import ./fit { Estimate, NoWeight, Sums, Term, max_parts }
 import ./quarters { QuarterWeight }
 import ./readings { Instant, Reading }
 
-const min_moving_speed = 500  // mm/s
+const min_moving_speed = 2_000  // mm/s. A truck may twitch or creep while it's being loaded.
 pub const cargo_stop_ms = 120_000
 
 // This is a whole number of windows, so that no window is in two parts.

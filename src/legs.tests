@@ -6,13 +6,13 @@ fn instant_leg(at: Instant) -> Leg {
   of_window([moving(at)], Sums { count: 1 }) else panic("the truck moved")
 }
 
-expect of_window([moving(0, speed: 499)], Sums {}) is none
+expect of_window([moving(0, speed: 1_999)], Sums {}) is none
 expect instant_leg(0).is_apart_from(instant_leg(120_000))
 expect instant_leg(120_000).is_apart_from(instant_leg(0))
 expect not instant_leg(0).is_apart_from(instant_leg(119_999))
 
 test "a leg runs from its first motion to its last" {
-  window = [moving(0, 0), moving(1, 500), moving(2, 0), moving(3, 500), moving(4, 0)]
+  window = [moving(0, 1_999), moving(1, 2_000), moving(2, 0), moving(3, 2_000), moving(4, 1_999)]
   expect of_window(window, Sums {}) is some(leg) and leg.first == 1 and leg.last == 3
 }
 

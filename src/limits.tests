@@ -67,9 +67,9 @@ test "known limit: so does a headwind, if a light truck slows on the climbs" {
   expect shortfall(Haul { ..hilly, headwind: 6.0, mass_kg: 40_000 }) == (2, 0)
 }
 
-test "known limit: one reading in motion hides a stop, and the margin may not show it" {
+test "known limit: one reading at 2 m/s hides a stop, and the margin may not show it" {
   loaded = drive(Trip { mass_kg: 24_000, minutes: 60 })
-  twitch = Reading { at: 3_705_000, force: 0, speed: 600, slope: 0, is_braking: true }
+  twitch = Reading { at: 3_705_000, force: 0, speed: 2_000, slope: 0, is_braking: true }
   lightened = drive(Trip { mass_kg: 16_000, minutes: 5, start_ms: 3_810_000 }, seed: 2)
   found = weigh_as_one_leg(loaded + [twitch] + lightened)
   expect found.mass_kg - found.margin_kg > 20_000
