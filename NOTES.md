@@ -45,4 +45,7 @@
   fewer than eight, once they're not among its latest 30.
 - A new drag area in the fleet's file doesn't refit earlier driving, but for the ten seconds around
   a late reading. A new empty weight changes the load shown for every leg.
+- A leg that was saved by the first version, which took 0.5 m/s for motion and had no quarter hours,
+  stays as it is. Once the truck reports motion in it or within two minutes of it, it's rebuilt from
+  its readings by today's rules, and may become several legs, or none.
 - Readings are never removed. At one a second, they take about 130 KB of disk for each truck's hour.

@@ -25,6 +25,9 @@ pub type Leg {
 
   // This is kept up to date as readings arrive, so that a query reads nothing but legs.
   pub best_quarter: QuarterWeight? = none,
+
+  // The first version saved legs without this. It took 0.5 m/s for motion, and kept no quarters.
+  pub is_outdated: Bool = true,
 } where first <= last and parts.size == part_count(first, last)
 
 pub Leg is store.Row
@@ -43,7 +46,7 @@ pub fn of_window(sorted: [Reading], sums: Sums) -> Leg? {
 
   first = try sorted.first_where(reading => reading.speed >= min_moving_speed)
   last = try sorted.last_where(reading => reading.speed >= min_moving_speed)
-  Leg { first: first.at, last: last.at, parts: [sums] }
+  Leg { first: first.at, last: last.at, parts: [sums], is_outdated: false }
 }
 
 // Whether it runs from the first of these readings that's in motion to the last.
@@ -117,7 +120,8 @@ pub fn Leg.join(self, other: Leg) -> Leg {
   }
 
   (first, last) = (min(@first, other.first), max(@last, other.last))
-  var joined = Leg { first, last, parts: List.filled(part_count(first, last), Sums {}) }
+  parts = List.filled(part_count(first, last), Sums {})
+  var joined = Leg { first, last, parts, is_outdated: false }
   prove every mark: Int, term: Term { joined.sum_before(mark, term) == 0 } by {
     empty_parts_sum_to_zero(joined.parts, joined.parts_before(mark), term)
   }

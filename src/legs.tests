@@ -1,3 +1,5 @@
+import bytes
+
 fn moving(at: Instant, speed: readings.Speed = 20_000) -> Reading {
   Reading { at, force: 0, speed, slope: 0, is_braking: false }
 }
@@ -23,4 +25,15 @@ test "parts are paired up once there are too many" {
 
   leg = leg.join(instant_leg(17 * 60_000))
   expect leg.parts.map(part => part.count) == [1, 2, 2, 2, 2, 2, 2, 2, 2]
+}
+
+data FirstVersionLeg { first: Int, last: Int, parts: List<Sums> }
+
+test "a leg that the first version saved is read as outdated, and a new one isn't" {
+  var old_row = List<u8>(), new_row = List<u8>()
+  bytes.write_row(FirstVersionLeg { first: 5, last: 5, parts: [Sums { count: 1 }] }, edit old_row)
+  expect bytes.read_row<Leg>(old_row) == Leg { ..instant_leg(5), is_outdated: true }
+
+  bytes.write_row(instant_leg(5).join(instant_leg(6)), edit new_row)
+  expect bytes.read_row<Leg>(new_row)?.is_outdated == false
 }

@@ -55,10 +55,7 @@ data Share { truck: Text, start: Int, sums: Sums }
 fn sums_agree(before: State, after: State) -> Bool {
   var shares = List<Share>(), changed = List<(Text, Leg)>()
   _ = after.legs.all_changes(before.legs, ((truck, _), was, now) => {
-    if was is some(leg) {
-      shares.push(Share { truck, start: window_start(leg.first), sums: leg.sums() })
-    }
-
+    if was is some(leg) { shares.append(before.shares_of(truck, leg)) }
     if now is some(leg) { changed.push((truck, leg)) }
     true
   })
@@ -74,6 +71,20 @@ fn sums_agree(before: State, after: State) -> Bool {
       own = shares.filter(share => share.belongs_in(truck, leg))
       leg.sums() == fit.total(own.map(share => share.sums))
     })
+}
+
+// An outdated leg may be split as it's rebuilt, so each of its windows has a share.
+fn State.shares_of(self, truck: Str, leg: Leg) -> List<Share> {
+  first = window_start(leg.first)
+  if not leg.is_outdated { return [Share { truck, start: first, sums: leg.sums() }] }
+
+  var shares = List<Share>()
+  for row in @windows.all().under(truck).from((truck, first)).through((truck, leg.last)) {
+    sums = row.value().fitted
+    if sums != Sums {} { shares.push(Share { truck, start: row.key().1, sums }) }
+  }
+
+  shares
 }
 
 fn Share.belongs_in(self, truck: Str, leg: Leg) -> Bool {
@@ -123,30 +134,80 @@ fn State.record_window(
   fitted = Sums.of_readings(window.readings, drag_area)
   gain = fitted.minus(known.fitted)
   motion = legs.of_window(window.readings, gain)
+  var near = List<Leg>()
+  if motion is some(piece) { near = @current_legs_near(truck, piece) }
+
   @windows.put((truck, start), FittedWindow { window, fitted })
   prove if (old self).is_valid() { is_window_update(old self, self, truck, start) }
   prove @windows.row((truck, start)) is some(row) and row.is_fitted_with(drag_area)
   prove if (old self).is_valid() { @has_windows_fitted() }
 
   if motion is some(piece) {
-    start_of_quarter = quarter_start(start)
-    var quarter = @quarters.get((truck, start_of_quarter)) else Quarter {}
-    quarter.add(start, gain)
-    @quarters.put((truck, start_of_quarter), quarter)
-
-    near = legs_near(@legs, truck, piece)
-    var joined = piece.join_all(near)
-    joined.best_quarter = @best_after_change(truck, joined, near, start_of_quarter)
-    spec stored = joined
-    replace_legs(edit @legs, truck, near, joined)
-    prove if (old self).is_valid() { @is_valid() } by {
-      joining_keeps_valid(old self, self, truck, start, gain, piece, near, stored)
-    }
+    @add_piece(truck, piece, near)
   } else {
     prove if (old self).is_valid() { @is_valid() } by {
       standing_keeps_valid(old self, self, truck, start)
     }
   }
+}
+
+// Joins one window's motion to the legs `near` it, and adds its sums to their quarter.
+fn State.add_piece(edit self, truck: Str, piece: Leg, near: [Leg]) {
+  @add_to_quarter(truck, piece)
+  var joined = piece.join_all(near)
+  joined.best_quarter = @best_after_change(truck, joined, near, quarter_start(piece.first))
+  replace_legs(edit @legs, truck, near, joined)
+}
+
+fn State.add_to_quarter(edit self, truck: Str, piece: Leg) {
+  start = quarter_start(piece.first)
+  var quarter = @quarters.get((truck, start)) else Quarter {}
+  quarter.add(piece.first, piece.sums())
+  @quarters.put((truck, start), quarter)
+}
+
+// Returns the legs near a piece, once any that are outdated have been rebuilt. As they were, they'd
+// lack their quarters, and a creep at their ends could join them across a cargo stop.
+fn State.current_legs_near(edit self, truck: Str, piece: Leg) -> List<Leg> {
+  near = legs_near(@legs, truck, piece)
+  if not near.any(leg => leg.is_outdated) { return near }
+
+  for leg in near {
+    if leg.is_outdated { @rebuild(truck, leg) }
+  }
+
+  legs_near(@legs, truck, piece)
+}
+
+// Replaces a leg with those that its windows make today, of which there may be none or several.
+fn State.rebuild(edit self, truck: Str, outdated: Leg) {
+  @legs.remove((truck, outdated.first))
+
+  var rebuilt = List<Leg>()
+  for piece in @pieces_of(truck, outdated) {
+    @add_to_quarter(truck, piece)
+    if edit rebuilt.last() is some(leg) and not leg.is_apart_from(piece) {
+      leg = leg.join(piece)
+    } else {
+      rebuilt.push(piece)
+    }
+  }
+
+  for edit leg in rebuilt {
+    leg.best_quarter = @find_best_quarter(truck, leg)
+    @legs.insert((truck, leg.first), leg)
+  }
+}
+
+fn State.pieces_of(self, truck: Str, leg: Leg) -> List<Leg> {
+  var pieces = List<Leg>()
+  first = window_start(leg.first)
+  for row in @windows.all().under(truck).from((truck, first)).through((truck, leg.last)) {
+    known = row.value()
+    if legs.of_window(known.window.readings, known.fitted) is some(piece) { pieces.push(piece) }
+  }
+
+  pieces
 }
 
 // Returns the best quarter of a leg that was joined from those `near` a change in one quarter. Only

@@ -1,4 +1,5 @@
 import random
+import ./driving { Trip, drive }
 
 fn cruising(second: Int) -> Reading {
   Reading { at: second * 1_000, force: 3_000, speed: 20_000, slope: 0, is_braking: false }
@@ -178,4 +179,83 @@ test "the rules refuse sums in the wrong leg, in another truck's, or of the wron
 test "the rules refuse to lose a leg or a window" {
   expect not is_allowed(state => state.legs.remove(("ada", 1_000_000)))
   expect not is_allowed(state => state.windows.remove(("ada", 1_000_000)))
+}
+
+fn recorded(log: [Reading]) -> State {
+  var state = State()
+  state.record("ada", 5.5, log)
+  state
+}
+
+// What the first version would have saved. A braking reading moves a leg's ends and not its sums.
+fn saved_by_first_version(log: [Reading]) -> State {
+  hurried = log.map(one => {
+    if 500 <= one.speed < 2_000 { Reading { ..one, speed: 2_000, is_braking: true } } else { one }
+  })
+
+  var state = State { windows: recorded(log).windows }
+  var old_legs = recorded(hurried).all_legs()
+  for edit leg in old_legs {
+    leg.best_quarter = none
+    leg.is_outdated = true
+    state.legs.put(("ada", leg.first), leg)
+  }
+
+  state
+}
+
+fn State.record_by_the_rules(edit self, batch: [Reading]) {
+  var tx = saved_state.fake_tx("", Moment.epoch())
+  before = copy self
+  @record("ada", 5.5, batch)
+  saved_state.run_rules(before, self, edit tx)
+  expect tx.broken_rule is none
+}
+
+fn creeping(second: Int) -> Reading { Reading { ..cruising(second), speed: 600 } }
+
+test "a creep at the end of an outdated leg doesn't join it to new driving" {
+  var state = saved_by_first_version(cruise(0, 19) + [creeping(100)])
+  expect state.outline() == [(0, 100, 2)]
+
+  state.record_by_the_rules(cruise(200, 219))
+  expect state.outline() == [(0, 19, 2), (200, 219, 2)]
+}
+
+test "a late reading splits an outdated leg that hid a stop, and leaves the others as they are" {
+  log = cruise(0, 19) + [creeping(100)] + cruise(200, 219) + [creeping(900)]
+  var state = saved_by_first_version(log)
+  expect state.outline() == [(0, 219, 4), (900, 900, 0)]
+
+  state.record_by_the_rules([cruising(220)])
+  expect state.outline() == [(0, 19, 2), (200, 220, 2), (900, 900, 0)]
+}
+
+test "an outdated leg keeps its weight when it goes on along a flat road" {
+  town = drive(Trip { minutes: 15 })
+  var state = saved_by_first_version(town)
+  weight = state.all_legs()[0].weigh()
+
+  state.record_by_the_rules(drive(Trip { start_ms: 900_000, minutes: 120, is_steady: true }))
+  expect state.all_legs().size == 1 and state.all_legs()[0].weigh() == weight
+}
+
+test "each leg that a new or late reading reaches is as if this version had saved it all" {
+  set_time_limit(120s)
+  var rng = random.new(each(0..50))
+  var day = (patchy_day(edit rng) + drive(Trip { start_ms: 200_000_000 }, rng.below(1_000))).map(
+    one => if rng.chance(0.2) { Reading { ..one, speed: rng.below(2_000) } } else { one }
+  )
+  rng.shuffle(edit day)
+  (early, late) = (day[..day.size - 20], day[day.size - 20..])
+
+  var state = saved_by_first_version(early)
+  old_legs = state.all_legs()
+  for batch in late.chunks(3) { state.record_by_the_rules(batch) }
+
+  // Every leg of today's is there, but for those inside an outdated leg that's untouched.
+  outdated = state.all_legs().filter(leg => leg.is_outdated)
+  expect outdated.all(leg => old_legs.has(leg))
+  expect state.all_legs().filter(leg => not leg.is_outdated)
+    == recorded(day).all_legs().filter(leg => outdated.all(other => leg.is_apart_from(other)))
 }
