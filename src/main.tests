@@ -621,3 +621,27 @@ test "inching forward under a loader doesn't hide a cargo stop" {
     "newtons_per_tonne=70 legs=2",
   ])
 }
+
+// The status's number, as README.md gives it.
+fn status_code(batch: [Reading], socket: Str = "radio") -> u8? {
+  exchange(socket, sender.encode_report("ada", sender.encode_readings(batch))).get(4)
+}
+
+test "a truck is told when a reading's instant already had a different one" {
+  [a, b, c] = flat(20, "08:00:00", "08:00:03") else panic("that's three seconds")
+  with_dragless_truck(() => {
+    expect status_code([a]) == 0 and status_code([a, a]) == 0
+
+    clashing = [Reading { ..a, force: 1_500 }, b]
+    expect status_code(clashing) == 4
+    expect desk_lines() == ["08:00:00 08:00:01 no_weight=too_short"]
+    expect status_code(clashing) == 4
+    power_loss()
+    start([])
+    expect status_code(clashing) == 4
+
+    expect status_code([a, b]) == 0
+    expect status_code([c, Reading { ..c, is_braking: true }]) == 4
+    expect status_code([c]) == 0
+  })
+}
