@@ -645,3 +645,63 @@ test "a truck is told when a reading's instant already had a different one" {
     expect status_code([c]) == 0
   })
 }
+
+// One of a few instants, in three windows. Any one field may differ from the usual.
+fn contested_reading(edit rng: random.Rng) -> Reading {
+  usual = Reading { ..cruising(rng.below(12) * 2_500), speed: 0 }
+  match rng.below(12) {
+    0 => Reading { ..usual, force: usual.force + 1 }
+    1 => Reading { ..usual, speed: 2_000 }
+    2 => Reading { ..usual, slope: -1 }
+    3 => Reading { ..usual, is_braking: true }
+    else => usual
+  }
+}
+
+test "status 0 means that every reading stands as it was sent, and 4 that some don't" {
+  var rng = random.new(each(0..20)), standing = Map<Int, Reading>()
+  with_server(() => {
+    for _ in 0..30 {
+      batch = List.filled_by(1 + rng.below(4), _ => contested_reading(edit rng))
+      for reading in batch { _ = standing.get_or_insert(reading.at, reading) }
+
+      all_stand = batch.all(reading => standing.get(reading.at) == reading)
+      expect status_code(batch) == if all_stand { 0 } else { 4 }
+      if rng.chance(0.1) {
+        power_loss()
+        start([])
+      }
+    }
+  })
+}
+
+test "whatever fails, of different readings that arrive together only one is confirmed" {
+  versions = [1, 2, 3].map(force => Reading { ..cruising(0), force })
+  with_server(() => {
+    codes = simulate(() => tasks.map_index(3, i => status_code([versions[i]], "radio-{i}")))
+    power_loss()
+    start([])
+
+    // These go in reverse, so that one which was confirmed and then lost would be beaten.
+    again = versions.reversed().map(version => status_code([version])).reversed()
+    expect again.count(code => code == 0) == 1 and again.count(code => code == 4) == 2
+    for i, code in codes {
+      if code == 0 or code == 4 { expect again[i] == code }
+    }
+  })
+}
+
+test "a refusal, or a failure to save, comes before a clash" {
+  with_server(() => {
+    upload_all([cruising(0)])
+    clash = Reading { ..cruising(0), force: 0 }
+    expect upload([clash, cruising(checkpoint().at + 310_000)]) == :in_the_future
+    expect upload_body(sender.encode_readings([clash]) + [0]) == :invalid
+
+    // The second time, there may be nothing new to write, but the reading still isn't on disk.
+    set_disk_fault(each(:full, :error))
+    for _ in 0..2 {
+      expect status_code([clash, cruising(1_000)]) is none | some(1)
+    }
+  })
+}
