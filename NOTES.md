@@ -30,11 +30,10 @@
    questions have the known exceptions, to this rule and the next.
 6. A truck whose resistance keeps rising is shown to the mechanics, and one bad day isn't enough.
 7. Only a truck itself can add to its readings, and those it was told are saved are never lost.
+   After status 0, every reading of that report is on disk exactly as it was sent.
 
 ## Other rules
 - Readings from a stop between two legs are in neither.
-- If a truck sends two different readings for one millisecond, the first to arrive stands, and both
-  get status 0. So a truck whose clock is set back can lose readings, or mix two trips.
 - Stretches don't cross the clock's ten-second marks. A jump in speed is a change of more than
   3 m/s², plus 0.5 m/s for noise.
 - The load is the gross weight less the empty weight, so an empty truck's may be a little negative.

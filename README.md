@@ -109,10 +109,15 @@ The receipt is `TWA1`, a status byte, the first 8 bytes of the report's HMAC, an
 
 | Status | Meaning |
 |-|-|
-| 0 | The readings are on disk. |
+| 0 | The readings are on disk, exactly as they were sent. |
 | 1, or no receipt | They may not be. Send the report again later. |
 | 2 | The whole report is refused, since a reading is malformed or out of range. |
 | 3 | The whole report is refused, since a reading is over five minutes in the future. |
+| 4 | On disk, but for readings whose instants already had a different one. Don't send it again. |
+
+The first reading for an instant stands, even within one report, and an exact repeat is no clash.
+Statuses 1, 2 and 3 come before 4. A truck whose clock is set back gets status 4 only where it lands
+on a millisecond that's taken. Its other readings are saved, and can mix two trips in one leg.
 
 ## What staff can ask
 

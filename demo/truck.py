@@ -13,7 +13,7 @@ import time
 
 NAME = b"ada"
 KEY = b"a key only for this demo"
-SAVED, TRY_AGAIN = 0, 1
+SAVED, TRY_AGAIN, CLASHED = 0, 1, 4
 DAY = 86_400
 
 
@@ -31,6 +31,9 @@ def upload(radio, readings):
             while receipt != signed(b"TWA1" + receipt[4:5] + report[-32:-24]):
                 receipt = radio.recv(64)
             if receipt[4] == SAVED:
+                return
+            if receipt[4] == CLASHED:
+                print("the server already had other readings for some instants", file=sys.stderr)
                 return
             if receipt[4] != TRY_AGAIN:
                 sys.exit(f"the server refused a report, with status {receipt[4]}")

@@ -23,6 +23,7 @@ pub table Status | code: u8 {
   try_again      | 1
   invalid        | 2
   in_the_future  | 3
+  clashed        | 4
 }
 
 // Returns none for a datagram that isn't a report from one of the fleet's trucks.

@@ -50,7 +50,14 @@ fn answer(bytes: [u8], trucks: Fleet) -> List<u8>? {
 
 fn save(report: Report) -> Status {
   // **Receipts.** A truck is told that its readings are saved only once the store has synced them.
-  claim if result is :saved { saved_state.Database.change returned _ }
+  claim if result is :saved | :clashed { saved_state.Database.change returned _ }
+
+  // It's told that they all are just if the change found each one stored as it was sent.
+  claim if result is :saved { state.State.has_all returned true }
+  claim if result is :clashed { state.State.has_all returned false }
+  claim before state.State.has_all(_, truck, checked) {
+    truck == report.name and datagram.parse_readings(report.body) is some(sent) and checked == sent
+  }
 
   // What's recorded is this report's readings, for the truck that signed it, with its own drag
   // area.
@@ -65,13 +72,13 @@ fn save(report: Report) -> Status {
   latest = (Clock.now() + max_clock_lead).ms()
   if batch.any(reading => reading.at > latest) { return :in_the_future }
 
-  database.change(
-    rules.no_caller(),
-    (state, _) => state.record(report.name, report.truck.drag_area_m2, batch),
-  ) catch e {
+  all_stand = database.change(rules.no_caller(), (state, _) => {
+    state.record(report.name, report.truck.drag_area_m2, batch)
+    state.has_all(report.name, batch)
+  }) catch e {
     Log.line("can't save the readings of {report.name}: {e}")
     return :try_again
   }
 
-  :saved
+  if all_stand { :saved } else { :clashed }
 }

@@ -39,7 +39,9 @@ fn exchange(socket: Str, bytes: [u8]) -> List<u8> {
 
 fn upload_body(body: [u8], truck: Str = "ada", socket: Str = "radio") -> Status? {
   code = try exchange(socket, sender.encode_report(truck, body)).get(4)
-  statuses: [Status] = [:saved, :try_again, :invalid, :in_the_future]  // as README.md numbers them
+
+  // These are in the order of README.md's numbers.
+  statuses: [Status] = [:saved, :try_again, :invalid, :in_the_future, :clashed]
   statuses[code]
 }
 
@@ -700,8 +702,6 @@ test "a refusal, or a failure to save, comes before a clash" {
 
     // The second time, there may be nothing new to write, but the reading still isn't on disk.
     set_disk_fault(each(:full, :error))
-    for _ in 0..2 {
-      expect status_code([clash, cruising(1_000)]) is none | some(1)
-    }
+    for _ in 0..2 { expect status_code([clash, cruising(1_000)]) == 1 }
   })
 }

@@ -29,6 +29,13 @@ pub Window is store.Row
 
 pub fn Window.new() -> Window { Window {} }
 
+// Whether it has this very reading, and not just one for the same instant.
+pub fn Window.has(self, reading: Reading) -> Bool {
+  claim result == @readings.has(reading)
+
+  @readings.get(@readings.partition_point(known => known.at < reading.at)) == reading
+}
+
 // The first reading to arrive for an instant is the one that's kept.
 pub fn Window.add(edit self, reading: Reading) {
   claim if (old @readings).any(known => known.at == reading.at) {

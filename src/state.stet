@@ -111,6 +111,19 @@ pub fn State.record(edit self, truck: Str, drag_area: DragArea, batch: [Reading]
   }
 }
 
+// Whether each of these readings is stored for the truck, exactly as it is here.
+pub fn State.has_all(self, truck: Str, batch: [Reading]) -> Bool {
+  claim result
+    == every reading in batch { @readings_in((truck, window_start(reading.at))).has(reading) }
+
+  for reading in batch {
+    key = (truck, window_start(reading.at))
+    if @windows.read(key, row => row.window.has(reading)) != true { return false }
+  }
+
+  true
+}
+
 fn State.record_window(
   edit self,
   truck: Str,
