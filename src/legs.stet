@@ -42,7 +42,7 @@ pub fn of_window(sorted: [Reading], sums: Sums) -> Leg? {
     every reading in sorted { reading.speed < 2_000 }
   }
 
-  claim if result is some(leg) { leg.has_only(sums) }
+  claim if result is some(leg) { leg.has_only(sums) and not leg.is_outdated }
 
   first = try sorted.first_where(reading => reading.speed >= min_moving_speed)
   last = try sorted.last_where(reading => reading.speed >= min_moving_speed)
@@ -102,6 +102,7 @@ pub fn Leg.join(self, other: Leg) -> Leg {
   require not @is_apart_from(other)
 
   claim result.first == min(@first, other.first) and result.last == max(@last, other.last)
+  claim not result.is_outdated
 
   // **One leg each.** A join stays two minutes clear of any leg that both halves were apart from.
   claim every third: Leg {
@@ -133,6 +134,7 @@ pub fn Leg.join(self, other: Leg) -> Leg {
 
 pub fn Leg.join_all(self, others: [Leg]) -> Leg {
   claim result.just_covers(self, others) and result.is_sum_of(self, others)
+  claim @is_outdated or not result.is_outdated
 
   var joined = self
   for done, other in others {
@@ -168,7 +170,7 @@ pub spec fn Leg.is_sum_of(self, one: Leg, others: [Leg]) -> Bool {
 fn Leg.add_parts(edit self, inner: Leg) {
   proved require @first <= inner.first and inner.last <= @last
 
-  claim @first == old @first and @last == old @last
+  claim @first == old @first and @last == old @last and @is_outdated == old @is_outdated
   claim every mark: Int, term: Term {
     if @has_mark(mark) {
       inner.has_mark(mark)

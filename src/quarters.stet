@@ -1,5 +1,5 @@
 // Quarter hours of the clock, by which a leg is weighed if it's too steady as a whole.
-import ./fit { Estimate, Sums }
+import ./fit { Estimate, Sums, Term }
 import ./readings { Instant }
 
 const minute_ms = 60_000
@@ -16,25 +16,98 @@ pub fn quarter_start(at: Instant) -> Instant {
 pub data Quarter { minutes: [Sums; 15] = [Sums {}; 15] }
 
 pub fn Quarter.add(edit self, at: Instant, gain: Sums) {
+  claim @has_gained(old self, at, gain)
+
   index = at % quarter_ms / minute_ms
   @minutes[index] = @minutes[index].plus(gain)
+}
+
+pub spec fn Quarter.has_gained(self, was: Quarter, at: Instant, gain: Sums) -> Bool {
+  every index in 0..15 {
+    if index == at / 60_000 % 15 {
+      every term: Term {
+        @minutes[index].get(term) == was.minutes[index].get(term) + gain.get(term)
+      }
+    } else {
+      @minutes[index] == was.minutes[index]
+    }
+  }
+}
+
+// Returns its minutes, with nothing in those that don't touch `first..=last`.
+pub fn Quarter.own_minutes(self, start: Int, first: Instant, last: Instant) -> List<Sums> {
+  claim never panics
+  claim result.size == 15 and every index in 0..15 {
+    is_own = first / 60_000 <= start / 60_000 + index <= last / 60_000
+    result[index] == if is_own { @minutes[index] } else { Sums {} }
+  }
+
+  List.filled_by(@minutes.size, index => {
+    is_own = first / minute_ms <= start / minute_ms + index <= last / minute_ms
+    if is_own { @minutes[index] } else { Sums {} }
+  })
 }
 
 // What one leg's driving weighs, in the quarter that begins at `start`.
 pub data QuarterWeight { start: Int, estimate: Estimate }
 
+// Whether its minutes that touch `first..=last` have this weight, by the rules for a leg's parts.
+pub spec fn Quarter.has_weight(self, weight: QuarterWeight, first: Instant, last: Instant) -> Bool {
+  claim if result { self != Quarter {} }
+
+  own = @own_minutes(weight.start, first, last)
+  weigh_minutes(own) returns _ and identical(weigh_minutes(own), some(weight.estimate))
+}
+
+pub proof fn other_minutes_make_no_difference(
+  one: Quarter,
+  other: Quarter,
+  weight: QuarterWeight,
+  first: Instant,
+  last: Instant,
+  other_first: Instant,
+  other_last: Instant,
+) {
+  require identical(
+    one.own_minutes(weight.start, first, last),
+    other.own_minutes(weight.start, other_first, other_last),
+  )
+
+  claim one.has_weight(weight, first, last) == other.has_weight(weight, other_first, other_last)
+}
+
 // Weighs the quarter that begins at `start` by just its minutes that touch `first..=last`.
 pub fn Quarter.weigh(self, start: Int, first: Instant, last: Instant) -> QuarterWeight? {
-  own = List.filled_by(@minutes.size, index => {
-    is_own = first / minute_ms <= start / minute_ms + index <= last / minute_ms
-    if is_own { @minutes[index] } else { Sums {} }
-  })
+  claim if result is some(weight) { weight.start == start and @has_weight(weight, first, last) }
+  claim every weight: QuarterWeight {
+    if weight.start == start and @has_weight(weight, first, last) {
+      identical(result, some(weight))
+    }
+  }
 
-  QuarterWeight { start, estimate: fit.weigh(own) catch _ { return none } }
+  QuarterWeight { start, estimate: try weigh_minutes(@own_minutes(start, first, last)) }
+}
+
+fn weigh_minutes(minutes: [Sums]) -> Estimate? {
+  claim if fit.weigh(minutes) returns estimate {
+    identical(result, some(estimate))
+  } else {
+    result is none
+  }
+
+  fit.weigh(minutes) catch _ { return none }
 }
 
 // The smaller margin wins, and the earlier quarter on a tie. Any weight beats none.
 pub fn beats(one: QuarterWeight?, other: QuarterWeight?) -> Bool {
+  claim if one is some(a) and other is some(b) {
+    result
+      == (a.estimate.margin_kg < b.estimate.margin_kg
+        or (a.estimate.margin_kg == b.estimate.margin_kg and a.start < b.start))
+  } else {
+    result == (one is not none)
+  }
+
   challenger = one else return false
   holder = other else return true
   (challenger.estimate.margin_kg, challenger.start) < (holder.estimate.margin_kg, holder.start)

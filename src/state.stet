@@ -1,5 +1,5 @@
 // The stored data, and the rules that every change to it has to follow.
-part validity, proofs/recording, proofs/sums
+part validity, proofs/best_quarter, proofs/recording, proofs/sums
 
 import server/saved_state
 import server/store
@@ -16,6 +16,7 @@ type RowKey = (Text, Int)
 data FittedWindow { window: Window = Window(), fitted: Sums = Sums {} }
 
 type Legs = store.Table<RowKey, Leg, store.OnDisk>
+type Quarters = store.Table<RowKey, Quarter, store.OnDisk>
 
 pub type State {
   // Readings are kept for good, since one may arrive late, or again, at any time.
@@ -147,41 +148,38 @@ fn State.record_window(
   fitted = Sums.of_readings(window.readings, drag_area)
   gain = fitted.minus(known.fitted)
   motion = legs.of_window(window.readings, gain)
-  var near = List<Leg>()
-  if motion is some(piece) { near = @current_legs_near(truck, piece) }
-
+  near = if motion is some(piece) { @current_legs_near(truck, piece) } else { [] }
   @windows.put((truck, start), FittedWindow { window, fitted })
   prove if (old self).is_valid() { is_window_update(old self, self, truck, start) }
   prove @windows.row((truck, start)) is some(row) and row.is_fitted_with(drag_area)
   prove if (old self).is_valid() { @has_windows_fitted() }
 
   if motion is some(piece) {
-    @add_piece(truck, piece, near)
+    add_to_quarter(edit @quarters, truck, start, gain)
+    var joined = piece.join_all(near)
+    joined.best_quarter = best_after_change(@quarters, truck, joined, near, quarter_start(start))
+    spec stored = joined
+    replace_legs(edit @legs, truck, near, joined)
+    prove if (old self).is_valid() { @is_valid() } by {
+      joining_keeps_sums_right(old self, self, truck, start, gain, piece, near, stored)
+      joining_keeps_quarters_right(old self, self, truck, start, gain, piece, near, stored)
+    }
   } else {
     prove if (old self).is_valid() { @is_valid() } by {
-      standing_keeps_valid(old self, self, truck, start)
+      standing_keeps_sums_right(old self, self, truck, start)
+      standing_keeps_quarters_right(old self, self, truck, start)
     }
   }
-}
-
-// Joins one window's motion to the legs `near` it, and adds its sums to their quarter.
-fn State.add_piece(edit self, truck: Str, piece: Leg, near: [Leg]) {
-  @add_to_quarter(truck, piece)
-  var joined = piece.join_all(near)
-  joined.best_quarter = @best_after_change(truck, joined, near, quarter_start(piece.first))
-  replace_legs(edit @legs, truck, near, joined)
-}
-
-fn State.add_to_quarter(edit self, truck: Str, piece: Leg) {
-  start = quarter_start(piece.first)
-  var quarter = @quarters.get((truck, start)) else Quarter {}
-  quarter.add(piece.first, piece.sums())
-  @quarters.put((truck, start), quarter)
 }
 
 // Returns the legs near a piece, once any that are outdated have been rebuilt. As they were, they'd
 // lack their quarters, and a creep at their ends could join them across a cargo stop.
 fn State.current_legs_near(edit self, truck: Str, piece: Leg) -> List<Leg> {
+  claim identical(@windows, old @windows)
+  claim if (old self).is_valid() {
+    identical(self, old self) and are_just_the_near(@legs, truck, piece, result)
+  }
+
   near = legs_near(@legs, truck, piece)
   if not near.any(leg => leg.is_outdated) { return near }
 
@@ -194,11 +192,14 @@ fn State.current_legs_near(edit self, truck: Str, piece: Leg) -> List<Leg> {
 
 // Replaces a leg with those that its windows make today, of which there may be none or several.
 fn State.rebuild(edit self, truck: Str, outdated: Leg) {
-  @legs.remove((truck, outdated.first))
+  claim identical(@windows, old @windows)
 
   var rebuilt = List<Leg>()
-  for piece in @pieces_of(truck, outdated) {
-    @add_to_quarter(truck, piece)
+  first = window_start(outdated.first)
+  for row in @windows.all().under(truck).from((truck, first)).through((truck, outdated.last)) {
+    known = row.value()
+    piece = legs.of_window(known.window.readings, known.fitted) else continue
+    add_to_quarter(edit @quarters, truck, piece.first, known.fitted)
     if edit rebuilt.last() is some(leg) and not leg.is_apart_from(piece) {
       leg = leg.join(piece)
     } else {
@@ -206,40 +207,75 @@ fn State.rebuild(edit self, truck: Str, outdated: Leg) {
     }
   }
 
+  @legs.remove((truck, outdated.first))
   for edit leg in rebuilt {
-    leg.best_quarter = @find_best_quarter(truck, leg)
+    leg.best_quarter = find_best_quarter(@quarters, truck, leg)
     @legs.insert((truck, leg.first), leg)
   }
 }
 
-fn State.pieces_of(self, truck: Str, leg: Leg) -> List<Leg> {
-  var pieces = List<Leg>()
-  first = window_start(leg.first)
-  for row in @windows.all().under(truck).from((truck, first)).through((truck, leg.last)) {
-    known = row.value()
-    if legs.of_window(known.window.readings, known.fitted) is some(piece) { pieces.push(piece) }
-  }
+fn add_to_quarter(edit saved: Quarters, truck: Str, at: Instant, gain: Sums) {
+  claim is_minute_update(old saved, saved, truck, at, gain)
 
-  pieces
+  var quarter = saved.get((truck, quarter_start(at))) else Quarter {}
+  quarter.add(at, gain)
+  saved.put((truck, quarter_start(at)), quarter)
 }
 
 // Returns the best quarter of a leg that was joined from those `near` a change in one quarter. Only
 // that quarter can weigh differently, so the others are read only if it was the best and got worse.
-fn State.best_after_change(self, truck: Str, leg: Leg, near: [Leg], start: Int) -> QuarterWeight? {
-  var best: QuarterWeight? = none
-  for other in near { best = quarters.better(best, other.best_quarter) }
+fn best_after_change(
+  saved: Quarters,
+  truck: Str,
+  leg: Leg,
+  near: [Leg],
+  start: Int,
+) -> QuarterWeight? {
+  claim if are_on_the_clock(saved)
+      and touches_quarter(leg, start)
+      and has_weights_of(saved, truck, leg, near, start) {
+    is_best(saved, truck, leg, result)
+  }
 
-  changed = @quarters.get((truck, start))?.weigh(start, leg.first, leg.last)
+  var best: QuarterWeight? = none
+  for done, other in near {
+    invariant best is none or any seen in near[..done] { identical(seen.best_quarter, best) }
+    invariant every seen in near[..done] { not quarters.beats(seen.best_quarter, best) }
+
+    best = quarters.better(best, other.best_quarter)
+  }
+
+  changed = saved.get((truck, start))?.weigh(start, leg.first, leg.last)
   if not quarters.beats(best, changed) { return changed }
   if best?.start != start { return best }
-  @find_best_quarter(truck, leg)
+  find_best_quarter(saved, truck, leg)
 }
 
-fn State.find_best_quarter(self, truck: Str, leg: Leg) -> QuarterWeight? {
+fn find_best_quarter(saved: Quarters, truck: Str, leg: Leg) -> QuarterWeight? {
+  claim if are_on_the_clock(saved) { is_best(saved, truck, leg, result) }
+
   var best: QuarterWeight? = none
   first = quarter_start(leg.first)
-  for row in @quarters.all().under(truck).from((truck, first)).through((truck, leg.last)) {
-    best = quarters.better(best, row.value().weigh(row.key().1, leg.first, leg.last))
+  for row in saved.all().under(truck).from((truck, first)).through((truck, leg.last)) {
+    invariant if are_on_the_clock(saved) and best is some(weight) {
+      is_weight_of(saved, truck, leg, weight)
+    }
+
+    invariant every weight: QuarterWeight {
+      if is_weight_of(saved, truck, leg, weight) {
+        _rest.rows_left().has((truck, weight.start)) or not quarters.beats(weight, best)
+      }
+    }
+
+    start = row.key().1
+    quarter = row.value()
+
+    // These keep the proof quick.
+    prove row.key().0 == truck and first <= start <= leg.last
+    prove identical(saved.row(row.key()), some(quarter))
+    prove identical(quarter_at(saved, truck, start), quarter)
+    prove if are_on_the_clock(saved) { touches_quarter(leg, start) }
+    best = quarters.better(best, quarter.weigh(start, leg.first, leg.last))
   }
 
   best

@@ -2,7 +2,9 @@
 // change prove that it stays so. None of this runs.
 part of state
 
-spec fn State.is_valid(self) -> Bool { @has_right_legs() and @has_right_sums() }
+spec fn State.is_valid(self) -> Bool {
+  @has_right_legs() and @has_right_sums() and @has_right_quarters()
+}
 
 spec fn State.has_right_legs(self) -> Bool {
   @has_readings_in_place()
@@ -17,6 +19,13 @@ spec fn State.has_right_sums(self) -> Bool {
   @has_windows_fitted() and every key: RowKey {
     if @legs.row(key) is some(leg) { @accounts_for(key.0, leg) }
   }
+}
+
+spec fn State.has_right_quarters(self) -> Bool {
+  are_on_the_clock(@quarters)
+    and @has_minutes_of_windows()
+    and @has_minutes_in_legs()
+    and @has_best_quarters()
 }
 
 pub proof fn new_state_is_valid() { claim State {}.is_valid() }
@@ -43,6 +52,23 @@ pub proof fn a_leg_has_just_its_own_driving(state: State, truck: Text, leg: Leg,
   claim leg.total(term) == state.fitted_between(truck, leg.first - 9_999, leg.last + 1, term)
 
   legs.all_parts_are_before_the_end(leg, term)
+}
+
+// **Starting afresh.** A quarter is weighed by the minutes that a leg touches, and all that's in
+// those is from the leg's own windows.
+pub proof fn a_minute_has_just_its_legs_driving(
+  state: State,
+  truck: Text,
+  leg: Leg,
+  start: Instant,
+  term: Term,
+) {
+  require state.is_valid() and is_stored(state.legs, truck, leg)
+  require touches_minute(leg, start / 60_000) and state.fitted_at(truck, start, term) != 0
+
+  claim touches(leg, start)
+
+  sums_are_in_a_leg(state, truck, start, term)
 }
 
 // Each reading is in the window for its time, and so in no other.
@@ -140,6 +166,71 @@ spec fn State.fitted_at(self, truck: Str, start: Int, term: Term) -> Int {
   } else {
     0
   }
+}
+
+// **Counted once.** A minute's sums are those of its windows.
+spec fn State.has_minutes_of_windows(self) -> Bool {
+  every truck: Text, at: Instant, term: Term { @minute_is_right(truck, at, term) }
+}
+
+spec fn State.minute_is_right(self, truck: Str, at: Instant, term: Term) -> Bool {
+  quarter = quarter_at(@quarters, truck, quarter_start(at))
+  start = at - at % 60_000
+  quarter.minutes[at / 60_000 % 15].get(term) == @fitted_between(truck, start, start + 60_000, term)
+}
+
+spec fn are_on_the_clock(saved: Quarters) -> Bool {
+  every key: RowKey { saved.row(key) is none or key.1 % 900_000 == 0 }
+}
+
+// A minute that no leg touches has nothing in it.
+spec fn State.has_minutes_in_legs(self) -> Bool {
+  every key: RowKey {
+    if @quarters.row(key) is some(quarter) {
+      every index, sums in quarter.minutes {
+        sums == Sums {} or has_leg_in_minute(@legs, key.0, key.1 / 60_000 + index)
+      }
+    }
+  }
+}
+
+spec fn has_leg_in_minute(saved: Legs, truck: Str, minute: Int) -> Bool {
+  any key: RowKey {
+    key.0 == truck and saved.row(key) is some(leg) and touches_minute(leg, minute)
+  }
+}
+
+spec fn touches_minute(leg: Leg, minute: Int) -> Bool {
+  leg.first / 60_000 <= minute <= leg.last / 60_000
+}
+
+spec fn touches_quarter(leg: Leg, start: Int) -> Bool {
+  start % 900_000 == 0 and leg.first - 900_000 < start <= leg.last
+}
+
+spec fn State.has_best_quarters(self) -> Bool {
+  every key: RowKey {
+    if @legs.row(key) is some(leg) {
+      not leg.is_outdated and is_best(@quarters, key.0, leg, leg.best_quarter)
+    }
+  }
+}
+
+// **The best quarter.** It's one of the leg's own, and none of those beats it.
+spec fn is_best(saved: Quarters, truck: Str, leg: Leg, best: QuarterWeight?) -> Bool {
+  (if best is some(weight) { is_weight_of(saved, truck, leg, weight) })
+    and every weight: QuarterWeight {
+      if is_weight_of(saved, truck, leg, weight) { not quarters.beats(weight, best) }
+    }
+}
+
+spec fn is_weight_of(saved: Quarters, truck: Str, leg: Leg, weight: QuarterWeight) -> Bool {
+  touches_quarter(leg, weight.start)
+    and quarter_at(saved, truck, weight.start).has_weight(weight, leg.first, leg.last)
+}
+
+spec fn quarter_at(saved: Quarters, truck: Str, start: Int) -> Quarter {
+  saved.row((truck, start)) else Quarter {}
 }
 
 spec fn is_in_a_leg(saved: Legs, truck: Str, at: Int) -> Bool {

@@ -1,12 +1,12 @@
 // Why recording one window's readings keeps each leg's sums equal to those of its windows.
 part of state
 
-proof fn standing_keeps_valid(before: State, after: State, truck: Str, start: Instant) {
+proof fn standing_keeps_sums_right(before: State, after: State, truck: Str, start: Instant) {
   require before.is_valid() and is_window_update(before, after, truck, start)
   require after.has_windows_fitted() and identical(after.legs, before.legs)
   require every reading in after.readings_in((truck, start)) { reading.speed < 2_000 }
 
-  claim after.is_valid()
+  claim after.has_right_legs() and after.has_right_sums()
 
   standing_keeps_legs_right(before, after, truck, start)
   prove every key: RowKey {
@@ -24,7 +24,7 @@ proof fn standing_keeps_valid(before: State, after: State, truck: Str, start: In
   }
 }
 
-proof fn joining_keeps_valid(
+proof fn joining_keeps_sums_right(
   before: State,
   after: State,
   truck: Str,
@@ -40,7 +40,7 @@ proof fn joining_keeps_valid(
   require is_join(before.legs, after.legs, truck, piece, near, joined)
     and joined.is_sum_of(piece, near)
 
-  claim after.is_valid()
+  claim after.has_right_legs() and after.has_right_sums()
 
   joining_keeps_legs_right(before, after, truck, start, piece, near, joined)
   prove window_start(piece.first) == start
