@@ -59,23 +59,6 @@ pub spec fn Quarter.has_weight(self, weight: QuarterWeight, first: Instant, last
   weigh_minutes(own) returns _ and identical(weigh_minutes(own), some(weight.estimate))
 }
 
-pub proof fn other_minutes_make_no_difference(
-  one: Quarter,
-  other: Quarter,
-  weight: QuarterWeight,
-  first: Instant,
-  last: Instant,
-  other_first: Instant,
-  other_last: Instant,
-) {
-  require identical(
-    one.own_minutes(weight.start, first, last),
-    other.own_minutes(weight.start, other_first, other_last),
-  )
-
-  claim one.has_weight(weight, first, last) == other.has_weight(weight, other_first, other_last)
-}
-
 // Weighs the quarter that begins at `start` by just its minutes that touch `first..=last`.
 pub fn Quarter.weigh(self, start: Int, first: Instant, last: Instant) -> QuarterWeight? {
   claim if result is some(weight) { weight.start == start and @has_weight(weight, first, last) }

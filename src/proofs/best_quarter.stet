@@ -70,16 +70,12 @@ proof fn joining_keeps_quarters_right(
   joining_keeps_minutes_right(before, after, truck, start, gain)
   joining_keeps_minutes_in_legs(before, after, truck, gain, piece, near, joined)
   join_has_weights_of_near(before, after, truck, gain, piece, near, joined)
-  prove are_on_the_clock(after.quarters)
-  prove is_best(after.quarters, truck, joined, joined.best_quarter)
   prove every key: RowKey {
     if after.legs.row(key) is some(leg) and key != (truck, joined.first) {
       is_best(after.quarters, key.0, leg, leg.best_quarter)
     }
   } by {
     if after.legs.row(key) is some(leg) {
-      prove identical(before.legs.row(key), some(leg))
-      prove key.0 != truck or not touches_minute(leg, start / 60_000)
       other_best_is_unaffected(before.quarters, after.quarters, truck, start, gain, key.0, leg)
     }
   }
@@ -100,7 +96,6 @@ proof fn joining_keeps_minutes_right(
   claim after.has_minutes_of_windows()
 
   prove every name: Text, at: Instant, term: Term { after.minute_is_right(name, at, term) } by {
-    prove before.minute_is_right(name, at, term)
     total_follows_window(
       before,
       after,
@@ -145,30 +140,6 @@ proof fn joining_keeps_minutes_in_legs(
   claim after.has_minutes_in_legs()
 }
 
-// Outside the piece's quarter, a leg that was joined has all of the join's minutes, or none.
-proof fn own_minutes_are_kept(
-  before: State,
-  after: State,
-  truck: Str,
-  gain: Sums,
-  piece: Leg,
-  near: [Leg],
-  joined: Leg,
-  leg: Leg,
-  start: Int,
-  quarter: Quarter,
-) {
-  require before.has_minutes_in_legs()
-  require is_quarter_join(before, after, truck, gain, piece, near, joined)
-  require near.has(leg) and touches_quarter(leg, start) and start != quarter_start(piece.first)
-  require before.quarters.row((truck, start)) == some(quarter)
-
-  claim identical(
-    quarter.own_minutes(start, joined.first, joined.last),
-    quarter.own_minutes(start, leg.first, leg.last),
-  )
-}
-
 proof fn join_has_weights_of_near(
   before: State,
   after: State,
@@ -191,12 +162,12 @@ proof fn join_has_weights_of_near(
       }
     }
   } by {
-    if before.quarters.row((truck, weight.start)) is some(quarter) {
-      own_minutes_are_kept(
-        before, after, truck, gain, piece, near, joined, leg, weight.start, quarter,
-      )
-      quarters.other_minutes_make_no_difference(
-        quarter, quarter, weight, joined.first, joined.last, leg.first, leg.last,
+    // Outside the piece's quarter, a leg that was joined has all of the join's minutes, or none.
+    spec quarter = quarter_at(before.quarters, truck, weight.start)
+    prove if touches_quarter(leg, weight.start) and weight.start != quarter_start(piece.first) {
+      identical(
+        quarter.own_minutes(weight.start, joined.first, joined.last),
+        quarter.own_minutes(weight.start, leg.first, leg.last),
       )
     }
   }
@@ -241,9 +212,6 @@ proof fn other_best_is_unaffected(
       prove identical(
         now.own_minutes(weight.start, leg.first, leg.last),
         was.own_minutes(weight.start, leg.first, leg.last),
-      )
-      quarters.other_minutes_make_no_difference(
-        now, was, weight, leg.first, leg.last, leg.first, leg.last,
       )
     }
   }
