@@ -1,23 +1,7 @@
 # Notes
 
 ## Open questions
-- **Should `DRAGGING` miss more faults, to have fewer false alarms?** Here it leans toward alarms,
-  since the spec asks only that rising resistance is seen. So wind lists about half of healthy
-  12-tonne trucks that drive one way each day (README.md has the table). Thresholds that grow with a
-  truck's scatter would quiet that, but would hide a real rise of the same size. A reading of
-  airspeed would tell the two apart.
-- **How far back should `DRAGGING` look?** Here it's a year, so it misses a rise of under 25 N/t a
-  year. A hard winter, harder-rolling tires or a lower drag area in the fleet's file can list a
-  healthy truck for months, and mechanics can't dismiss it. A shorter memory would miss slow leaks.
-- **When does a working day begin?** Here it's at midnight UTC, so one bad shift that runs past then
-  can list a truck. The cure is a setting for the fleet's quiet hour, or waiting for a third bad day.
-- **How good are the trucks' sensors?** Margins assume good ones, and no lasting wind. Otherwise a
-  truck can be 7% lighter on paper than it is, which is outside its margin and flatters its range
-  (README.md has the cases). Allowing for that would about triple the margins on gentle roads.
-- **May a late reading change a leg that a dispatcher has seen?** Here it does. It can improve the
-  weight, move the leg's start, or join two legs that only a radio silence had parted.
-- **How does the server know about the brakes and the air?** The spec lists force, speed and slope.
-  Here each reading also has a brake flag, and the fleet's file gives each truck's drag area.
+None.
 
 ## Rules that must always hold
 1. A reading taken while the friction brakes are on never enters the fit.
@@ -26,8 +10,8 @@
 3. Each reading belongs to at most one leg and counts once, however late or often it arrives.
 4. Driving from before a stop where cargo may have changed never affects the weight after it.
    Nothing that a truck does below 2 m/s joins two legs.
-5. Every weight comes with a margin, and the true weight is nearly always within it. The open
-   questions have the known exceptions, to this rule and the next.
+5. Every weight comes with a margin, and the true weight is nearly always within it. README.md has
+   the limits that the owner has accepted, to this rule and the next.
 6. A truck whose resistance keeps rising is shown to the mechanics, and one bad day isn't enough.
 7. Only a truck itself can add to its readings, and those it was told are saved are never lost.
    After status 0, every reading of that report is on disk exactly as it was sent.

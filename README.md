@@ -36,7 +36,8 @@ aren't slowed down, so keep `--desk` on a trusted network.
 
 - A **leg** ends once the truck hasn't been known to move for two minutes. It's moving only at 2 m/s
   or more, and a leg runs from its first such reading to its last. So two minutes of crawling, or a
-  long red light, start a new leg too.
+  long red light, start a new leg too. A late reading can change a leg that a dispatcher has seen:
+  it can move its weight or its ends, or join two legs that only a radio silence had parted.
 - A **clean stretch** is five to ten seconds at 2 m/s or more, with no friction braking, no jump in
   speed and no gap of over 1.5 s. Braking by the motor is fine.
 - Each stretch gives one point of `force - air drag = mass × (acceleration + g sin slope) +
@@ -53,6 +54,8 @@ aren't slowed down, so keep `--desk` on a trusted network.
   row in the year. The spells that are compared have no day in common.
 
 ### When a weight is outside its margin
+
+Margins assume good sensors and no lasting wind.
 
 - The force sensor is more than 3% off. Even a weight far below the truck's empty one is shown.
 - The sensors are noisy and the road is gentle. Tests assume noise of 0.05 m/s and 0.2% of slope. At
@@ -83,6 +86,18 @@ deviation of 2 m/s, and the day's head or tail wind had one of 3 m/s.
 The seasons can too. A winter that's 20 N/t above the summer lists about a quarter of healthy
 trucks, and one that's 15 above lists 2%. And one bad shift that runs past midnight UTC counts as
 two bad days, which is enough to list a truck.
+
+`DRAGGING` leans toward false alarms on purpose, since a missed fault is worse. It remembers a year,
+so a hard winter, harder-rolling tires or a lower drag area in the fleet's file can list a healthy
+truck for months, and mechanics can't dismiss it. It misses a rise of under 25 N/t a year.
+
+### Data from the first version
+
+That version took 0.5 m/s for motion, and had no quarter hours. Its legs stay as they are until the
+truck reports motion in one, or within two minutes of it. That leg is then made again by today's
+rules, and may become several. Other reports wait meanwhile, for about 50 ms for each day of the
+leg's length. The first version won't open a folder that this one has saved legs in, so back it up
+before you upgrade.
 
 ## What trucks send
 
@@ -149,15 +164,20 @@ The proofs are of calls that don't panic, and take the store's tables on trust.
 
 **Proved of the saved data.** A new server starts with all of this true, and every change keeps it
 so, however late or often readings arrive (src/validity.stet). Data that's already on disk isn't
-checked for it at startup.
+checked for it at startup. In a folder that has legs from the first version, only the first point is
+proved, and the rest, with the rebuilding of those legs, is only tested.
 
 - A reading that has been stored is never changed or removed, and a truck has one for each instant
   at most. Recording a report leaves a reading at each of its instants, and adds no others.
-- No reading is in two legs, and each one in motion is in one. A truck's legs are two minutes or
-  more apart, and none has two minutes without motion in it.
-- The sums that a leg is weighed from are, part by part, just those of the ten-second windows that
-  it touches, and a window's are those of its readings. So a window counts once, and nothing counts
-  from across a cargo stop.
+- No reading is in two legs, and each one at 2 m/s or more is in one. A truck's legs are two minutes
+  or more apart. Each starts and ends with such a reading, and never goes two minutes without one.
+  So nothing slower joins two legs.
+- A leg's sums are, part by part, just those of the ten-second windows that it touches, and a
+  window's are those of its readings. So a window counts once, and nothing counts from across a
+  cargo stop.
+- A leg's best quarter hour is weighed by the same rules as a leg, from just the leg's own windows
+  in that quarter. No other has a smaller margin, or the same one earlier. A leg has none only if no
+  quarter has a weight.
 
 **Proved of the rest,** with where each proof stops:
 
@@ -165,10 +185,10 @@ checked for it at startup.
 |-|-|
 | A reading's brake flag is read as it was sent. No clean stretch has a braking reading, and what such a reading measured makes no difference to its window's sums. | Reading the other fields. |
 | Every stretch meets the limits on length, speed, gaps and jumps. | That every such stretch is found, and only once, and the physics that makes it a point. |
-| A leg gets a weight only if its sums show 18 stretches and that standard deviation. Stretches that all lie closer than 0.1 m/s² to one value never have it. | The other reasons for no weight, that a good leg gets one, and the mass, margin and resistance themselves. |
+| A leg gets a weight only if its sums, or its best quarter hour's, show 18 stretches and that standard deviation. Stretches that all lie closer than 0.1 m/s² to one value never have it. The quarter hour is used just when the whole leg is too steady. | The other reasons for no weight, that a good leg gets one, and the mass, margin and resistance themselves. |
 | Daily figures that rise by 3 or more each day are `rising` by the ninth. The last two days at 25 or more above three days in a row of the latest 30, or fifteen in a row of any age, with a day or more between, are dragging too. One bad UTC day, among others within 3 of the usual, never is. Two days back within 3 of the usual clear a truck that was never lower. Dragging figures get a line for `DRAGGING`. | Working out those figures from the past year's legs, and collecting every truck's line. |
 | Readings are recorded only from a report whose HMAC is that of the truck that it names, and under that truck's name and drag area. | That a valid report is accepted, and the refusals for range and time. |
-| A receipt is given status 0 only after the store has confirmed a change. | That this change records the report, the receipt's bytes, and that confirmed readings survive crashes and a failing disk. |
+| A receipt is given status 0 or 4 only after the store has confirmed a change. It's 0 only if each of the report's readings was found stored exactly as it was parsed, and 4 only if one wasn't. | That the report is recorded, and then looked up, within that change, the receipt's bytes, and that confirmed readings survive crashes and a failing disk. |
 | A connection's queries are answered only after the library has accepted its token. If any of the legs that a query needs can't be read, it gets `ERR`, and not a shorter list. | Which tokens are accepted, and what the replies say. |
 
 **Also checked on every change,** which isn't saved otherwise: each changed leg is two minutes from
@@ -177,7 +197,8 @@ windows gained.
 
 **Only tested:** everything else.
 
-- Weights, margins and refusals match a plain model's, for ragged trips that arrive in any order.
+- Weights, margins and refusals match a plain model's, for ragged trips and for days of town and
+  highway that arrive in any order.
 - No key or token reaches a desk reply, the log or the saved data. The desk's code isn't given the
   trucks' keys.
 - The accuracy of weights and margins, and the false alarms in wind, are tested on simulated trucks

@@ -1,5 +1,5 @@
-// Cases that the server is known to get wrong, each of which is a question for the owner in
-// NOTES.md. None is wanted. If a change improves on one, change README.md and NOTES.md too.
+// Cases that the server is known to get wrong, and that the owner has accepted. If a change
+// improves on one, change README.md too.
 import math { tau }
 import random
 import ./driving { Trip, drive }

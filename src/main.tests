@@ -368,7 +368,7 @@ test "a leg that runs past midnight counts toward the day on which it started" {
   })
 }
 
-// This isn't wanted. If a change improves on it, change README.md and NOTES.md too.
+// This isn't wanted. If a change improves on it, change README.md too.
 test "known limit: one bad shift that runs past midnight counts as two bad days" {
   with_server(() => {
     for day in 0..5 {
@@ -458,7 +458,7 @@ test "a mistake in the fleet's file stops the server, and doesn't log a key" {
   })
 }
 
-// The rest of these tests have a truck with no drag, which drives yesterday at 10 m/s.
+// `flat` and `hills` are driven by a truck with no drag, yesterday, at 10 m/s.
 fn with_dragless_truck(scenario: fn()) {
   with_fleet(sender.fleet_file.replace("5.5", "0"), scenario)
 }
@@ -621,6 +621,15 @@ test "inching forward under a loader doesn't hide a cargo stop" {
     "09:15:00 09:19:59 gross_kg=30000 load_kg=21000 margin_kg=900",
     "08:00:00 08:59:59 gross_kg=9000 load_kg=0 margin_kg=270",
     "newtons_per_tonne=70 legs=2",
+  ])
+}
+
+test "known limit: two minutes of crawling start a new leg" {
+  crawl = flat(20, "08:10:00", "08:12:00").map(one => Reading { ..one, speed: 1_999 })
+  expect_lines(hills(20, "08:00:00", "08:10:00") + crawl + flat(20, "08:12:00", "08:30:00"), [
+    "08:12:00 08:29:59 no_weight=too_steady",
+    "08:00:00 08:09:59 gross_kg=20000 load_kg=11000 margin_kg=600",
+    "newtons_per_tonne=70 legs=1",
   ])
 }
 

@@ -72,7 +72,7 @@ test "a wind that lasts all day cancels out on the way back" {
   expect flagged(trucks) == 0
 }
 
-// This isn't wanted. If a change improves on it, change README.md and NOTES.md too.
+// This isn't wanted. If a change improves on it, change README.md too.
 test "known limit: on one-way days, a lasting wind flags about half of healthy 12-tonne trucks" {
   set_time_limit(120s)
   trucks = months(Conditions { daily_wind: 3.0 })
