@@ -117,9 +117,18 @@ pub fn State.has_all(self, truck: Str, batch: [Reading]) -> Bool {
   claim result
     == every reading in batch { @readings_in((truck, window_start(reading.at))).has(reading) }
 
-  for reading in batch {
-    key = (truck, window_start(reading.at))
-    if @windows.read(key, row => row.window.has(reading)) != true { return false }
+  // Each window is read once, since it may have 10,000 readings.
+  groups = batch.group_by(reading => window_start(reading.at))
+  for start, sent in groups {
+    invariant every reading in batch {
+      _rest.has(window_start(reading.at))
+        or @readings_in((truck, window_start(reading.at))).has(reading)
+    }
+
+    known = @windows.get((truck, start)) else FittedWindow {}
+    for reading in sent {
+      if not known.window.has(reading) { return false }
+    }
   }
 
   true
