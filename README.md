@@ -164,8 +164,8 @@ The proofs are of calls that don't panic, and take the store's tables on trust.
 
 **Proved of the saved data.** A new server starts with all of this true, and every change keeps it
 so, however late or often readings arrive (src/validity.stet). Data that's already on disk isn't
-checked for it at startup. In a folder that has legs from the first version, only the first point is
-proved, and the rest, with the rebuilding of those legs, is only tested.
+checked for it at startup. In a folder that has legs from the first version, the proofs cover only
+that readings are recorded and kept. The rest is then only tested, as is rebuilding those legs.
 
 - A reading that has been stored is never changed or removed, and a truck has one for each instant
   at most. Recording a report leaves a reading at each of its instants, and adds no others.
@@ -193,7 +193,7 @@ proved, and the rest, with the rebuilding of those legs, is only tested.
 
 **Also checked on every change,** which isn't saved otherwise: each changed leg is two minutes from
 its truck's others, and its five sums are those of the legs that it replaced, plus what its own
-windows gained.
+windows gained. A rebuilt leg's are those of its windows.
 
 **Only tested:** everything else.
 
