@@ -5,16 +5,21 @@ None.
 
 ## Rules that must always hold
 1. A reading taken while the friction brakes are on never enters the fit.
-2. A weight comes only from driving with enough change in speed or slope, and only from its own leg,
-   in whatever order the readings arrive.
+2. A fitted weight comes only from driving with enough change in speed or slope, and only from its
+   own leg, in whatever order the readings arrive. The weight shown is that times the slips' factor.
 3. Each reading belongs to at most one leg and counts once, however late or often it arrives.
-4. Driving from before a stop where cargo may have changed never affects the weight after it.
-   Nothing that a truck does below 2 m/s joins two legs.
+4. Driving from before a stop where cargo may have changed never affects the fitted weight after it.
+   The factor is all that crosses a stop. Nothing that a truck does below 2 m/s joins two legs.
 5. Every weight comes with a margin, and the true weight is nearly always within it. README.md has
    the limits that the owner has accepted, to this rule and the next.
 6. A truck whose resistance keeps rising is shown to the mechanics, and one bad day isn't enough.
 7. Only a truck itself can add to its readings, and those it was told are saved are never lost.
    After status 0, every reading of that report is on disk exactly as it was sent.
+8. A slip never changes another truck's answers, or a leg that ended before its time. Slips never
+   change where legs start and end, whether a leg has a weight, `RESISTANCE` or `DRAGGING`.
+9. Answers depend on the readings and slips that stand now, whichever came first. A withdrawn slip
+   leaves no trace in them.
+10. Only staff change slips, and a change that got `OK 0` survives a crash.
 
 ## Other rules
 - Readings from a stop between two legs are in neither.
@@ -32,3 +37,9 @@ None.
   stays as it is. Once the truck reports motion in it or within two minutes of it, it's rebuilt from
   its readings by today's rules, and may become several legs, or none.
 - Readings are never removed. At one a second, they take about 130 KB of disk for each truck's hour.
+- A slip's weight may have leading zeros. Digits too many for any number are `out_of_range`.
+- `UNSCALE` has no limits on its time. One that no slip could have is `unknown_slip`.
+- The time in `SCALES` isn't rounded down, just as in `LEGS`: a slip at 08:05:00.000 is before
+  08:05:00.0009.
+- A slip keeps the name that it was recorded under, with any spaces in it, whatever becomes of that
+  token. Any member of staff may withdraw any slip.
