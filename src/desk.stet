@@ -1,4 +1,4 @@
-// Handles one connection from a dispatcher or a mechanic, who signs in and then asks questions.
+// Handles one connection from a dispatcher or a mechanic, who signs in and then makes requests.
 import error
 import net
 import server/auth_throttle
@@ -6,6 +6,7 @@ import server/config
 import server/listener
 import ./fleet { Roster }
 import ./queries
+import ./slips
 
 const max_line_size = 1_024
 
@@ -16,37 +17,47 @@ pub fn handle_connection(
   trucks: Roster,
   tokens: config.Tokens,
 ) {
-  // **Staff only.** No query is answered until this connection has given a valid token.
-  claim before queries.answer(_, _) { auth_throttle.verify_token_text returned :valid(_) }
+  // **Staff only.** No query is answered until this connection has given a valid token, and then
+  // it's in the name of that token's owner.
+  claim before queries.answer(_, _, name) {
+    last auth_throttle.verify_token_text returned :valid(owner) and name == owner
+  }
 
   connection.mark_idle()
   greeting = connection.read_line(max_line_size).utf8_lossy()
   token = greeting.strip_prefix("AUTH ") else return connection.send("ERR denied\n")
-  match auth_throttle.verify_token_text(connection.socket, token.trim(), tokens) {
-    :valid(_) => connection.send("OK 0\n")
+  staff_name = match auth_throttle.verify_token_text(connection.socket, token.trim(), tokens) {
+    :valid(owner) => owner
     :invalid => return connection.send("ERR denied\n")
     :try_later => return connection.send("ERR try_again\n")
   }
 
+  connection.send("OK 0\n")
   loop {
     connection.mark_idle()  // A shutdown doesn't wait for a connection that is between requests.
     line = connection.read_line(max_line_size)
 
     // A bad line closes the connection, since the client may be speaking some other protocol.
     query = queries.parse(line) else return connection.send("ERR bad_request\n")
-    connection.send(reply(query, trucks))
+    connection.send(reply(query, trucks, staff_name))
   }
 }
 
-fn reply(query: queries.Query, trucks: Roster) -> Text {
+fn reply(query: queries.Query, trucks: Roster, staff_name: Str) -> Text {
   // A disk that can't be read mustn't look like a fleet with nothing wrong.
   claim if queries.answer failed _ { result.starts_with("ERR ") }
 
-  lines = queries.answer(query, trucks) catch e {
+  lines = queries.answer(query, trucks, staff_name) catch e {
     match e {
       queries.UnknownTruck(_) => return "ERR unknown_truck\n"
+      slips.Refusal(reason) => return "ERR {reason.name}\n"
       error.Error(failure) => {
-        Log.line("can't read the saved legs: {failure}")
+        if query is :scale(_, _, _) | :unscale(_, _) {
+          Log.line("can't save a change to the slips: {failure}")
+        } else {
+          Log.line("can't read the saved legs: {failure}")
+        }
+
         return "ERR try_again\n"
       }
     }

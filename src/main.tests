@@ -714,3 +714,107 @@ test "a refusal, or a failure to save, comes before a clash" {
     for _ in 0..2 { expect status_code([clash, cruising(1_000)]) == 1 }
   })
 }
+
+// These take a time of yesterday's, such as "08:05:00".
+fn scale(clock: Str, kg: Int, truck: Str = "ada") -> List<Text> {
+  ask("SCALE {truck} 2027-02-28T{clock}Z {kg}")
+}
+
+fn unscale(clock: Str, truck: Str = "ada") -> List<Text> {
+  ask("UNSCALE {truck} 2027-02-28T{clock}Z")
+}
+
+fn say(connection: Str, line: Str) -> Text {
+  write_bytes(connection, "{line}\n", 10s).bytes().utf8_lossy()
+}
+
+test "only a malformed request about a slip closes the connection" {
+  with_server(() => {
+    soon = time.format(Moment.from_ms(checkpoint().at + 360_000))
+    turns = [
+      ("AUTH {token}", "OK 0"),
+      ("SCALE ada 2027-02-28T08:05:00Z 20000", "OK 0"),
+      ("SCALE ada 2027-02-28T09:05:00.0009+01:00 20000", "OK 0"),
+      ("SCALE ada 2027-02-28T08:05:00Z {"0".repeat(30)}20000", "OK 0"),
+      ("SCALE ada 2027-02-28T08:05:00Z 20001", "ERR conflict"),
+      ("SCALE ada 2027-02-28T08:05:00Z 499", "ERR out_of_range"),
+      ("SCALE ada 2027-02-28T08:05:00Z 200001", "ERR out_of_range"),
+      ("SCALE ada 2027-02-28T08:05:00Z {"9".repeat(900)}", "ERR out_of_range"),
+      ("SCALE ada 2027-02-28T08:06:00Z 500", "OK 0"),
+      ("SCALE ada 2027-02-28T08:07:00Z 200000", "OK 0"),
+      ("SCALE ada 1969-12-31T23:59:59Z 20000", "ERR out_of_range"),
+      ("SCALE ada 1969-12-31T23:59:59.9999999Z 20000", "ERR out_of_range"),
+      ("SCALE ada 1970-01-01T00:00:00Z 20000", "OK 0"),
+      ("SCALE ada {soon} 20000", "ERR out_of_range"),
+      ("SCALE ada 9999-12-31T23:59:59Z 20000", "ERR out_of_range"),
+      ("UNSCALE ada 1969-12-31T23:59:59.9999999Z", "ERR unknown_slip"),
+      ("UNSCALE ada 1970-01-01T00:00:00.0009Z", "OK 0"),
+      ("UNSCALE bo 2027-02-28T08:05:00Z", "ERR unknown_slip"),
+      ("SCALE eve 2027-02-28T08:05:00Z 499", "ERR unknown_truck"),
+      ("UNSCALE eve 2027-02-28T08:05:00Z", "ERR unknown_truck"),
+    ]
+    for (request, answer) in turns { expect say("desk", request) == "{answer}\n" }
+
+    line = each(
+      "SCALE ada 2027-02-28T08:05:00Z 20000.5",
+      "SCALE eve 2027-02-28T08:05:00Z +20000",
+      "SCALE eve 2027-02-28T08:05:00Z -1",
+      "SCALE eve 2027-02-28T08:05:00Z",
+      "SCALE eve 2027-02-29T08:05:00Z 20000",
+      "UNSCALE eve yesterday",
+    )
+    reply = write_bytes("desk", "{line}\n", 10s)
+    expect reply.bytes() == "ERR bad_request\n" and reply.is_closed()
+  })
+}
+
+test "a stranger can neither record a slip nor withdraw one" {
+  with_server(() => {
+    expect scale("08:00:00", 20_000) == ["OK 0"]
+    greeting = each("", "AUTH wrong\n")
+    request = each("SCALE ada 2027-02-28T09:00:00Z 20000", "UNSCALE ada 2027-02-28T08:00:00Z")
+    expect say("stranger", greeting + request) == "ERR denied\n"
+    expect unscale("08:00:00") == ["OK 0"] and unscale("09:00:00") == ["ERR unknown_slip"]
+  })
+}
+
+// Sends each request on a connection of its own, all at once and whatever fails, and then cuts the
+// power. Returns whether each was confirmed.
+fn race_then_crash(requests: [Text]) -> List<Bool> {
+  for i in 0..requests.size { expect say("desk-{i}", "AUTH {token}") == "OK 0\n" }
+
+  replies = simulate(() => tasks.map_index(requests.size, i => say("desk-{i}", requests[i])))
+  power_loss()
+  start([])
+  replies.map(reply => reply == "OK 0\n")
+}
+
+test "whatever fails, of slips that arrive together only the weight that's kept is confirmed" {
+  weights = [20_000, 20_000, 21_000]
+  with_server(() => {
+    confirmed = race_then_crash(weights.map(kg => "SCALE ada 2027-02-28T08:00:00Z {kg}"))
+    for i, kg in weights {
+      if confirmed[i] {
+        expect scale("08:00:00", 500) == ["ERR conflict"] and scale("08:00:00", kg) == ["OK 0"]
+      }
+    }
+  })
+}
+
+test "whatever fails, a slip is withdrawn only once, and stays so if that was confirmed" {
+  with_server(() => {
+    expect scale("08:00:00", 20_000) == ["OK 0"]
+    confirmed = race_then_crash(List.filled(2, "UNSCALE ada 2027-02-28T08:00:00Z"))
+    expect confirmed.has(false)
+    if confirmed.has(true) { expect unscale("08:00:00") == ["ERR unknown_slip"] }
+  })
+}
+
+test "a change to a slip that can't be saved gets try_again, even when it's repeated" {
+  with_server(() => {
+    expect scale("08:00:00", 20_000) == ["OK 0"]
+    request = each("SCALE ada 2027-02-28T09:00:00Z 20000", "UNSCALE ada 2027-02-28T08:00:00Z")
+    set_disk_fault(each(:full, :error))
+    for _ in 0..2 { expect ask(request) == ["ERR try_again"] }
+  })
+}

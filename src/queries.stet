@@ -1,9 +1,11 @@
-// The questions that dispatchers and mechanics can ask, and the lines that answer them.
+// The requests that dispatchers and mechanics can make, and the lines that answer them.
 import time
+import server/rules
 import server/store
 import ./fit { Estimate }
 import ./fleet { Kilograms, Roster }
 import ./legs { Leg }
+import ./slips { Slip }
 import ./state { database }
 import ./trend { Day }
 
@@ -11,7 +13,13 @@ const legs_per_page = 100
 const days_shown = 30    // by RESISTANCE
 const days_judged = 365  // by DRAGGING
 
-pub type Query = trucks | legs(truck: Text, before_ms: Int) | resistance(truck: Text) | dragging
+pub type Query =
+  | trucks
+  | legs(truck: Text, before_ms: Int)
+  | resistance(truck: Text)
+  | dragging
+  | scale(truck: Text, at_ms: Int, kg: Int)
+  | unscale(truck: Text, at_ms: Int)
 
 pub data UnknownTruck {}
 
@@ -22,11 +30,16 @@ pub fn parse(line: [u8]) -> Query? {
     ["LEGS", truck, before] => :legs(truck, (try time.parse(before)).micros().ceil_div(1_000))
     ["RESISTANCE", truck] => :resistance(truck)
     ["DRAGGING"] => :dragging
+
+    // A weight that's too large for an Int is out of range, and not malformed.
+    ["SCALE", truck, at, kg] =>
+      :scale(truck, (try time.parse(at)).ms(), try kg.bytes.parse_size_clamped())
+    ["UNSCALE", truck, at] => :unscale(truck, (try time.parse(at)).ms())
     else => none
   }
 }
 
-pub fn answer(query: Query, trucks: Roster) -> List<Text> {
+pub fn answer(query: Query, trucks: Roster, staff_name: Str) -> List<Text> {
   // Legs that can't be read are never passed over, as if the truck hadn't been driven.
   claim if store.read_state failed _ { fails }
 
@@ -47,6 +60,17 @@ pub fn answer(query: Query, trucks: Roster) -> List<Text> {
     }
     :dragging =>
       trucks.keys().filter_map(name => dragging_line(name, weighed_days(name, days_judged)))
+    :scale(name, at_ms, kg) => {
+      if not trucks.has(name) { fail UnknownTruck {} }
+      slip = Slip.checked(at_ms, kg, staff_name, Clock.now())
+      database.change(rules.no_caller(), (state, _) => state.add_slip(name, slip))
+      []
+    }
+    :unscale(name, at_ms) => {
+      if not trucks.has(name) { fail UnknownTruck {} }
+      database.change(rules.no_caller(), (state, _) => state.remove_slip(name, at_ms))
+      []
+    }
   }
 }
 

@@ -1,5 +1,5 @@
 // The stored data, and the rules that every change to it has to follow.
-part validity, proofs/best_quarter, proofs/recording, proofs/sums
+part stored_slips, validity, proofs/best_quarter, proofs/recording, proofs/sums
 
 import server/saved_state
 import server/store
@@ -8,6 +8,7 @@ import ./fleet { DragArea }
 import ./legs { Leg }
 import ./quarters { Quarter, QuarterWeight, quarter_start }
 import ./readings { Instant, Reading, Window, window_start }
+import ./slips { Slip }
 
 // Rows are keyed by their truck's name and their start.
 type RowKey = (Text, Int)
@@ -23,6 +24,7 @@ pub type State {
   windows: store.Table<RowKey, FittedWindow, store.OnDisk> = store.Table(),
   legs: store.Table<RowKey, Leg, store.OnDisk> = store.Table(),
   quarters: store.Table<RowKey, Quarter, store.OnDisk> = store.Table(),
+  slips: store.Table<RowKey, Slip, store.OnDisk> = store.Table(),
 }
 
 pub State is store.Tables
