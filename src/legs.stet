@@ -9,6 +9,7 @@ import server/store
 import ./fit { Estimate, NoWeight, Sums, Term, max_parts }
 import ./quarters { QuarterWeight }
 import ./readings { Instant, Reading }
+import ./fleet { Kilograms }
 
 const min_moving_speed = 2_000  // mm/s. A truck may twitch or creep while it's being loaded.
 pub const cargo_stop_ms = 120_000
@@ -235,4 +236,9 @@ pub fn Leg.weigh(self) -> Estimate fails NoWeight {
   }
 
   fit.weigh(@parts) catch :too_steady { @best_quarter?.estimate else fail :too_steady }
+}
+
+pub fn Leg.fitted_kg(self) -> Kilograms? {
+  estimate = @weigh() catch _ { return none }
+  estimate.mass_kg
 }

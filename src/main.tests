@@ -414,7 +414,16 @@ fn every_reply() -> List<Text> {
   })
 
   requests = [
-    "TRUCKS", "LEGS ada", "LEGS eve", "RESISTANCE ada", "RESISTANCE eve", "DRAGGING", "HELLO",
+    "TRUCKS",
+    "LEGS ada",
+    "LEGS eve",
+    "RESISTANCE ada",
+    "RESISTANCE eve",
+    "DRAGGING",
+    "HELLO",
+    "SCALE ada 2027-03-01T00:00:00Z 21000",
+    "SCALES ada",
+    "UNSCALE ada 2027-03-01T00:00:00Z",
   ]
   refusals + requests.flat_map(request => ask(request))
 }
@@ -752,6 +761,7 @@ test "only a malformed request about a slip closes the connection" {
       ("UNSCALE bo 2027-02-28T08:05:00Z", "ERR unknown_slip"),
       ("SCALE eve 2027-02-28T08:05:00Z 499", "ERR unknown_truck"),
       ("UNSCALE eve 2027-02-28T08:05:00Z", "ERR unknown_truck"),
+      ("SCALES eve", "ERR unknown_truck"),
     ]
     for (request, answer) in turns { expect say("desk", request) == "{answer}\n" }
 
@@ -762,6 +772,7 @@ test "only a malformed request about a slip closes the connection" {
       "SCALE eve 2027-02-28T08:05:00Z",
       "SCALE eve 2027-02-29T08:05:00Z 20000",
       "UNSCALE eve yesterday",
+      "SCALES eve yesterday",
     )
     reply = write_bytes("desk", "{line}\n", 10s)
     expect reply.bytes() == "ERR bad_request\n" and reply.is_closed()
@@ -816,5 +827,102 @@ test "a change to a slip that can't be saved gets try_again, even when it's repe
     request = each("SCALE ada 2027-02-28T09:00:00Z 20000", "UNSCALE ada 2027-02-28T08:00:00Z")
     set_disk_fault(each(:full, :error))
     for _ in 0..2 { expect ask(request) == ["ERR try_again"] }
+  })
+}
+
+fn without_dates(reply: [Text]) -> List<Text> {
+  expect reply[0] == "OK {reply.size - 1}"
+  reply[1..].map(line => line.replace("2027-02-28T", ""))
+}
+
+// Returns the lines of an answer that's the same after a restart.
+fn lasting_lines(request: Str) -> List<Text> {
+  reply = ask(request)
+  power_loss()
+  start([])
+  expect ask(request) == reply
+  without_dates(reply)
+}
+
+fn enter(slips: [(Text, Int)]) {
+  for (clock, kg) in slips { expect scale(clock, kg) == ["OK 0"] }
+}
+
+// Ten minutes of hills.
+fn trip_of(tonnes: Int, hour: Int, minute: Int = 0) -> List<Reading> {
+  hills(tonnes, "{hour.zero_pad(2)}:{minute.zero_pad(2)}:00", "{hour.zero_pad(2)}:{minute + 10}:00")
+}
+
+test "a slip keeps the name of whoever recorded it, until it's withdrawn" {
+  with_server(() => {
+    start(["TOKENS=dana:{token},max:{colleague_token}"])
+    enter([("08:05:00", 20_000)])
+    expect ask("SCALE ada 2027-02-28T09:05:00.0009+01:00 20000") == ["OK 0"]
+    expect say("max", "AUTH {colleague_token}") == "OK 0\n"
+    expect say("max", "SCALE ada 2027-02-28T08:05:00Z 20000") == "OK 0\n"
+    expect ask("SCALES ada")
+      == ["OK 1", "2027-02-28T08:05:00.000Z scale_kg=20000 by=dana status=no_leg"]
+
+    expect say("max", "UNSCALE ada 2027-02-28T08:05:00Z") == "OK 0\n"
+    expect say("max", "SCALE ada 2027-02-28T08:05:00Z 20001") == "OK 0\n"
+    expect lasting_lines("SCALES ada") == ["08:05:00.000Z scale_kg=20001 by=max status=no_leg"]
+    expect ask("SCALES bo") == ["OK 0"]
+  })
+}
+
+test "a slip belongs to the leg that has its time, or to one that starts within five minutes" {
+  with_dragless_truck(() => {
+    upload_all(trip_of(20, 8) + trip_of(20, 8, 13))
+    enter([
+      ("07:54:59.999", 18_000),
+      ("07:55:00", 19_000),
+      ("08:09:59", 21_000),
+      ("08:22:59.001", 22_000),
+    ])
+    listed: List<Text> = [
+      "08:22:59.001Z scale_kg=22000 by=dana status=no_leg",
+      "08:09:59.000Z scale_kg=21000 by=dana status=used",
+      "07:55:00.000Z scale_kg=19000 by=dana status=superseded",
+      "07:54:59.999Z scale_kg=18000 by=dana status=no_leg",
+    ]
+    expect lasting_lines("SCALES ada") == listed
+    expect lasting_lines("SCALES ada 2027-02-28T08:09:59Z") == listed[2..]
+    expect lasting_lines("SCALES ada 2027-02-28T08:09:59.0009Z") == listed[1..]
+
+    enter([("08:09:59.001", 19_000)])
+    expect lasting_lines("SCALES ada")[1..3]
+      == ["08:09:59.001Z scale_kg=19000 by=dana status=used", listed[1]]
+  })
+}
+
+test "a slip is suspect if it's more than 15% from the fitted weight" {
+  (kg, status) = each((17_000, "used"), (23_000, "used"), (16_999, "suspect"), (23_001, "suspect"))
+  with_dragless_truck(() => {
+    upload_all(trip_of(20, 8))
+    enter([("08:05:00", kg)])
+    expect lasting_lines("SCALES ada") == ["08:05:00.000Z scale_kg={kg} by=dana status={status}"]
+  })
+}
+
+test "a slip isn't used on a leg with no weight, but is on one that's weighed by a quarter hour" {
+  with_dragless_truck(() => {
+    upload_all(flat(20, "08:00:00", "09:00:00"))
+    upload_all(trip_of(20, 10) + flat(20, "10:10:00", "11:10:00"))
+    upload_all(flat(20, "12:00:00", "13:00:00"))
+    enter([("08:05:00", 21_000), ("11:00:00", 19_000)])
+    expect lasting_lines("SCALES ada") == [
+      "11:00:00.000Z scale_kg=19000 by=dana status=used",
+      "08:05:00.000Z scale_kg=21000 by=dana status=no_weight",
+    ]
+  })
+}
+
+test "older slips come on the next page" {
+  with_server(() => {
+    enter(List.filled_by(101, i => ("08:00:00.{i.zero_pad(3)}", 20_000 + i)))
+    page = ask("SCALES ada")
+    expect page[0] == "OK 100"
+    expect without_dates(ask("SCALES ada {page[100].cut(' ').0}"))
+      == ["08:00:00.000Z scale_kg=20000 by=dana status=no_leg"]
   })
 }

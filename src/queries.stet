@@ -10,6 +10,7 @@ import ./state { database }
 import ./trend { Day }
 
 const legs_per_page = 100
+const slips_per_page = 100
 const days_shown = 30    // by RESISTANCE
 const days_judged = 365  // by DRAGGING
 
@@ -18,6 +19,7 @@ pub type Query =
   | legs(truck: Text, before_ms: Int)
   | resistance(truck: Text)
   | dragging
+  | scales(truck: Text, before_ms: Int)
   | scale(truck: Text, at_ms: Int, kg: Int)
   | unscale(truck: Text, at_ms: Int)
 
@@ -27,9 +29,11 @@ pub fn parse(line: [u8]) -> Query? {
   match (try line.utf8()).words().list() {
     ["TRUCKS"] => :trucks
     ["LEGS", truck] => :legs(truck, Int.max_value())
-    ["LEGS", truck, before] => :legs(truck, (try time.parse(before)).micros().ceil_div(1_000))
+    ["LEGS", truck, before] => :legs(truck, try parse_page_end(before))
     ["RESISTANCE", truck] => :resistance(truck)
     ["DRAGGING"] => :dragging
+    ["SCALES", truck] => :scales(truck, Int.max_value())
+    ["SCALES", truck, before] => :scales(truck, try parse_page_end(before))
 
     // A weight that's too large for an Int is out of range, and not malformed.
     ["SCALE", truck, at, kg] =>
@@ -38,6 +42,9 @@ pub fn parse(line: [u8]) -> Query? {
     else => none
   }
 }
+
+// This rounds up, so that a page has all that's before the time, by however little.
+fn parse_page_end(text: Str) -> Int? { (try time.parse(text)).micros().ceil_div(1_000) }
 
 pub fn answer(query: Query, trucks: Roster, staff_name: Str) -> List<Text> {
   // Legs that can't be read are never passed over, as if the truck hadn't been driven.
@@ -60,6 +67,14 @@ pub fn answer(query: Query, trucks: Roster, staff_name: Str) -> List<Text> {
     }
     :dragging =>
       trucks.keys().filter_map(name => dragging_line(name, weighed_days(name, days_judged)))
+    :scales(name, before_ms) => {
+      if not trucks.has(name) { fail UnknownTruck {} }
+      page = store.read_state(
+        database.state(),
+        state => state.slips_before(name, before_ms, slips_per_page),
+      )
+      page.map(((slip, status)) => slip_line(slip, status))
+    }
     :scale(name, at_ms, kg) => {
       if not trucks.has(name) { fail UnknownTruck {} }
       slip = Slip.checked(at_ms, kg, staff_name, Clock.now())
@@ -79,6 +94,10 @@ fn leg_line(leg: Leg, empty_kg: Kilograms) -> Text {
   estimate = leg.weigh() catch reason { return "{span} no_weight={reason.name}" }
   load_kg = estimate.mass_kg - empty_kg
   "{span} gross_kg={estimate.mass_kg} load_kg={load_kg} margin_kg={estimate.margin_kg}"
+}
+
+fn slip_line(slip: Slip, status: slips.Status) -> Text {
+  "{time.format(Moment.from_ms(slip.at))} scale_kg={slip.kg} by={slip.by} status={status.name}"
 }
 
 fn dragging_line(name: Str, days: [Day]) -> Text? {

@@ -18,3 +18,17 @@ pub fn Slip.checked(at_ms: Int, kg: Int, by: Str, now: Moment) -> Slip fails Ref
     by,
   }
 }
+
+// A slip that's in no leg's span belongs to the next leg, if that starts within this time.
+pub const max_wait_ms = 300_000
+
+// A slip that's further than this from the fitted weight is taken for a typing error.
+const max_difference_percent = 15
+
+pub type Status = no_leg | superseded | no_weight | suspect | used
+
+// Returns the status of a leg's latest slip.
+pub fn judge(scale_kg: Kilograms, fitted_kg: Kilograms?) -> Status {
+  fitted = fitted_kg else return :no_weight
+  if (scale_kg - fitted).abs() * 100 > fitted * max_difference_percent { :suspect } else { :used }
+}
