@@ -801,10 +801,10 @@ fn race_then_crash(requests: [Text]) -> List<Bool> {
 }
 
 test "whatever fails, of slips that arrive together only the weight that's kept is confirmed" {
-  weights = [20_000, 20_000, 21_000]
+  entered = [20_000, 20_000, 21_000]
   with_server(() => {
-    confirmed = race_then_crash(weights.map(kg => "SCALE ada 2027-02-28T08:00:00Z {kg}"))
-    for i, kg in weights {
+    confirmed = race_then_crash(entered.map(kg => "SCALE ada 2027-02-28T08:00:00Z {kg}"))
+    for i, kg in entered {
       if confirmed[i] {
         expect scale("08:00:00", 500) == ["ERR conflict"] and scale("08:00:00", kg) == ["OK 0"]
       }
@@ -842,6 +842,11 @@ fn lasting_lines(request: Str) -> List<Text> {
   start([])
   expect ask(request) == reply
   without_dates(reply)
+}
+
+// The lines of LEGS, each with its start's hour and minute in place of its span.
+fn weights(request: Str = "LEGS ada") -> List<Text> {
+  lasting_lines(request).map(line => "{line[..5]} {line.words().list()[2..].join(" ")}")
 }
 
 fn enter(slips: [(Text, Int)]) {
@@ -889,18 +894,31 @@ test "a slip belongs to the leg that has its time, or to one that starts within 
     expect lasting_lines("SCALES ada 2027-02-28T08:09:59Z") == listed[2..]
     expect lasting_lines("SCALES ada 2027-02-28T08:09:59.0009Z") == listed[1..]
 
+    corrected = "gross_kg=21000 load_kg=12000 margin_kg=630 fitted_kg=20000"
+    expect weights() == ["08:13 {corrected}", "08:00 {corrected} scale_kg=21000"]
+
     enter([("08:09:59.001", 19_000)])
     expect lasting_lines("SCALES ada")[1..3]
       == ["08:09:59.001Z scale_kg=19000 by=dana status=used", listed[1]]
+    expect weights() == [
+      "08:13 gross_kg=20000 load_kg=11000 margin_kg=600 fitted_kg=20000 scale_kg=19000",
+      "08:00 {corrected} scale_kg=21000",
+    ]
   })
 }
 
 test "a slip is suspect if it's more than 15% from the fitted weight" {
-  (kg, status) = each((17_000, "used"), (23_000, "used"), (16_999, "suspect"), (23_001, "suspect"))
+  (kg, status, weight) = each(
+    (17_000, "used", "gross_kg=17000 load_kg=8000 margin_kg=510 fitted_kg=20000"),
+    (23_000, "used", "gross_kg=23000 load_kg=14000 margin_kg=690 fitted_kg=20000"),
+    (16_999, "suspect", "gross_kg=20000 load_kg=11000 margin_kg=600"),
+    (23_001, "suspect", "gross_kg=20000 load_kg=11000 margin_kg=600"),
+  )
   with_dragless_truck(() => {
     upload_all(trip_of(20, 8))
     enter([("08:05:00", kg)])
     expect lasting_lines("SCALES ada") == ["08:05:00.000Z scale_kg={kg} by=dana status={status}"]
+    expect weights() == ["08:00 {weight} scale_kg={kg}"]
   })
 }
 
@@ -914,6 +932,11 @@ test "a slip isn't used on a leg with no weight, but is on one that's weighed by
       "11:00:00.000Z scale_kg=19000 by=dana status=used",
       "08:05:00.000Z scale_kg=21000 by=dana status=no_weight",
     ]
+    expect weights() == [
+      "12:00 no_weight=too_steady",
+      "10:00 gross_kg=19000 load_kg=10000 margin_kg=570 fitted_kg=20000 scale_kg=19000",
+      "08:00 no_weight=too_steady scale_kg=21000",
+    ]
   })
 }
 
@@ -924,5 +947,78 @@ test "older slips come on the next page" {
     expect page[0] == "OK 100"
     expect without_dates(ask("SCALES ada {page[100].cut(' ').0}"))
       == ["08:00:00.000Z scale_kg=20000 by=dana status=no_leg"]
+  })
+}
+
+test "a slip corrects its own truck's leg and the later ones, until it's withdrawn" {
+  with_dragless_truck(() => {
+    for truck in ["ada", "bo"] {
+      upload_all(trip_of(20, 7) + trip_of(25, 8) + trip_of(30, 9), truck)
+    }
+
+    other_truck = weights("LEGS bo")
+    enter([("08:05:00", 24_000)])
+    expect lasting_lines("SCALES ada") == ["08:05:00.000Z scale_kg=24000 by=dana status=used"]
+    expect ask("RESISTANCE ada") == ["OK 1", "2027-02-28 newtons_per_tonne=70 legs=3"]
+    expect weights() == [
+      "09:00 gross_kg=28800 load_kg=19800 margin_kg=864 fitted_kg=30000",
+      "08:00 gross_kg=24000 load_kg=15000 margin_kg=720 fitted_kg=25000 scale_kg=24000",
+      "07:00 gross_kg=20000 load_kg=11000 margin_kg=600",
+    ]
+
+    expect weights("LEGS bo") == other_truck and other_truck.size == 3
+
+    expect unscale("08:05:00") == ["OK 0"]
+    expect lasting_lines("SCALES ada") == []
+    expect weights() == [
+      "09:00 gross_kg=30000 load_kg=21000 margin_kg=900",
+      "08:00 gross_kg=25000 load_kg=16000 margin_kg=750",
+      "07:00 gross_kg=20000 load_kg=11000 margin_kg=600",
+    ]
+    expect unscale("08:05:00") == ["ERR unknown_slip"]
+  })
+}
+
+fn slip_statuses() -> List<Text> {
+  lasting_lines("SCALES ada").map(line => "{line.cut_last('=').1 else panic("it has no status")}")
+}
+
+test "the factor is from the latest five used slips, in whatever order they're entered" {
+  scale_kg = [22_000, 9_500, 30_000, 2_000, 20_000, 20_000, 20_550]
+  var slips = List.filled_by(7, i => ("0{i + 1}:05:00", scale_kg[i])), rng = random.new(each(0..3))
+  rng.shuffle(edit slips)
+  with_dragless_truck(() => {
+    for i, tonnes in [20, 10, 30, 20, 20, 20, 20, 21] { upload_all(trip_of(tonnes, i + 1)) }
+
+    enter(slips)
+    expect slip_statuses() == ["used", "used", "used", "suspect", "used", "used", "used"]
+
+    page = weights()
+    expect [0, 2, 4, 6].map(i => page[i]) == [
+      "08:00 gross_kg=21011 load_kg=12011 margin_kg=631 fitted_kg=21000",
+      "06:00 gross_kg=20300 load_kg=11300 margin_kg=609 fitted_kg=20000 scale_kg=20000",
+      "04:00 gross_kg=20500 load_kg=11500 margin_kg=615 fitted_kg=20000 scale_kg=2000",
+      "02:00 gross_kg=10500 load_kg=1500 margin_kg=315 fitted_kg=10000 scale_kg=9500",
+    ]
+    expect weights("LEGS ada 2027-02-28T02:01:00Z") == page[6..]
+  })
+}
+
+test "slips follow their legs as late readings arrive" {
+  with_dragless_truck(() => {
+    enter([("08:05:00", 19_000), ("08:15:00", 22_000)])
+    expect slip_statuses() == ["no_leg", "no_leg"]
+
+    upload_all(trip_of(20, 8) + trip_of(20, 8, 13) + trip_of(30, 9))
+    expect slip_statuses() == ["used", "used"]
+    expect weights()[0] == "09:00 gross_kg=30750 load_kg=21750 margin_kg=923 fitted_kg=30000"
+
+    upload_all(hills(20, "08:10:00", "08:13:00"))
+    expect slip_statuses() == ["used", "superseded"]
+    expect weights()[0] == "09:00 gross_kg=33000 load_kg=24000 margin_kg=990 fitted_kg=30000"
+
+    expect unscale("08:15:00") == ["OK 0"]
+    expect slip_statuses() == ["used"]
+    expect weights()[0] == "09:00 gross_kg=28500 load_kg=19500 margin_kg=855 fitted_kg=30000"
   })
 }

@@ -2,11 +2,11 @@
 import time
 import server/rules
 import server/store
+import ./correction { Weight }
 import ./fit { Estimate }
 import ./fleet { Kilograms, Roster }
-import ./legs { Leg }
 import ./slips { Slip }
-import ./state { database }
+import ./state { ScaledLeg, database }
 import ./trend { Day }
 
 const legs_per_page = 100
@@ -56,9 +56,9 @@ pub fn answer(query: Query, trucks: Roster, staff_name: Str) -> List<Text> {
       empty_kg = trucks.get(name) else fail UnknownTruck {}
       page = store.read_state(
         database.state(),
-        state => state.legs_before(name, before_ms, legs_per_page),
+        state => state.scaled_legs_before(name, before_ms, legs_per_page),
       )
-      page.map(leg => leg_line(leg, empty_kg))
+      page.map(scaled => leg_line(scaled, empty_kg))
     }
     :resistance(name) => {
       if not trucks.has(name) { fail UnknownTruck {} }
@@ -89,11 +89,15 @@ pub fn answer(query: Query, trucks: Roster, staff_name: Str) -> List<Text> {
   }
 }
 
-fn leg_line(leg: Leg, empty_kg: Kilograms) -> Text {
+fn leg_line(scaled: ScaledLeg, empty_kg: Kilograms) -> Text {
+  leg = scaled.leg
   span = "{time.format(Moment.from_ms(leg.first))} {time.format(Moment.from_ms(leg.last))}"
-  estimate = leg.weigh() catch reason { return "{span} no_weight={reason.name}" }
-  load_kg = estimate.mass_kg - empty_kg
-  "{span} gross_kg={estimate.mass_kg} load_kg={load_kg} margin_kg={estimate.margin_kg}"
+  scale = if scaled.scale_kg is some(kg) { " scale_kg={kg}" } else { "" }
+  estimate = leg.weigh() catch reason { return "{span} no_weight={reason.name}{scale}" }
+
+  Weight { gross_kg, margin_kg } = correction.apply(scaled.factor, estimate)
+  fitted = if scaled.factor is none { "" } else { " fitted_kg={estimate.mass_kg}" }
+  "{span} gross_kg={gross_kg} load_kg={gross_kg - empty_kg} margin_kg={margin_kg}{fitted}{scale}"
 }
 
 fn slip_line(slip: Slip, status: slips.Status) -> Text {

@@ -3,8 +3,9 @@ part stored_slips, validity, proofs/best_quarter, proofs/recording, proofs/sums
 
 import server/saved_state
 import server/store
+import ./correction { Factor, UsedSlip }
 import ./fit { Sums, Term }
-import ./fleet { DragArea }
+import ./fleet { DragArea, Kilograms }
 import ./legs { Leg }
 import ./quarters { Quarter, QuarterWeight, quarter_start }
 import ./readings { Instant, Reading, Window, window_start }

@@ -39,3 +39,41 @@ pub fn State.slips_before(self, truck: Str, end: Int, limit: Size) -> List<(Slip
   page = @slips.all().under(truck).before((truck, end)).reversed().limit(limit).values()
   page.map(slip => (slip, @status_of(truck, slip)))
 }
+
+// A leg, with the weight on its latest slip, and the factor that corrects any weight that it has.
+pub data ScaledLeg { leg: Leg, scale_kg: Kilograms?, factor: Factor? }
+
+// Returns the truck's latest legs that started before a time, newest first.
+pub fn State.scaled_legs_before(self, truck: Str, end: Int, limit: Size) -> List<ScaledLeg> {
+  page = @legs_before(truck, end, limit)
+  if page.is_empty() { return [] }
+
+  history = @slip_history(truck, page[page.size - 1].last, page[0].last)
+  page.map(leg => ScaledLeg {
+    leg,
+    scale_kg: history.scale_kg_by_leg.get(leg.first),
+    factor: correction.factor_at(history.used, leg.last),
+  })
+}
+
+// The weight on each leg's latest slip, by the leg's start, and the used slips, newest first.
+data SlipHistory { scale_kg_by_leg: Map<Instant, Kilograms>, used: List<UsedSlip> }
+
+// Reads the slips that bear on the legs that end from `oldest_end` to `newest_end`. That takes one
+// walk back in time, which stops once the oldest of those legs has enough for its factor.
+fn State.slip_history(self, truck: Str, oldest_end: Instant, newest_end: Instant) -> SlipHistory {
+  var scale_kg_by_leg = Map<Instant, Kilograms>(), used = List<UsedSlip>()
+  for row in @slips.all().under(truck).through((truck, newest_end)).reversed() {
+    slip = row.value()
+    leg = @leg_for(truck, slip.at) else continue
+    if scale_kg_by_leg.has(leg.first) { continue }  // It's superseded.
+    scale_kg_by_leg[leg.first] = slip.kg
+
+    if leg.fitted_kg() is some(fitted_kg) and slips.judge(slip.kg, fitted_kg) is :used {
+      used.push(UsedSlip { at: slip.at, scale_kg: slip.kg, fitted_kg })
+      if correction.has_enough(used, oldest_end) { break }
+    }
+  }
+
+  SlipHistory { scale_kg_by_leg, used }
+}
