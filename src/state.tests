@@ -259,3 +259,18 @@ test "each leg that a new or late reading reaches is as if this version had save
   expect state.all_legs().filter(leg => not leg.is_outdated)
     == recorded(day).all_legs().filter(leg => outdated.all(other => leg.is_apart_from(other)))
 }
+
+test "an outdated leg takes slips, which follow its pieces once it's split" {
+  later = drive(Trip { start_ms: 800_000, minutes: 10 })
+  var state = saved_by_first_version(drive(Trip { minutes: 10 }) + [creeping(700)] + later)
+  for at in [300_000, 900_000] { state.add_slip("ada", Slip { at, kg: 21_000, by: "dana" }) }
+
+  expect state.slips_before("ada", 1_000_000, 100).map(row => row.1) == [:used, :superseded]
+  expect state.scaled_legs_before("ada", 1_000_000, 100).map(one => one.factor?.scale_kg)
+    == [21_000]
+
+  state.record_by_the_rules([cruising(1_400)])
+  expect state.slips_before("ada", 1_000_000, 100).map(row => row.1) == [:used, :used]
+  expect state.scaled_legs_before("ada", 1_000_000, 100).map(one => one.factor?.scale_kg)
+    == [42_000, 21_000]
+}
