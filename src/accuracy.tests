@@ -1,7 +1,9 @@
 // Compares the estimates with the truth, on simulated trips.
+import ./correction
 import ./driving { Trip, drive }
 import ./legs { Leg }
 import ./readings { Reading }
+import ./slips { Slip }
 import ./state { State }
 
 // Newest first.
@@ -69,4 +71,43 @@ test "a load that changes unseen, halfway through a leg, shows in the margin" {
   before = drive(Trip { mass_kg: 24_000 })
   after = drive(Trip { mass_kg: 16_000, start_ms: 21 * 60_000 })
   expect legs_of(before + after)[0].weigh().margin_kg > 2_000
+}
+
+// Forty trucks each drive `scaled` with a true slip for each trip, and then twenty minutes at 20 t.
+// Returns how many have the truth within that last leg's margin.
+fn covered_after(scaled: [Trip], sensor_percent: Int) -> Int {
+  var covered = 0
+  for truck in 0..40 {
+    var saved = State()
+    for hour, trip in scaled + [Trip {}] {
+      start_ms = hour * 3_600_000
+      log = drive(Trip { ..trip, start_ms }, seed: truck * 10 + scaled.size - hour)
+      saved.record("ada", 5.5, log.map(one => Reading {
+        ..one,
+        force: one.force * sensor_percent / 100,
+      }))
+
+      if hour < scaled.size {
+        saved.add_slip("ada", Slip { at: start_ms, kg: trip.mass_kg, by: "dana" })
+      }
+    }
+
+    last = saved.scaled_legs_before("ada", Int.max_value(), 1)[0]
+    weight = correction.apply(last.factor, last.leg.weigh())
+    if (weight.gross_kg - 20_000).abs() <= weight.margin_kg { covered += 1 }
+  }
+
+  covered
+}
+
+test "slips put right a force sensor that reads 6% high" {
+  set_time_limit(120s)
+  expect [0, 1, 5].map(count => covered_after(List.filled(count, Trip {}), 106)) == [6, 37, 39]
+}
+
+// This is the open question in NOTES.md. If a change improves on it, change README.md too.
+test "one slip from a short, light leg passes on that leg's error, and five average it out" {
+  set_time_limit(120s)
+  light = Trip { mass_kg: 7_500, minutes: 8, wind: 3.0 }
+  expect [0, 1, 5].map(count => covered_after(List.filled(count, light), 100)) == [40, 30, 40]
 }
