@@ -1,6 +1,7 @@
 // The requests that dispatchers and mechanics can make, and the lines that answer them.
 import time
 import server/rules
+import server/saved_state
 import server/store
 import ./correction { Weight }
 import ./fit { Estimate }
@@ -49,6 +50,19 @@ fn parse_page_end(text: Str) -> Int? { (try time.parse(text)).micros().ceil_div(
 pub fn answer(query: Query, trucks: Roster, staff_name: Str) -> List<Text> {
   // Legs that can't be read are never passed over, as if the truck hadn't been driven.
   claim if store.read_state failed _ { fails }
+
+  // **Slips.** A change is confirmed only once the store has synced it, and it's the one asked for.
+  claim if succeeds and query is :scale(_, _, _) | :unscale(_, _) {
+    saved_state.Database.change returned _
+  }
+
+  claim if succeeds and query is :scale(_, _, _) { state.State.add_slip returned _ }
+  claim if succeeds and query is :unscale(_, _) { state.State.remove_slip returned _ }
+  claim before state.State.add_slip(_, truck, added) {
+    query == :scale(truck, added.at, added.kg) and added.by == staff_name
+  }
+
+  claim before state.State.remove_slip(_, truck, at) { query == :unscale(truck, at) }
 
   match query {
     :trucks => trucks.map((name, empty_kg) => "{name} empty_kg={empty_kg}")

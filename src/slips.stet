@@ -11,6 +11,10 @@ pub type Refusal = out_of_range | conflict | unknown_slip
 const max_lead = 5m
 
 pub fn Slip.checked(at_ms: Int, kg: Int, by: Str, now: Moment) -> Slip fails Refusal {
+  claim if succeeds {
+    result.at == at_ms and result.kg == kg and result.by == by and at_ms <= now.ms() + 300_000
+  }
+
   if at_ms > (now + max_lead).ms() { fail :out_of_range }
   Slip {
     at: Instant.of(at_ms) else fail :out_of_range,

@@ -99,6 +99,7 @@ fn Share.belongs_in(self, truck: Str, leg: Leg) -> Bool {
 pub fn State.record(edit self, truck: Str, drag_area: DragArea, batch: [Reading]) {
   claim if (old self).is_valid() { @is_valid() }
   claim @refits_only_with(old self, drag_area)
+  claim identical(@slips, old @slips)
 
   // **Readings.** None is lost, each instant in the batch gets one, and nothing else is added.
   claim @has_all_readings_of(old self)

@@ -4,6 +4,13 @@ part of state
 
 // A repeat changes nothing, so a slip keeps the name of whoever recorded it first.
 pub fn State.add_slip(edit self, truck: Str, slip: Slip) fails slips.Refusal {
+  claim @differs_only_in_slip(old self, (truck, slip.at))
+  claim if (old @slips).row((truck, slip.at)) is some(known) {
+    identical(self, old self) and succeeds == (known.kg == slip.kg)
+  } else {
+    succeeds and @slips.row((truck, slip.at)) == slip
+  }
+
   if @slips.get((truck, slip.at)) is some(known) {
     if known.kg != slip.kg { fail :conflict }
   } else {
@@ -12,6 +19,9 @@ pub fn State.add_slip(edit self, truck: Str, slip: Slip) fails slips.Refusal {
 }
 
 pub fn State.remove_slip(edit self, truck: Str, at_ms: Int) fails slips.Refusal {
+  claim @differs_only_in_slip(old self, (truck, at_ms)) and @slips.row((truck, at_ms)) is none
+  claim fails == ((old @slips).row((truck, at_ms)) is none)
+
   if not @slips.has((truck, at_ms)) { fail :unknown_slip }
   @slips.remove((truck, at_ms))
 }

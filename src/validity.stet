@@ -3,7 +3,7 @@
 part of state
 
 spec fn State.is_valid(self) -> Bool {
-  @has_right_legs() and @has_right_sums() and @has_right_quarters()
+  @has_right_legs() and @has_right_sums() and @has_right_quarters() and @has_slips_in_place()
 }
 
 spec fn State.has_right_legs(self) -> Bool {
@@ -276,4 +276,14 @@ spec fn State.refits_only_with(self, before: State, drag_area: DragArea) -> Bool
       identical(before.windows.row(key), some(row)) or row.is_fitted_with(drag_area)
     }
   }
+}
+
+spec fn State.has_slips_in_place(self) -> Bool {
+  every key: RowKey {
+    if @slips.row(key) is some(slip) { slip.at == key.1 }
+  }
+}
+
+spec fn State.differs_only_in_slip(self, before: State, key: RowKey) -> Bool {
+  identical(self, State { ..before, slips: @slips }) and @slips.differs_only_at(before.slips, key)
 }
