@@ -239,6 +239,8 @@ pub fn Leg.weigh(self) -> Estimate fails NoWeight {
 }
 
 pub fn Leg.fitted_kg(self) -> Kilograms? {
+  claim if @weigh() returns weighed { result == weighed.mass_kg } else { result is none }
+
   estimate = @weigh() catch _ { return none }
   estimate.mass_kg
 }

@@ -33,6 +33,12 @@ pub type Status = no_leg | superseded | no_weight | suspect | used
 
 // Returns the status of a leg's latest slip.
 pub fn judge(scale_kg: Kilograms, fitted_kg: Kilograms?) -> Status {
+  claim if fitted_kg is some(kg) {
+    result == if 85 * kg <= 100 * scale_kg <= 115 * kg { Status.used } else { Status.suspect }
+  } else {
+    result is :no_weight
+  }
+
   fitted = fitted_kg else return :no_weight
   if (scale_kg - fitted).abs() * 100 > fitted * max_difference_percent { :suspect } else { :used }
 }

@@ -1,5 +1,11 @@
 // The stored data, and the rules that every change to it has to follow.
-part stored_slips, validity, proofs/best_quarter, proofs/recording, proofs/sums
+part slip_rules
+part stored_slips
+part validity
+part proofs/best_quarter
+part proofs/matching
+part proofs/recording
+part proofs/sums
 
 import server/saved_state
 import server/store

@@ -28,26 +28,94 @@ pub fn State.remove_slip(edit self, truck: Str, at_ms: Int) fails slips.Refusal 
 
 // Returns the leg that a slip with this time belongs to.
 fn State.leg_for(self, truck: Str, at: Instant) -> Leg? {
+  claim if are_apart(@legs) {
+    every leg: Leg {
+      belongs_to(@legs, truck, at, leg) == identical(result, some(leg))
+    }
+  }
+
   var found: Leg? = none
   for row in @legs.all().under(truck).through((truck, at + slips.max_wait_ms)).reversed() {
+    invariant if are_apart(@legs) and found is some(next) {
+      is_stored(@legs, truck, next) and next.first - 300_000 <= at <= next.last
+    }
+
+    invariant if are_apart(@legs) {
+      every key: RowKey {
+        _rest.rows_left().has(key)
+          == (key.0 == truck
+            and @legs.row(key) is not none
+            and key.1 <= at + 300_000
+            and (if found is some(next) { key.1 < next.first }))
+      }
+    }
+
     leg = row.value()
+    prove row.key().0 == truck and row.key().1 <= at + 300_000
+    prove identical(@legs.row(row.key()), some(leg))
     if leg.last < at { break }
     found = leg
+  }
+
+  prove every leg: Leg {
+    if are_apart(@legs) {
+      belongs_to(@legs, truck, at, leg) == identical(found, some(leg))
+    }
+  } by {
+    belongs_to_first_to_end(@legs, truck, at, leg)
   }
 
   found
 }
 
 fn State.status_of(self, truck: Str, slip: Slip) -> slips.Status {
+  claim if are_apart(@legs) and @slips.row((truck, slip.at)) == slip {
+    @has_status(truck, slip, result)
+  }
+
   leg = @leg_for(truck, slip.at) else return :no_leg
-  later = @slips.all().under(truck).after((truck, slip.at)).through((truck, leg.last))
-  if later.limit(1).keys().is_empty() { slips.judge(slip.kg, leg.fitted_kg()) } else { :superseded }
+  proof later_times_belong(@legs, truck, slip.at, leg)
+  if @has_slip_after(truck, slip.at, leg.last) { return :superseded }
+  slips.judge(slip.kg, leg.fitted_kg())
+}
+
+fn State.has_slip_after(self, truck: Str, at: Instant, end: Instant) -> Bool {
+  claim result
+    == any later: Instant { at < later <= end and @slips.row((truck, later)) is not none }
+
+  for row in @slips.all().under(truck).after((truck, at)).through((truck, end)) {
+    prove at < row.key().1 <= end and @slips.row((truck, row.key().1)) is not none
+    return true
+  }
+
+  false
 }
 
 // Returns the truck's latest slips from before a time, newest first.
 pub fn State.slips_before(self, truck: Str, end: Int, limit: Size) -> List<(Slip, slips.Status)> {
+  claim if are_apart(@legs) and @has_slips_in_place() {
+    every (slip, status) in result {
+      @slips.row((truck, slip.at)) == slip and @has_status(truck, slip, status)
+    }
+  }
+
   page = @slips.all().under(truck).before((truck, end)).reversed().limit(limit).values()
-  page.map(slip => (slip, @status_of(truck, slip)))
+  prove if @has_slips_in_place() {
+    every slip in page { @slips.row((truck, slip.at)) == slip }
+  }
+
+  var listed = List<(Slip, slips.Status)>()
+  for slip in page {
+    invariant if are_apart(@legs) and @has_slips_in_place() {
+      every (one, status) in listed {
+        @slips.row((truck, one.at)) == one and @has_status(truck, one, status)
+      }
+    }
+
+    listed.push((slip, @status_of(truck, slip)))
+  }
+
+  listed
 }
 
 // A leg, with the weight on its latest slip, and the factor that corrects any weight that it has.
