@@ -35,3 +35,69 @@ spec fn State.has_status(self, truck: Str, slip: Slip, status: slips.Status) -> 
       }
     }
 }
+
+// Whether `kg` is the weight on the leg's latest slip, or is none for a leg that has no slip.
+spec fn State.has_scale_kg(self, truck: Str, leg: Leg, kg: Kilograms?) -> Bool {
+  if kg is none {
+    every at: Instant { not @has_slip_for(truck, at, leg) }
+  } else {
+    any at: Instant {
+      @is_latest_slip(truck, at, leg) and @slips.row((truck, at))?.kg == kg
+    }
+  }
+}
+
+spec fn State.is_used(self, truck: Str, slip: UsedSlip) -> Bool {
+  opaque
+  @slips.row((truck, slip.at))?.kg == slip.scale_kg
+    and 85 * slip.fitted_kg <= 100 * slip.scale_kg <= 115 * slip.fitted_kg
+    and any leg: Leg {
+      @is_latest_slip(truck, slip.at, leg)
+        and leg.fitted_kg() returns _
+        and leg.fitted_kg() == slip.fitted_kg
+    }
+}
+
+spec fn State.are_used_newest_first(self, truck: Str, used: [UsedSlip]) -> Bool {
+  (every slip in used { @is_used(truck, slip) }) and every i in 0..used.size {
+    every j in 0..i { used[i].at < used[j].at }
+  }
+}
+
+// Whether these are the truck's latest five used slips up to `end`, or as many as there are.
+spec fn State.are_latest_used(self, truck: Str, end: Instant, latest: [UsedSlip]) -> Bool {
+  latest.size <= 5
+    and @are_used_newest_first(truck, latest)
+    and (every slip in latest { slip.at <= end })
+    and every slip: UsedSlip {
+      if @is_used(truck, slip) and slip.at <= end {
+        latest.has(slip) or (latest.size == 5 and slip.at < latest[4].at)
+      }
+    }
+}
+
+// **The correction.** Nothing counts but the truck's own slips, and none from after the leg's end.
+spec fn State.is_scaled_right(self, truck: Str, scaled: ScaledLeg) -> Bool {
+  opaque
+  is_stored(@legs, truck, scaled.leg)
+    and @has_scale_kg(truck, scaled.leg, scaled.scale_kg)
+    and any latest: List<UsedSlip> {
+      @are_latest_used(truck, scaled.leg.last, latest)
+        and correction.is_factor_of(scaled.factor, latest)
+    }
+}
+
+// The slips up to a leg's end are just those that belong to it or to an earlier leg.
+pub proof fn earlier_legs_have_the_earlier_slips(
+  saved: Legs,
+  truck: Str,
+  at: Instant,
+  own: Leg,
+  leg: Leg,
+) {
+  claim if are_apart(saved) and belongs_to(saved, truck, at, own) and is_stored(saved, truck, leg) {
+    is_stored(saved, truck, own) and (at <= leg.last) == (own.last <= leg.last)
+  }
+
+  if are_apart(saved) { belongs_to_first_to_end(saved, truck, at, own) }
+}

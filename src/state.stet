@@ -5,7 +5,7 @@ part validity
 part proofs/best_quarter
 part proofs/matching
 part proofs/recording
-part proofs/sums
+part proofs/slip_history, proofs/sums
 
 import server/saved_state
 import server/store
@@ -355,6 +355,10 @@ fn legs_near(saved: Legs, truck: Str, leg: Leg) -> List<Leg> {
 
 // Returns the truck's latest legs that started before a time, newest first.
 pub fn State.legs_before(self, truck: Str, end: Int, limit: Size) -> List<Leg> {
+  claim if are_apart(@legs) {
+    every leg in result { is_stored(@legs, truck, leg) }
+  }
+
   @legs.all().under(truck).before((truck, end)).reversed().limit(limit).values()
 }
 

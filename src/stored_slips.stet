@@ -123,35 +123,122 @@ pub data ScaledLeg { leg: Leg, scale_kg: Kilograms?, factor: Factor? }
 
 // Returns the truck's latest legs that started before a time, newest first.
 pub fn State.scaled_legs_before(self, truck: Str, end: Int, limit: Size) -> List<ScaledLeg> {
-  page = @legs_before(truck, end, limit)
-  if page.is_empty() { return [] }
+  claim if are_apart(@legs) and @has_slips_in_place() {
+    every scaled in result { @is_scaled_right(truck, scaled) }
+  }
 
-  history = @slip_history(truck, page[page.size - 1].last, page[0].last)
-  page.map(leg => ScaledLeg {
-    leg,
-    scale_kg: history.scale_kg_by_leg.get(leg.first),
-    factor: correction.factor_at(history.used, leg.last),
-  })
+  page = @legs_before(truck, end, limit)
+  oldest = page.min_by(leg => leg.last) else return []
+  newest = page.max_by(leg => leg.last) else return []
+  prove if are_apart(@legs) {
+    every leg in page { is_stored(@legs, truck, leg) }
+  }
+
+  prove if are_apart(@legs) and @has_slips_in_place() { @can_walk_from(truck, newest.last) }
+  history = @slip_history(truck, oldest.last, newest.last)
+  var listed = List<ScaledLeg>()
+  for leg in page {
+    invariant if @can_walk_from(truck, newest.last) {
+      every one in listed { @is_scaled_right(truck, one) }
+    }
+
+    scaled = ScaledLeg {
+      leg,
+      scale_kg: history.scale_kg_by_leg.get(leg.first),
+      factor: correction.factor_at(history.used, leg.last),
+    }
+
+    prove every from: Int {
+      if @can_walk_from(truck, newest.last)
+          and @is_history(truck, history, from, oldest.last, newest.last) {
+        @is_scaled_right(truck, scaled)
+      }
+    } by {
+      history_scales_right(self, truck, history, from, oldest.last, newest.last, scaled)
+    }
+
+    listed.push(scaled)
+  }
+
+  listed
 }
 
 // The weight on each leg's latest slip, by the leg's start, and the used slips, newest first.
-data SlipHistory { scale_kg_by_leg: Map<Instant, Kilograms>, used: List<UsedSlip> }
+data SlipHistory { scale_kg_by_leg: Map<Instant, Kilograms> = Map(), used: List<UsedSlip> = [] }
 
 // Reads the slips that bear on the legs that end from `oldest_end` to `newest_end`. That takes one
 // walk back in time, which stops once the oldest of those legs has enough for its factor.
 fn State.slip_history(self, truck: Str, oldest_end: Instant, newest_end: Instant) -> SlipHistory {
-  var scale_kg_by_leg = Map<Instant, Kilograms>(), used = List<UsedSlip>()
-  for row in @slips.all().under(truck).through((truck, newest_end)).reversed() {
-    slip = row.value()
-    leg = @leg_for(truck, slip.at) else continue
-    if scale_kg_by_leg.has(leg.first) { continue }  // It's superseded.
-    scale_kg_by_leg[leg.first] = slip.kg
+  claim if @can_walk_from(truck, newest_end) {
+    any from: Int { @is_history(truck, result, from, oldest_end, newest_end) }
+  }
 
-    if leg.fitted_kg() is some(fitted_kg) and slips.judge(slip.kg, fitted_kg) is :used {
-      used.push(UsedSlip { at: slip.at, scale_kg: slip.kg, fitted_kg })
-      if correction.has_enough(used, oldest_end) { break }
+  var history = SlipHistory {}
+  spec var reached = newest_end + 1
+  for row in @slips.all().under(truck).through((truck, newest_end)).reversed() {
+    invariant reached <= newest_end + 1 and if @has_slips_in_place() { reached >= 0 }
+    invariant every key: RowKey {
+      _rest.rows_left().has(key)
+        == (key.0 == truck and key.1 < reached and @slips.row(key) is not none)
+    }
+
+    invariant if @can_walk_from(truck, newest_end) {
+      @has_walked(truck, history, reached, newest_end)
+    }
+
+    slip = row.value()
+    prove row.key().0 == truck and row.key().1 < reached and @slips.row(row.key()) == slip
+    prove if @can_walk_from(truck, newest_end) {
+      @has_walked(truck, history, slip.at + 1, newest_end)
+    } by {
+      a_gap_adds_nothing(self, truck, history, slip.at + 1, reached, newest_end)
+    }
+
+    @add_to_history(edit history, truck, slip)
+    spec reached = row.key().1
+    if correction.has_enough(history.used, oldest_end) {
+      prove if @can_walk_from(truck, newest_end) {
+        @is_history(truck, history, reached, oldest_end, newest_end)
+      }
+
+      return history
     }
   }
 
-  SlipHistory { scale_kg_by_leg, used }
+  prove if @can_walk_from(truck, newest_end) {
+    @is_history(truck, history, 0, oldest_end, newest_end)
+  } by {
+    a_gap_adds_nothing(self, truck, history, 0, reached, newest_end)
+  }
+
+  history
+}
+
+// Slips have to be added newest first.
+fn State.add_to_history(self, edit history: SlipHistory, truck: Str, slip: Slip) {
+  claim every end: Instant {
+    if @can_walk_from(truck, end)
+        and slip.at <= end
+        and @slips.row((truck, slip.at)) == slip
+        and @has_walked(truck, old history, slip.at + 1, end) {
+      @has_walked(truck, history, slip.at, end)
+    }
+  }
+
+  leg = @leg_for(truck, slip.at) else return
+  if history.scale_kg_by_leg.has(leg.first) { return }  // It's superseded.
+
+  prove every last: Leg {
+    if are_apart(@legs) and is_stored(@legs, truck, last) and slip.at <= last.last {
+      is_stored(@legs, truck, leg) and leg.last <= last.last
+    }
+  } by {
+    earlier_legs_have_the_earlier_slips(@legs, truck, slip.at, leg, last)
+  }
+
+  proof later_times_belong(@legs, truck, slip.at, leg)
+  history.scale_kg_by_leg[leg.first] = slip.kg
+  if leg.fitted_kg() is some(fitted_kg) and slips.judge(slip.kg, fitted_kg) is :used {
+    history.used.push(UsedSlip { at: slip.at, scale_kg: slip.kg, fitted_kg })
+  }
 }
