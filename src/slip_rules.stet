@@ -101,3 +101,45 @@ pub proof fn earlier_legs_have_the_earlier_slips(
 
   if are_apart(saved) { belongs_to_first_to_end(saved, truck, at, own) }
 }
+
+// **No reach.** Whatever is done to another truck's slips, or to those from after a leg's end, the
+// leg is shown the same. Nor does it matter how the legs and slips came to stand.
+pub proof fn other_slips_change_nothing(
+  one: State,
+  other: State,
+  truck: Text,
+  shown: ScaledLeg,
+  again: ScaledLeg,
+) {
+  require one.is_valid() and agree_through(one, other, truck, shown.leg.last)
+  require one.is_scaled_right(truck, shown) and other.is_scaled_right(truck, again)
+  require identical(shown.leg, again.leg)
+
+  claim shown.scale_kg == again.scale_kg and shown.factor == again.factor
+
+  spec leg = shown.leg
+  prove is_stored(one.legs, truck, leg)
+  same_scale_kg(one, other, truck, leg, shown.scale_kg, again.scale_kg)
+  prove every slip: UsedSlip {
+    if slip.at <= leg.last { one.is_used(truck, slip) == other.is_used(truck, slip) }
+  } by {
+    same_slip_is_used(one, other, truck, leg, slip)
+  }
+
+  prove every ours: List<UsedSlip>, theirs: List<UsedSlip> {
+    if one.are_latest_used(truck, leg.last, ours)
+        and other.are_latest_used(truck, leg.last, theirs) {
+      ours == theirs
+    }
+  } by {
+    prove one.are_latest_used(truck, leg.last, theirs)
+    latest_used_agree(one, truck, leg.last, ours, theirs, 5)
+  }
+}
+
+// They have the same legs, and this truck has the same slips up to `end`.
+spec fn agree_through(one: State, other: State, truck: Str, end: Instant) -> Bool {
+  identical(one.legs, other.legs) and every at: Instant {
+    if at <= end { one.slips.row((truck, at)) == other.slips.row((truck, at)) }
+  }
+}

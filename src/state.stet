@@ -5,7 +5,9 @@ part validity
 part proofs/best_quarter
 part proofs/matching
 part proofs/recording
-part proofs/slip_history, proofs/sums
+part proofs/slip_history
+part proofs/slip_reach
+part proofs/sums
 
 import server/saved_state
 import server/store
