@@ -98,8 +98,6 @@ pub proof fn earlier_legs_have_the_earlier_slips(
   claim if are_apart(saved) and belongs_to(saved, truck, at, own) and is_stored(saved, truck, leg) {
     is_stored(saved, truck, own) and (at <= leg.last) == (own.last <= leg.last)
   }
-
-  if are_apart(saved) { belongs_to_first_to_end(saved, truck, at, own) }
 }
 
 // **No reach.** Whatever is done to another truck's slips, or to those from after a leg's end, the
@@ -118,7 +116,6 @@ pub proof fn other_slips_change_nothing(
   claim shown.scale_kg == again.scale_kg and shown.factor == again.factor
 
   spec leg = shown.leg
-  prove is_stored(one.legs, truck, leg)
   same_scale_kg(one, other, truck, leg, shown.scale_kg, again.scale_kg)
   prove every slip: UsedSlip {
     if slip.at <= leg.last { one.is_used(truck, slip) == other.is_used(truck, slip) }
@@ -132,7 +129,6 @@ pub proof fn other_slips_change_nothing(
       ours == theirs
     }
   } by {
-    prove one.are_latest_used(truck, leg.last, theirs)
     latest_used_agree(one, truck, leg.last, ours, theirs, 5)
   }
 }

@@ -104,18 +104,7 @@ pub fn State.slips_before(self, truck: Str, end: Int, limit: Size) -> List<(Slip
     every slip in page { @slips.row((truck, slip.at)) == slip }
   }
 
-  var listed = List<(Slip, slips.Status)>()
-  for slip in page {
-    invariant if are_apart(@legs) and @has_slips_in_place() {
-      every (one, status) in listed {
-        @slips.row((truck, one.at)) == one and @has_status(truck, one, status)
-      }
-    }
-
-    listed.push((slip, @status_of(truck, slip)))
-  }
-
-  listed
+  page.map(slip => (slip, @status_of(truck, slip)))
 }
 
 // A leg, with the weight on its latest slip, and the factor that corrects any weight that it has.
@@ -130,18 +119,10 @@ pub fn State.scaled_legs_before(self, truck: Str, end: Int, limit: Size) -> List
   page = @legs_before(truck, end, limit)
   oldest = page.min_by(leg => leg.last) else return []
   newest = page.max_by(leg => leg.last) else return []
-  prove if are_apart(@legs) {
-    every leg in page { is_stored(@legs, truck, leg) }
-  }
 
-  prove if are_apart(@legs) and @has_slips_in_place() { @can_walk_from(truck, newest.last) }
   history = @slip_history(truck, oldest.last, newest.last)
   var listed = List<ScaledLeg>()
   for leg in page {
-    invariant if @can_walk_from(truck, newest.last) {
-      every one in listed { @is_scaled_right(truck, one) }
-    }
-
     scaled = ScaledLeg {
       leg,
       scale_kg: history.scale_kg_by_leg.get(leg.first),

@@ -23,8 +23,5 @@ proof fn later_times_belong(saved: Legs, truck: Str, at: Instant, leg: Leg) {
     if are_apart(saved) and belongs_to(saved, truck, at, leg) and later > at {
       belongs_to(saved, truck, later, leg) == (later <= leg.last)
     }
-  } by {
-    belongs_to_first_to_end(saved, truck, at, leg)
-    belongs_to_first_to_end(saved, truck, later, leg)
   }
 }

@@ -103,14 +103,6 @@ proof fn history_has_the_scale_kg(
   }
 
   claim state.has_scale_kg(truck, leg, by_leg.get(leg.first))
-
-  prove state.is_seen_from(truck, leg, by_leg.get(leg.first), from, end)
-  prove every at: Instant {
-    by_leg.has(leg.first) or not state.has_slip_for(truck, at, leg)
-  } by {
-    belongs_to_first_to_end(state.legs, truck, at, leg)
-    later_times_belong(state.legs, truck, at, leg)
-  }
 }
 
 proof fn history_has_the_latest_used(
@@ -125,12 +117,6 @@ proof fn history_has_the_latest_used(
   require from == 0 or (used.size >= 5 and used[used.size - 5].at <= at)
 
   claim state.are_latest_used(truck, at, correction.five_from(used, at))
-
-  spec start = used.find_where(slip => slip.at <= at) else used.size
-  spec latest = correction.five_from(used, at)
-  prove every i in 0..latest.size { latest[i] == used[start + i] }
-  prove every i in start..start + latest.size { latest[i - start] == used[i] }
-  prove from == 0 or latest.size == 5
 }
 
 proof fn history_scales_right(
@@ -151,10 +137,6 @@ proof fn history_scales_right(
   )
 
   claim state.is_scaled_right(truck, scaled)
-
-  prove state.has_used_from(truck, history.used, from, newest_end)
-  prove from == 0 or state.is_used(truck, history.used[history.used.size - 5])
-  prove from == 0 or state.slips.row((truck, history.used[history.used.size - 5].at)) is not none
 
   history_has_the_scale_kg(state, truck, history.scale_kg_by_leg, from, newest_end, scaled.leg)
   history_has_the_latest_used(state, truck, history.used, from, newest_end, scaled.leg.last)

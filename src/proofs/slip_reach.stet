@@ -1,16 +1,6 @@
 // Why a leg's correction is settled by its own truck's slips up to its end.
 part of state
 
-proof fn same_slips_for_leg(one: State, other: State, truck: Str, leg: Leg) {
-  require are_apart(one.legs) and agree_through(one, other, truck, leg.last)
-
-  claim every at: Instant {
-    one.has_slip_for(truck, at, leg) == other.has_slip_for(truck, at, leg)
-  } by {
-    belongs_to_first_to_end(one.legs, truck, at, leg)
-  }
-}
-
 proof fn same_scale_kg(
   one: State,
   other: State,
@@ -23,8 +13,6 @@ proof fn same_scale_kg(
   require one.has_scale_kg(truck, leg, kg) and other.has_scale_kg(truck, leg, again)
 
   claim kg == again
-
-  same_slips_for_leg(one, other, truck, leg)
 }
 
 proof fn same_slip_is_used(one: State, other: State, truck: Str, leg: Leg, slip: UsedSlip) {
@@ -37,9 +25,6 @@ proof fn same_slip_is_used(one: State, other: State, truck: Str, leg: Leg, slip:
     if belongs_to(one.legs, truck, slip.at, own) {
       one.is_latest_slip(truck, slip.at, own) == other.is_latest_slip(truck, slip.at, own)
     }
-  } by {
-    earlier_legs_have_the_earlier_slips(one.legs, truck, slip.at, own, leg)
-    same_slips_for_leg(one, other, truck, own)
   }
 }
 
@@ -57,23 +42,5 @@ proof fn latest_used_agree(
 
   if count > 0 {
     latest_used_agree(state, truck, end, ours, theirs, count - 1)
-    next_is_no_older(state, truck, end, ours, theirs, count - 1)
-    next_is_no_older(state, truck, end, theirs, ours, count - 1)
-  }
-}
-
-proof fn next_is_no_older(
-  state: State,
-  truck: Str,
-  end: Instant,
-  ours: [UsedSlip],
-  theirs: [UsedSlip],
-  next: Size,
-) {
-  require state.are_latest_used(truck, end, ours) and state.are_latest_used(truck, end, theirs)
-  require every i in 0..next { ours.get(i) == theirs.get(i) }
-
-  claim if next < ours.size {
-    next < theirs.size and (ours[next] == theirs[next] or ours[next].at < theirs[next].at)
   }
 }
