@@ -3,7 +3,7 @@
 A server that weighs electric trucks by their effort. Trucks stream motor force, speed and slope
 over UDP. It splits their driving into legs at each stop where cargo may have changed, and fits each
 leg's mass and rolling resistance by least squares. Over TCP, dispatchers read each leg's weight
-with a margin, and mechanics see which trucks are dragging.
+with a margin, and mechanics see which trucks are dragging. Slips from a scale correct the weights.
 
 ## Try it
 
@@ -53,11 +53,53 @@ aren't slowed down, so keep `--desk` on a trusted network.
   Otherwise it's `raised` if that's 25 above an earlier one, or above the median of any fifteen in a
   row in the year. The spells that are compared have no day in common.
 
+### Scale slips
+
+A **slip** is a truck's gross weight at one time. It belongs to the leg whose span has that time,
+ends included, or else to the next leg, if that starts at most five minutes later. A leg's
+**fitted** weight and margin are those above, with no correction. A slip's status is the first that
+applies, and may change as readings and other slips arrive:
+
+| Status | Meaning |
+|-|-|
+| `no_leg` | It belongs to none. |
+| `superseded` | Its leg has a slip with a later time. |
+| `no_weight` | Its leg has no weight. |
+| `suspect` | It differs from its leg's fitted weight by more than 15% of that weight. |
+| `used` | It corrects its leg and later ones. |
+
+A leg's **factor** comes from the latest five used slips that belong to it or to its truck's earlier
+legs, however old, or as many as there are. It's the sum of their weights over the sum of their
+legs' fitted weights. The leg's gross weight is its fitted weight times the factor, to the nearest
+kilogram with halves going up, and its margin is the fitted margin times the factor, rounded up.
+Slips never change where legs start and end, whether one has a weight, `RESISTANCE` or `DRAGGING`.
+
+**Which time to enter.** Give a time within the leg that carried the cargo that was weighed, as
+`LEGS` shows it. The time on the scale's ticket will do if the truck drove off with that cargo within
+five minutes. But if it was weighed on arrival and then loaded or unloaded, that time may fall to
+the next leg, which has other cargo. Within 15%, the slip would be used, and skew later weights. So
+enter the end of the leg that it arrived on. Then check `SCALES`, and that `scale_kg` is on the right
+leg. To mend a slip, withdraw it and enter it again.
+
+**Which legs to weigh.** Choose long, well-loaded ones, whose margins are a small share of their
+weights, and get five slips soon. A slip passes its own leg's error on to later legs (below).
+
+**When a force sensor is replaced** or adjusted, the old sensor's slips go on correcting the new
+one's weights. Weigh the truck on five separate legs as soon as you can, and go by `fitted_kg` until
+five new slips are `used`. Or, to end the old correction at once, withdraw all of the old slips, and
+not just the latest five, since earlier ones would take their place. The old legs then lose their
+corrections too.
+
 ### When a weight is outside its margin
 
 Margins assume good sensors and no lasting wind.
 
-- The force sensor is more than 3% off. Even a weight far below the truck's empty one is shown.
+- The force sensor is more than 3% off, and no slips correct it. Even a weight far below the truck's
+  empty one is shown. If it's off by more than about 15%, true slips are `suspect`, and can't help.
+- A used slip is wrong, fell to a leg with other cargo, or is from a sensor that has been replaced.
+- A truck's only slip or two are from loosely fitted legs, whose error no later margin allows for.
+  With good sensors and one true slip from a gusty eight minutes at 7.5 t, 30 of 40 simulated later
+  legs were within their margins. With five such slips, all 40 were. NOTES.md asks about this.
 - The sensors are noisy and the road is gentle. Tests assume noise of 0.05 m/s and 0.2% of slope. At
   0.2 m/s, or 1% of slope, a truck on hills of 1.7% comes out 7% too light.
 - A light truck slows on climbs in a lasting wind. At 7.5 t, a 6 m/s headwind makes it 7% too light.
@@ -97,7 +139,8 @@ That version took 0.5 m/s for motion, and had no quarter hours. Its legs stay as
 truck reports motion in one, or within two minutes of it. That leg is then made again by today's
 rules, and may become several. Other reports wait meanwhile, for about 50 ms for each day of the
 leg's length. The first version won't open a folder that this one has saved legs in, so back it up
-before you upgrade.
+before you upgrade. Legs from any version take slips, but a version from before slips won't open a
+folder that has them.
 
 ## What trucks send
 
@@ -137,15 +180,29 @@ on a millisecond that's taken. Its other readings are saved, and can mix two tri
 ## What staff can ask
 
 A request is one line. The reply is `OK n` and then n lines, or `ERR` and one of `denied`,
-`bad_request`, `unknown_truck` and `try_again`. The first two close the connection. Times are UTC.
+`bad_request`, `unknown_truck`, `out_of_range`, `conflict`, `unknown_slip` and `try_again`. The
+first two close the connection. Times are sent in RFC 3339, and printed in UTC.
 
 | Request | Lines of the reply |
 |-|-|
 | `AUTH token` | None. This has to come first, and any error closes the connection. |
 | `TRUCKS` | Each truck's name and empty weight. |
-| `LEGS truck [time]` | The latest 100 legs, or those that started before an RFC 3339 time, newest first. |
+| `LEGS truck [time]` | The latest 100 legs, or those that started before a time, newest first. |
 | `RESISTANCE truck` | The resistance on each of the last 30 days that has a weighed leg. |
 | `DRAGGING` | Each truck that's `rising` or `raised`, with its latest 30 figures, oldest first. If those don't show the fault, it has all of the past year's. |
+| `SCALE truck time kg` | None. It records a slip. A repeat changes nothing, and another weight for the same truck and time is a `conflict`. |
+| `UNSCALE truck time` | None. It withdraws a slip, or gets `unknown_slip`. |
+| `SCALES truck [time]` | The latest 100 slips, or those before a time, newest first, as `time scale_kg=N by=NAME status=STATUS`. NAME is the owner of the token that recorded it. |
+
+`SCALE` and `UNSCALE` round their times down to a millisecond. They answer `OK 0` once the change is
+on disk, and `try_again` if it may not be. A malformed time, or a weight that isn't plain digits, is
+a `bad_request`. Next comes `unknown_truck`. Then `SCALE` gets `out_of_range` for a weight outside
+500 to 200,000, or a time before 1970 or over five minutes ahead.
+
+In `LEGS`, a weight that has a factor is followed by `fitted_kg=N`, even if the factor is 1. Any leg
+that has a slip ends its line with `scale_kg=N`, from its latest. With ten years of ten legs and a
+slip a day, `LEGS` and `SCALES` took under 3 ms. `LEGS` looks back until it has five used slips, and
+took 40 to 90 ms when there were none in those ten years.
 
 In place of a weight, a leg may have `no_weight=` and a reason:
 
@@ -178,6 +235,8 @@ that readings are recorded and kept. The rest is then only tested, as is rebuild
 - A leg's best quarter hour is weighed by the same rules as a leg, from just the leg's own windows
   in that quarter. No other has a smaller margin, or the same one earlier. A leg has none only if no
   quarter has a weight.
+- Recording or withdrawing a slip changes nothing but that slip, and readings change no slip. A slip
+  that stands is never overwritten, and a withdrawn one is gone.
 
 **Proved of the rest,** with where each proof stops:
 
@@ -190,6 +249,8 @@ that readings are recorded and kept. The rest is then only tested, as is rebuild
 | Readings are recorded only from a report whose HMAC is that of the truck that it names, and under that truck's name and drag area. | That a valid report is accepted, and the refusals for range and time. |
 | A receipt is given status 0 or 4 only after the store has confirmed a change. It's 0 only if each of the report's readings was found stored exactly as it was parsed, and 4 only if one wasn't. | That the report is recorded, and then looked up, within that change, the receipt's bytes, and that confirmed readings survive crashes and a failing disk. |
 | A connection's queries are answered only after the library has accepted its token. If any of the legs that a query needs can't be read, it gets `ERR`, and not a shorter list. | Which tokens are accepted, and what the replies say. |
+| Slips are changed only by such a connection, and recorded in the name of its token's owner. `SCALE` and `UNSCALE` succeed only after making the change that was parsed, and after the store has confirmed a change. | Parsing, which refusal is given, that a valid slip is accepted, that the edit is within the confirmed change, and that it survives crashes and a failing disk. |
+| Each slip on a page has the status that the rules above give it. Each leg on a page has its latest slip's weight, and the factor of just its latest five used slips, wherever the page ends. Neither depends on another truck's slips, or on any from after the leg's end. A factor is applied with the rounding above. | Which legs and slips are on a page, their order, and turning them into lines. |
 
 **Also checked on every change,** which isn't saved otherwise: each changed leg is two minutes from
 its truck's others, and its five sums are those of the legs that it replaced, plus what its own
@@ -198,10 +259,13 @@ windows gained. A rebuilt leg's are those of its windows.
 **Only tested:** everything else.
 
 - Weights, margins and refusals match a plain model's, for ragged trips and for days of town and
-  highway that arrive in any order.
+  highway that arrive in any order. So do statuses and corrections, as slips come and go among late
+  readings.
 - No key or token reaches a desk reply, the log or the saved data. The desk's code isn't given the
   trucks' keys.
 - The accuracy of weights and margins, and the false alarms in wind, are tested on simulated trucks
   with noisy sensors, and have not been tried on real ones. The tests repeat four cells of the table
   on wind, with ten trucks each. The seasons are simulated only as a swing in the daily figures, and
   rain and rough roads not at all.
+- With a force sensor that reads 6% high, 6 of 40 simulated legs have the truth within their margins.
+  After one slip 37 do, and after five, 39.
