@@ -789,6 +789,15 @@ test "a stranger can neither record a slip nor withdraw one" {
   })
 }
 
+test "a slip whose line is cut off isn't recorded" {
+  with_server(() => {
+    cut_off = "AUTH {token}\nSCALE ada 2027-02-28T08:00:00Z 2000"
+    expect write_bytes("dropped", cut_off, 1s).bytes() == "OK 0\n"
+    scenarios.close("dropped")
+    expect ask("SCALES ada") == ["OK 0"]
+  })
+}
+
 // Sends each request on a connection of its own, all at once and whatever fails, and then cuts the
 // power. Returns whether each was confirmed.
 fn race_then_crash(requests: [Text]) -> List<Bool> {
