@@ -250,7 +250,7 @@ that readings are recorded and kept. The rest is then only tested, as is rebuild
 | A receipt is given status 0 or 4 only after the store has confirmed a change. It's 0 only if each of the report's readings was found stored exactly as it was parsed, and 4 only if one wasn't. | That the report is recorded, and then looked up, within that change, the receipt's bytes, and that confirmed readings survive crashes and a failing disk. |
 | A connection's queries are answered only after the library has accepted its token. If any of the legs that a query needs can't be read, it gets `ERR`, and not a shorter list. | Which tokens are accepted, and what the replies say. |
 | Slips are changed only by such a connection, and recorded in the name of its token's owner. `SCALE` and `UNSCALE` succeed only after making the change that was parsed, and after the store has confirmed a change. | Parsing, which refusal is given, that a valid slip is accepted, that the edit is within the confirmed change, and that it survives crashes and a failing disk. |
-| Each slip on a page has the status that the rules above give it. Each leg on a page has its latest slip's weight, and the factor of just its latest five used slips, wherever the page ends. Neither depends on another truck's slips, or on any from after the leg's end. A factor is applied with the rounding above. | Which legs and slips are on a page, their order, and turning them into lines. |
+| Each slip on a page has the status that the rules above give it. Each leg on a page has its latest slip's weight, and the factor of just its latest five used slips, wherever the page ends. Neither depends on another truck's slips, or on any from after the leg's end. A factor is applied with the rounding above. | Which legs and slips are on a page, their order, turning them into lines, and all of this in a folder with legs from the first version. |
 
 **Also checked on every change,** which isn't saved otherwise: each changed leg is two minutes from
 its truck's others, and its five sums are those of the legs that it replaced, plus what its own
