@@ -201,7 +201,7 @@ a `bad_request`. Next comes `unknown_truck`. Then `SCALE` gets `out_of_range` fo
 
 In `LEGS`, a weight that has a factor is followed by `fitted_kg=N`, even if the factor is 1. Any leg
 that has a slip ends its line with `scale_kg=N`, from its latest. With ten years of ten legs and a
-slip a day, `LEGS` and `SCALES` took under 3 ms. `LEGS` looks back until it has five used slips, and
+slip a day, `LEGS` and `SCALES` took under 4 ms. `LEGS` looks back until it has five used slips, and
 took 40 to 90 ms when there were none in those ten years.
 
 In place of a weight, a leg may have `no_weight=` and a reason:
