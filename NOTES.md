@@ -1,11 +1,7 @@
 # Notes
 
 ## Open questions
-- Should a corrected margin allow for the error of the slips' own legs? It doesn't, which strains
-  rule 5 while a truck has only a slip or two. With good sensors, one true slip from a light, gusty
-  leg of eight minutes left 30 of 40 later legs within their margins, where all 40 were with no slip
-  or with five. A wider margin would mend that, but the ticket fixes the margin, and rule 4 lets only
-  the factor cross a stop. For now, README.md tells staff which legs to weigh.
+None.
 
 ## Rules that must always hold
 1. A reading taken while the friction brakes are on never enters the fit.

@@ -99,7 +99,7 @@ Margins assume good sensors and no lasting wind.
 - A used slip is wrong, fell to a leg with other cargo, or is from a sensor that has been replaced.
 - A truck's only slip or two are from loosely fitted legs, whose error no later margin allows for.
   With good sensors and one true slip from a gusty eight minutes at 7.5 t, 30 of 40 simulated later
-  legs were within their margins. With five such slips, all 40 were. NOTES.md asks about this.
+  legs were within their margins. With five such slips, all 40 were.
 - The sensors are noisy and the road is gentle. Tests assume noise of 0.05 m/s and 0.2% of slope. At
   0.2 m/s, or 1% of slope, a truck on hills of 1.7% comes out 7% too light.
 - A light truck slows on climbs in a lasting wind. At 7.5 t, a 6 m/s headwind makes it 7% too light.

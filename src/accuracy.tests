@@ -105,7 +105,7 @@ test "slips put right a force sensor that reads 6% high" {
   expect [0, 1, 5].map(count => covered_after(List.filled(count, Trip {}), 106)) == [6, 37, 39]
 }
 
-// This is the open question in NOTES.md. If a change improves on it, change README.md too.
+// The owner has accepted this limit. If a change improves on it, change README.md too.
 test "one slip from a short, light leg passes on that leg's error, and five average it out" {
   set_time_limit(120s)
   light = Trip { mass_kg: 7_500, minutes: 8, wind: 3.0 }
