@@ -1,7 +1,11 @@
 # Notes
 
 ## Open questions
-None.
+- When a truck's latest leg has no weight, should `TRUCKS` show an earlier leg's? It doesn't. The
+  ticket's "newest figures in `LEGS`" could mean that, and none of its cases says. But it also asks
+  for what the truck was carrying when it last moved, and the cargo may have changed since the
+  earlier leg (rule 4). So a short move in the yard, or the first minutes of a trip, leave a truck
+  with no weight in `TRUCKS`. An earlier weight could be shown safely with a time of its own.
 
 ## Rules that must always hold
 1. A reading taken while the friction brakes are on never enters the fit.
@@ -20,6 +24,9 @@ None.
 9. Answers depend on the readings and slips that stand now, whichever came first. A withdrawn slip
    leaves no trace in them.
 10. Only staff change slips, and a change that got `OK 0` survives a crash.
+11. `TRUCKS` never shows figures that `LEGS` doesn't have for that truck. A weight there is that of
+    the leg that ended at `moved`. If any truck's data can't be read, the reply is `ERR try_again`.
+12. A late reading, a new slip or a withdrawn one shows in the very next `TRUCKS`.
 
 ## Other rules
 - Readings from a stop between two legs are in neither.
