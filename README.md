@@ -186,7 +186,7 @@ first two close the connection. Times are sent in RFC 3339, and printed in UTC.
 | Request | Lines of the reply |
 |-|-|
 | `AUTH token` | None. This has to come first, and any error closes the connection. |
-| `TRUCKS` | Each truck's name and empty weight. |
+| `TRUCKS` | Each truck in the fleet's file, in its order, as `name empty_kg=N moved=TIME gross_kg=N load_kg=N margin_kg=N`. |
 | `LEGS truck [time]` | The latest 100 legs, or those that started before a time, newest first. |
 | `RESISTANCE truck` | The resistance on each of the last 30 days that has a weighed leg. |
 | `DRAGGING` | Each truck that's `rising` or `raised`, with its latest 30 figures, oldest first. If those don't show the fault, it has all of the past year's. |
@@ -198,6 +198,12 @@ first two close the connection. Times are sent in RFC 3339, and printed in UTC.
 on disk, and `try_again` if it may not be. A malformed time, or a weight that isn't plain digits, is
 a `bad_request`. Next comes `unknown_truck`. Then `SCALE` gets `out_of_range` for a weight outside
 500 to 200,000, or a time before 1970 or over five minutes ahead.
+
+In `TRUCKS`, `moved` is the end of the truck's latest leg, however long ago, and the three figures
+are that leg's in `LEGS`. They're what it carried then, so it may have been loaded since. A truck
+with no legs has none of the four. If its latest leg has no weight, as after a short move in the
+yard, it has only `moved`, since an earlier leg may have had other cargo. If any truck's data can't
+be read, the reply is `ERR try_again`.
 
 In `LEGS`, a weight that has a factor is followed by `fitted_kg=N`, even if the factor is 1. Any leg
 that has a slip ends its line with `scale_kg=N`, from its latest. With ten years of ten legs and a

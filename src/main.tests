@@ -113,7 +113,12 @@ test "a dispatcher reads each leg's weight, or why it has none" {
     ]
     expect ask("LEGS bo") == ["OK 0"]
     expect ask("LEGS eve") == ["ERR unknown_truck"]
-    expect ask("TRUCKS") == ["OK 3", "ada empty_kg=9000", "bo empty_kg=7000", "cy empty_kg=12000"]
+    expect ask("TRUCKS") == [
+      "OK 3",
+      "ada empty_kg=9000 moved=1970-01-01T00:30:59.000Z",
+      "bo empty_kg=7000",
+      "cy empty_kg=12000",
+    ]
   })
 }
 
@@ -1029,5 +1034,94 @@ test "slips follow their legs as late readings arrive" {
     expect unscale("08:15:00") == ["OK 0"]
     expect slip_statuses() == ["used"]
     expect weights()[0] == "09:00 gross_kg=28500 load_kg=19500 margin_kg=855 fitted_kg=30000"
+  })
+}
+
+// The other trucks haven't moved, so their lines have to stay bare.
+fn expect_truck_line(fields: Str) {
+  expect lasting_lines("TRUCKS") == ["ada {fields}", "bo empty_kg=7000", "cy empty_kg=12000"]
+}
+
+fn at_speed(speed: Speed, log: [Reading]) -> List<Reading> {
+  log.map(reading => Reading { ..reading, speed })
+}
+
+test "a truck with no legs has just its empty weight" {
+  with_dragless_truck(() => {
+    expect_truck_line("empty_kg=9000")
+    upload_all(at_speed(1_999, flat(20, "08:00:00", "08:01:00")))
+    expect_truck_line("empty_kg=9000")
+    enter([("08:00:30", 20_000)])
+    expect_truck_line("empty_kg=9000")
+  })
+}
+
+test "a truck's load is from its latest leg, whichever arrived first" {
+  (early, late) = (trip_of(20, 7), trip_of(25, 8))
+  with_dragless_truck(() => {
+    upload_all(each(early + late, late + early))
+    expect_truck_line(
+      "empty_kg=9000 moved=08:09:59.000Z gross_kg=25000 load_kg=16000 margin_kg=750"
+    )
+  })
+}
+
+test "a truck's load is corrected by a used slip, until it's withdrawn" {
+  moved = "empty_kg=9000 moved=09:09:59.000Z"
+  with_dragless_truck(() => {
+    upload_all(trip_of(25, 8) + trip_of(21, 9))
+    enter([("08:05:00", 24_000)])
+    expect_truck_line("{moved} gross_kg=20160 load_kg=11160 margin_kg=605")
+
+    enter([("09:05:00", 2_100)])
+    expect slip_statuses() == ["suspect", "used"]
+    expect_truck_line("{moved} gross_kg=20160 load_kg=11160 margin_kg=605")
+
+    expect unscale("08:05:00") == ["OK 0"]
+    expect_truck_line("{moved} gross_kg=21000 load_kg=12000 margin_kg=630")
+  })
+}
+
+test "a truck has no load until it's weighed, and then may have a negative one" {
+  with_dragless_truck(() => {
+    upload_all(flat(20, "08:00:00", "09:00:00"))
+    expect_truck_line("empty_kg=9000 moved=08:59:59.000Z")
+    upload_all(trip_of(8, 10))
+    expect_truck_line("empty_kg=9000 moved=10:09:59.000Z gross_kg=8000 load_kg=-1000 margin_kg=240")
+  })
+}
+
+test "a truck's load may be from a quarter hour, and creeping isn't moving" {
+  line = "empty_kg=9000 moved=11:09:59.000Z gross_kg=20000 load_kg=11000 margin_kg=600"
+  with_dragless_truck(() => {
+    upload_all(trip_of(20, 10) + flat(20, "10:10:00", "11:10:00"))
+    expect_truck_line(line)
+    upload_all(at_speed(1_000, flat(20, "11:10:00", "11:11:00")))
+    expect_truck_line(line)
+  })
+}
+
+test "a truck's load follows late readings that join its legs" {
+  moved = "empty_kg=9000 moved=08:22:59.000Z"
+  with_dragless_truck(() => {
+    upload_all(trip_of(20, 8) + trip_of(20, 8, 13))
+    enter([("08:05:00", 19_000), ("08:15:00", 22_000)])
+    expect_truck_line("{moved} gross_kg=20500 load_kg=11500 margin_kg=615")
+    upload_all(hills(20, "08:10:00", "08:13:00"))
+    expect_truck_line("{moved} gross_kg=22000 load_kg=13000 margin_kg=660")
+  })
+}
+
+test "a load from before a stop isn't shown for a later leg that has no weight" {
+  (later, end, reason) = each(
+    (hills(9, "08:12:00", "08:13:00"), "08:12:59", "too_short"),
+    (flat(9, "08:12:00", "08:30:00"), "08:29:59", "too_steady"),
+    (hills(9, "09:00:00", "09:15:00") + hills(40, "09:15:00", "09:30:00"), "09:29:59", "poor_fit"),
+  )
+  with_dragless_truck(() => {
+    upload_all(trip_of(30, 8) + later)
+    enter([("08:05:00", 29_000), (end, 9_000)])
+    expect ask("LEGS ada")[1].contains(" no_weight={reason} ")
+    expect_truck_line("empty_kg=9000 moved={end}.000Z")
   })
 }

@@ -65,7 +65,14 @@ pub fn answer(query: Query, trucks: Roster, staff_name: Str) -> List<Text> {
   claim before state.State.remove_slip(_, truck, at) { query == :unscale(truck, at) }
 
   match query {
-    :trucks => trucks.map((name, empty_kg) => "{name} empty_kg={empty_kg}")
+    :trucks => {
+      // The list is of one moment, but each truck has its own read, so that reports needn't wait.
+      snapshot = database.state()
+      trucks.map((name, empty_kg) => {
+        latest = store.read_state(copy snapshot, state => state.latest_leg(name))
+        truck_line(name, empty_kg, latest)
+      })
+    }
     :legs(name, before_ms) => {
       empty_kg = trucks.get(name) else fail UnknownTruck {}
       page = store.read_state(
@@ -103,15 +110,30 @@ pub fn answer(query: Query, trucks: Roster, staff_name: Str) -> List<Text> {
   }
 }
 
+fn truck_line(name: Str, empty_kg: Kilograms, latest: ScaledLeg?) -> Text {
+  truck = "{name} empty_kg={empty_kg}"
+  scaled = latest else return truck
+  moved = "moved={time.format(Moment.from_ms(scaled.leg.last))}"
+
+  // No earlier leg's weight stands in for a missing one, since the cargo may have changed.
+  estimate = scaled.leg.weigh() catch _ { return "{truck} {moved}" }
+  "{truck} {moved} {weight_fields(correction.apply(scaled.factor, estimate), empty_kg)}"
+}
+
 fn leg_line(scaled: ScaledLeg, empty_kg: Kilograms) -> Text {
   leg = scaled.leg
   span = "{time.format(Moment.from_ms(leg.first))} {time.format(Moment.from_ms(leg.last))}"
   scale = if scaled.scale_kg is some(kg) { " scale_kg={kg}" } else { "" }
   estimate = leg.weigh() catch reason { return "{span} no_weight={reason.name}{scale}" }
 
-  Weight { gross_kg, margin_kg } = correction.apply(scaled.factor, estimate)
+  weight = correction.apply(scaled.factor, estimate)
   fitted = if scaled.factor is none { "" } else { " fitted_kg={estimate.mass_kg}" }
-  "{span} gross_kg={gross_kg} load_kg={gross_kg - empty_kg} margin_kg={margin_kg}{fitted}{scale}"
+  "{span} {weight_fields(weight, empty_kg)}{fitted}{scale}"
+}
+
+fn weight_fields(weight: Weight, empty_kg: Kilograms) -> Text {
+  Weight { gross_kg, margin_kg } = weight
+  "gross_kg={gross_kg} load_kg={gross_kg - empty_kg} margin_kg={margin_kg}"
 }
 
 fn slip_line(slip: Slip, status: slips.Status) -> Text {

@@ -144,6 +144,11 @@ pub fn State.scaled_legs_before(self, truck: Str, end: Int, limit: Size) -> List
   listed
 }
 
+// Returns the leg at the top of the truck's first page, whether or not it has a weight.
+pub fn State.latest_leg(self, truck: Str) -> ScaledLeg? {
+  @scaled_legs_before(truck, Int.max_value(), 1).first()
+}
+
 // The weight on each leg's latest slip, by the leg's start, and the used slips, newest first.
 data SlipHistory { scale_kg_by_leg: Map<Instant, Kilograms> = Map(), used: List<UsedSlip> = [] }
 
