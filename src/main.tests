@@ -1125,3 +1125,68 @@ test "a load from before a stop isn't shown for a later leg that has no weight" 
     expect_truck_line("empty_kg=9000 moved={end}.000Z")
   })
 }
+
+// What the ticket says of a truck's line in TRUCKS, worked out from the text of its LEGS.
+fn line_from_legs(truck: Str, empty_kg: Int) -> Text {
+  var line = "{truck} empty_kg={empty_kg}"
+  newest = ask("LEGS {truck}").get(1) else return line
+  words = newest.words().list()
+  line.add(" moved={words[1]}")
+  if words[2].starts_with("gross_kg=") { line.add(" {words[2..5].join(" ")}") }
+  line
+}
+
+test "after each reading, slip or withdrawal, TRUCKS has the top of each truck's LEGS" {
+  set_time_limit(120s)
+  var rng = random.new(each(0..10))
+
+  // The names aren't in order, and each begins another.
+  roster: List<(Text, Int)> = [("ada", 9_000), ("ada2", 7_000), ("ad", 12_000)]
+  fleet_file = sender.fleet_file.replace("bo", "ada2").replace("cy", "ad")
+  with_fleet(fleet_file, () => {
+    for _ in 0..40 {
+      truck = roster[rng.below(3)].0
+      start_ms = midnight(days_ago: 1) + rng.below(10) * 300_000
+      at = time.format(Moment.from_ms(start_ms))
+      kg = 17_000 + rng.below(6_000)
+      match rng.below(6) {
+        0 | 1 => _ = ask("SCALE {truck} {at} {kg}")
+        2 => _ = ask("UNSCALE {truck} {at}")
+        else => {
+          log = drive_exactly(Trip { start_ms, minutes: [1, 3, 4][rng.below(3)], mass_kg: kg })
+          for batch in log.chunks(60) { expect upload(batch, truck) is some(:saved | :clashed) }
+        }
+      }
+
+      listed = ask("TRUCKS")
+      expect listed[0] == "OK 3"
+      expect listed[1..] == roster.map(((name, empty_kg)) => line_from_legs(name, empty_kg))
+    }
+  })
+}
+
+test "while a report and a slip arrive, TRUCKS never mixes what came before with what came after" {
+  bridge = Reading { ..cruising(yesterday_at("08:11:00")), is_braking: true }
+  requests = ["TRUCKS", "SCALE ada 2027-02-28T08:05:00Z 19000", "TRUCKS"]
+  moved = "ada empty_kg=9000 moved=2027-02-28T08:12:59.000Z"
+
+  // The last leg is too short to weigh until the report joins it to the one before.
+  fitted = "{moved} gross_kg=20000 load_kg=11000 margin_kg=600"
+  corrected = "{moved} gross_kg=19000 load_kg=10000 margin_kg=570"
+  with_dragless_truck(() => {
+    upload_all(trip_of(20, 8) + hills(20, "08:12:00", "08:13:00"))
+    for i in 0..3 { expect say("desk-{i}", "AUTH {token}") == "OK 0\n" }
+
+    (replies, status) = simulate(
+      only: [],
+      () => tasks.all(
+        () => tasks.map_index(3, i => say("desk-{i}", requests[i])),
+        () => upload([bridge]),
+      ),
+    )
+
+    expect replies[1] == "OK 0\n" and status == :saved
+    for i in [0, 2] { expect [moved, fitted, corrected].has(replies[i].lines()[1]) }
+    expect ask("TRUCKS")[1] == corrected
+  })
+}

@@ -274,3 +274,11 @@ test "an outdated leg takes slips, which follow its pieces once it's split" {
   expect state.scaled_legs_before("ada", 1_000_000, 100).map(one => one.factor?.scale_kg)
     == [42_000, 21_000]
 }
+
+test "a truck's latest leg may be an outdated one, until that's split" {
+  var state = saved_by_first_version(cruise(0, 19) + [creeping(100)])
+  expect state.latest_leg("ada")?.leg.last == 100_000
+
+  state.record_by_the_rules([cruising(20)])
+  expect state.latest_leg("ada")?.leg.last == 20_000
+}
