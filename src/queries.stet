@@ -7,7 +7,7 @@ import ./correction { Weight }
 import ./fit { Estimate }
 import ./fleet { Kilograms, Roster }
 import ./slips { Slip }
-import ./state { ScaledLeg, database }
+import ./state { LastLoad, ScaledLeg, database }
 import ./trend { Day }
 
 const legs_per_page = 100
@@ -69,8 +69,7 @@ pub fn answer(query: Query, trucks: Roster, staff_name: Str) -> List<Text> {
       // The list is of one moment, but each truck has its own read, so that reports needn't wait.
       snapshot = database.state()
       trucks.map((name, empty_kg) => {
-        latest = store.read_state(copy snapshot, state => state.latest_leg(name))
-        truck_line(name, empty_kg, latest)
+        truck_line(name, empty_kg, store.read_state(copy snapshot, state => state.last_load(name)))
       })
     }
     :legs(name, before_ms) => {
@@ -110,14 +109,11 @@ pub fn answer(query: Query, trucks: Roster, staff_name: Str) -> List<Text> {
   }
 }
 
-fn truck_line(name: Str, empty_kg: Kilograms, latest: ScaledLeg?) -> Text {
+fn truck_line(name: Str, empty_kg: Kilograms, last_load: LastLoad?) -> Text {
   truck = "{name} empty_kg={empty_kg}"
-  scaled = latest else return truck
-  moved = "moved={time.format(Moment.from_ms(scaled.leg.last))}"
-
-  // No earlier leg's weight stands in for a missing one, since the cargo may have changed.
-  estimate = scaled.leg.weigh() catch _ { return "{truck} {moved}" }
-  "{truck} {moved} {weight_fields(correction.apply(scaled.factor, estimate), empty_kg)}"
+  load = last_load else return truck
+  figures = if load.weight is some(weight) { " {weight_fields(weight, empty_kg)}" } else { "" }
+  "{truck} moved={time.format(Moment.from_ms(load.moved))}{figures}"
 }
 
 fn leg_line(scaled: ScaledLeg, empty_kg: Kilograms) -> Text {

@@ -62,6 +62,17 @@ fn Model.check_pages(self, saved: State, end: Int, limit: Size) {
   for i, found in page { @check_leg(count - 1 - i, used, found) }
 }
 
+// A truck's load is the top of its first page, which `check_pages` compares with the model.
+fn check_last_load(saved: State) {
+  newest = saved.scaled_legs_before("ada", Int.max_value(), 100)[0]
+  load = saved.last_load("ada") else panic("the truck has moved")
+  expect load.moved == newest.leg.last
+  expect (load.weight is none) == (fitted(newest.leg) is none)
+  if load.weight is some(weight) {
+    expect weight == correction.apply(newest.factor, newest.leg.weigh())
+  }
+}
+
 // Some are too short to weigh, and some join their neighbors.
 fn draw_trips(edit rng: random.Rng) -> List<List<Reading>> {
   var trips = List<List<Reading>>(), start_ms = 600_000
@@ -110,6 +121,7 @@ test "slips and readings that come in any order get the plain model's answers" {
 
     model.check_pages(saved, Int.max_value(), 100)
     model.check_pages(saved, Int.max_value(), 1)
+    check_last_load(saved)
     model.check_pages(saved, draw_time(edit rng, trips[rng.below(20)]), 1 + rng.below(5))
   }
 }

@@ -11,7 +11,7 @@ part proofs/sums
 
 import server/saved_state
 import server/store
-import ./correction { Factor, UsedSlip }
+import ./correction { Factor, UsedSlip, Weight }
 import ./fit { Sums, Term }
 import ./fleet { DragArea, Kilograms }
 import ./legs { Leg }

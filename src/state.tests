@@ -277,8 +277,8 @@ test "an outdated leg takes slips, which follow its pieces once it's split" {
 
 test "a truck's latest leg may be an outdated one, until that's split" {
   var state = saved_by_first_version(cruise(0, 19) + [creeping(100)])
-  expect state.latest_leg("ada")?.leg.last == 100_000
+  expect state.last_load("ada")?.moved == 100_000
 
   state.record_by_the_rules([cruising(20)])
-  expect state.latest_leg("ada")?.leg.last == 20_000
+  expect state.last_load("ada")?.moved == 20_000
 }

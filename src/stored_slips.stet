@@ -144,9 +144,18 @@ pub fn State.scaled_legs_before(self, truck: Str, end: Int, limit: Size) -> List
   listed
 }
 
-// Returns the leg at the top of the truck's first page, whether or not it has a weight.
-pub fn State.latest_leg(self, truck: Str) -> ScaledLeg? {
-  @scaled_legs_before(truck, Int.max_value(), 1).first()
+// When a truck last moved, and its corrected weight then.
+pub data LastLoad { moved: Instant, weight: Weight? }
+
+// Returns none if the truck has no legs.
+pub fn State.last_load(self, truck: Str) -> LastLoad? {
+  leg = try @legs_before(truck, Int.max_value(), 1).first()
+
+  // No earlier leg's weight stands in for a missing one, since the cargo may have changed.
+  estimate = leg.weigh() catch _ { return LastLoad { moved: leg.last, weight: none } }
+  history = @slip_history(truck, leg.last, leg.last)
+  factor = correction.factor_at(history.used, leg.last)
+  LastLoad { moved: leg.last, weight: correction.apply(factor, estimate) }
 }
 
 // The weight on each leg's latest slip, by the leg's start, and the used slips, newest first.
