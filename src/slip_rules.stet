@@ -87,6 +87,21 @@ spec fn State.is_scaled_right(self, truck: Str, scaled: ScaledLeg) -> Bool {
     }
 }
 
+// Whether it has the leg's end, and just the weight that LEGS gives that leg, if any.
+spec fn State.is_load_of(self, truck: Str, leg: Leg, load: LastLoad) -> Bool {
+  load.moved == leg.last
+    and if leg.weigh() returns estimate {
+      any scaled: ScaledLeg {
+        identical(scaled.leg, leg)
+          and @is_scaled_right(truck, scaled)
+          and correction.apply(scaled.factor, estimate) returns _
+          and load.weight == correction.apply(scaled.factor, estimate)
+      }
+    } else {
+      load.weight is none
+    }
+}
+
 // The slips up to a leg's end are just those that belong to it or to an earlier leg.
 pub proof fn earlier_legs_have_the_earlier_slips(
   saved: Legs,

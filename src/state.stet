@@ -355,6 +355,28 @@ fn legs_near(saved: Legs, truck: Str, leg: Leg) -> List<Leg> {
   near
 }
 
+fn State.latest_leg(self, truck: Str) -> Leg? {
+  claim if are_apart(@legs) {
+    if result is some(leg) { @is_latest_leg(truck, leg) } else { @has_no_legs(truck) }
+  }
+
+  for row in @legs.all().under(truck).reversed() {
+    invariant every key: RowKey {
+      _rest.rows_left().has(key) == (key.0 == truck and @legs.row(key) is not none)
+    }
+
+    leg = row.value()
+    prove row.key().0 == truck and identical(@legs.row(row.key()), some(leg))
+    prove every key: RowKey {
+      if key.0 == truck and @legs.row(key) is not none { key.1 <= row.key().1 }
+    }
+
+    return leg
+  }
+
+  none
+}
+
 // Returns the truck's latest legs that started before a time, newest first.
 pub fn State.legs_before(self, truck: Str, end: Int, limit: Size) -> List<Leg> {
   claim if are_apart(@legs) {

@@ -149,12 +149,28 @@ pub data LastLoad { moved: Instant, weight: Weight? }
 
 // Returns none if the truck has no legs.
 pub fn State.last_load(self, truck: Str) -> LastLoad? {
-  leg = try @legs_before(truck, Int.max_value(), 1).first()
+  claim if are_apart(@legs) { (result is none) == @has_no_legs(truck) }
+
+  // **The load.** It's what LEGS shows for the latest leg, so it's never from before a stop.
+  claim if are_apart(@legs) and @has_slips_in_place() and result is some(load) {
+    any leg: Leg { @is_latest_leg(truck, leg) and @is_load_of(truck, leg, load) }
+  }
+
+  leg = try @latest_leg(truck)
 
   // No earlier leg's weight stands in for a missing one, since the cargo may have changed.
   estimate = leg.weigh() catch _ { return LastLoad { moved: leg.last, weight: none } }
   history = @slip_history(truck, leg.last, leg.last)
   factor = correction.factor_at(history.used, leg.last)
+  spec scaled = ScaledLeg { leg, scale_kg: history.scale_kg_by_leg.get(leg.first), factor }
+  prove every from: Int {
+    if @can_walk_from(truck, leg.last) and @is_history(truck, history, from, leg.last, leg.last) {
+      @is_scaled_right(truck, scaled)
+    }
+  } by {
+    history_scales_right(self, truck, history, from, leg.last, leg.last, scaled)
+  }
+
   LastLoad { moved: leg.last, weight: correction.apply(factor, estimate) }
 }
 

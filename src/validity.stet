@@ -45,6 +45,19 @@ pub proof fn no_reading_is_in_two_legs(
   claim identical(one, other)
 }
 
+// **Last moved.** The truck was moving at the end of its latest leg, and has no motion after it.
+pub proof fn the_latest_leg_ends_with_the_last_motion(
+  state: State,
+  truck: Text,
+  leg: Leg,
+  at: Instant,
+) {
+  require state.is_valid() and state.is_latest_leg(truck, leg)
+
+  claim state.was_moving(truck, leg.last)
+  claim if state.was_moving(truck, at) { at <= leg.last }
+}
+
 // **Starting afresh.** A leg's sums are those of the windows that it touches, and no others.
 pub proof fn a_leg_has_just_its_own_driving(state: State, truck: Text, leg: Leg, term: Term) {
   require state.is_valid() and is_stored(state.legs, truck, leg)
@@ -241,6 +254,16 @@ spec fn is_in_a_leg(saved: Legs, truck: Str, at: Int) -> Bool {
 
 spec fn is_stored(saved: Legs, truck: Str, leg: Leg) -> Bool {
   identical(saved.row((truck, leg.first)), some(leg))
+}
+
+spec fn State.has_no_legs(self, truck: Str) -> Bool {
+  every key: RowKey { key.0 != truck or @legs.row(key) is none }
+}
+
+spec fn State.is_latest_leg(self, truck: Str, leg: Leg) -> Bool {
+  is_stored(@legs, truck, leg) and every key: RowKey {
+    if key.0 == truck and @legs.row(key) is some(other) { other.last <= leg.last }
+  }
 }
 
 spec fn State.readings_in(self, key: RowKey) -> [Reading] {
