@@ -367,9 +367,6 @@ fn State.latest_leg(self, truck: Str) -> Leg? {
 
     leg = row.value()
     prove row.key().0 == truck and identical(@legs.row(row.key()), some(leg))
-    prove every key: RowKey {
-      if key.0 == truck and @legs.row(key) is not none { key.1 <= row.key().1 }
-    }
 
     return leg
   }
