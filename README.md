@@ -205,6 +205,11 @@ with no legs has none of the four. If its latest leg has no weight, as after a s
 yard, it has only `moved`, since an earlier leg may have had other cargo. If any truck's data can't
 be read, the reply is `ERR try_again`.
 
+The whole list is of one moment. For 300 trucks with three years of ten legs a day, it took about
+10 ms with no slips, and 50 ms with five used slips each. Like `LEGS`, it looks back until it has
+five used slips, so each thousand unused ones on the way add about 20 ms. With a slip a day on every
+truck, and none of them used, it took 5 to 12 s. Reports are still taken meanwhile.
+
 In `LEGS`, a weight that has a factor is followed by `fitted_kg=N`, even if the factor is 1. Any leg
 that has a slip ends its line with `scale_kg=N`, from its latest. With ten years of ten legs and a
 slip a day, `LEGS` and `SCALES` took under 4 ms. `LEGS` looks back until it has five used slips, and
@@ -257,6 +262,7 @@ that readings are recorded and kept. The rest is then only tested, as is rebuild
 | A connection's queries are answered only after the library has accepted its token. If any of the legs that a query needs can't be read, it gets `ERR`, and not a shorter list. | Which tokens are accepted, and what the replies say. |
 | Slips are changed only by such a connection, and recorded in the name of its token's owner. `SCALE` and `UNSCALE` succeed only after making the change that was parsed, and after the store has confirmed a change. | Parsing, which refusal is given, that a valid slip is accepted, that the edit is within the confirmed change, and that it survives crashes and a failing disk. |
 | Each slip on a page has the status that the rules above give it. Each leg on a page has its latest slip's weight, and the factor of just its latest five used slips, wherever the page ends. Neither depends on another truck's slips, or on any from after the leg's end. A factor is applied with the rounding above. | Which legs and slips are on a page, their order, turning them into lines, and all of this in a folder with legs from the first version. |
+| The time found for `moved` is that of the truck's last reading at 2 m/s or more, and there's none only if it has no legs. The weight found for `TRUCKS` is its latest leg's, corrected as in the row above, and there's none just when that leg has none. | That each request sees the latest changes, listing every truck in order, working out the load, turning them into lines, and all of this in a folder with legs from the first version. |
 
 **Also checked on every change,** which isn't saved otherwise: each changed leg is two minutes from
 its truck's others, and its five sums are those of the legs that it replaced, plus what its own
