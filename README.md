@@ -228,45 +228,55 @@ In place of a weight, a leg may have `no_weight=` and a reason:
 
 ## What's proved, and what isn't
 
-The proofs are of calls that don't panic, and take the store's tables on trust.
+The proofs cover which readings go into a leg, which slips correct it, and who may change them.
+**They don't show that a fitted weight, margin or resistance is right.** That's only tested. These
+limits apply throughout:
+
+- Reading a staff request, passing it on for the right truck, choosing and ordering what's listed,
+  and printing the reply are only tested. So the rules below are of what the server works out, and
+  not of the lines that it prints.
+- In a folder that has legs from the first version, the rules about a truck's legs, a slip's status,
+  the factor and `TRUCKS` are only tested, as is rebuilding those legs.
+- The proofs are of calls that don't panic. They trust the storage library, and data that's already
+  on disk isn't checked against them at startup.
 
 **Proved of the saved data.** A new server starts with all of this true, and every change keeps it
-so, however late or often readings arrive (src/validity.stet). Data that's already on disk isn't
-checked for it at startup. In a folder that has legs from the first version, the proofs cover only
-that readings are recorded and kept. The rest is then only tested, as is rebuilding those legs.
+so, however late or often readings arrive (src/validity.stet).
 
-- A reading that has been stored is never changed or removed, and a truck has one for each instant
-  at most. Recording a report leaves a reading at each of its instants, and adds no others.
+- A stored reading is never changed or removed, and a truck has at most one for each instant.
+  Recording a report leaves a reading at each of its instants, and adds no others.
 - No reading is in two legs, and each one at 2 m/s or more is in one. A truck's legs are two minutes
   or more apart. Each starts and ends with such a reading, and never goes two minutes without one.
   So nothing slower joins two legs.
-- A leg's sums are, part by part, just those of the ten-second windows that it touches, and a
-  window's are those of its readings. So a window counts once, and nothing counts from across a
-  cargo stop.
-- A leg's best quarter hour is weighed by the same rules as a leg, from just the leg's own windows
-  in that quarter. No other has a smaller margin, or the same one earlier. A leg has none only if no
-  quarter has a weight.
-- Recording or withdrawing a slip changes nothing but that slip, and readings change no slip. A slip
-  that stands is never overwritten, and a withdrawn one is gone.
+- Readings are added up in ten-second windows, and a leg is fitted from the sums of just the windows
+  that it touches. Each counts once, and none from across a two-minute stop.
+- A leg's best quarter hour is weighed by the same rules as a leg, from just that leg's driving. No
+  other quarter has a smaller margin, or the same one earlier. A leg has no best quarter only if
+  none has a weight.
+- Recording or withdrawing a slip changes nothing else that's saved, and readings change no slip. A
+  slip that stands is never overwritten, and a withdrawn one is gone.
 
 **Proved of the rest,** with where each proof stops:
 
 | Proved | Only tested |
 |-|-|
-| A reading's brake flag is read as it was sent. No clean stretch has a braking reading, and what such a reading measured makes no difference to its window's sums. | Reading the other fields. |
-| Every stretch meets the limits on length, speed, gaps and jumps. | That every such stretch is found, and only once, and the physics that makes it a point. |
-| A leg gets a weight only if its sums, or its best quarter hour's, show 18 stretches and that standard deviation. Stretches that all lie closer than 0.1 m/s² to one value never have it. The quarter hour is used just when the whole leg is too steady. | The other reasons for no weight, that a good leg gets one, and the mass, margin and resistance themselves. |
-| Daily figures that rise by 3 or more each day are `rising` by the ninth. The last two days at 25 or more above three days in a row of the latest 30, or fifteen in a row of any age, with a day or more between, are dragging too. One bad UTC day, among others within 3 of the usual, never is. Two days back within 3 of the usual clear a truck that was never lower. Dragging figures get a line for `DRAGGING`. | Working out those figures from the past year's legs, and collecting every truck's line. |
-| Readings are recorded only from a report whose HMAC is that of the truck that it names, and under that truck's name and drag area. | That a valid report is accepted, and the refusals for range and time. |
-| A receipt is given status 0 or 4 only after the store has confirmed a change. It's 0 only if each of the report's readings was found stored exactly as it was parsed, and 4 only if one wasn't. | That the report is recorded, and then looked up, within that change, the receipt's bytes, and that confirmed readings survive crashes and a failing disk. |
-| A connection's queries are answered only after the library has accepted its token. If any of the legs that a query needs can't be read, it gets `ERR`, and not a shorter list. | Which tokens are accepted, and what the replies say. |
-| Slips are changed only by such a connection, and recorded in the name of its token's owner. `SCALE` and `UNSCALE` succeed only after making the change that was parsed, and after the store has confirmed a change. | Parsing, which refusal is given, that a valid slip is accepted, that the edit is within the confirmed change, and that it survives crashes and a failing disk. |
-| Each slip on a page has the status that the rules above give it. Each leg on a page has its latest slip's weight, and the factor of just its latest five used slips, wherever the page ends. Neither depends on another truck's slips, or on any from after the leg's end. A factor is applied with the rounding above. | Which legs and slips are on a page, their order, turning them into lines, and all of this in a folder with legs from the first version. |
-| The time found for `moved` is that of the truck's last reading at 2 m/s or more, and there's none only if it has no legs. The weight found for `TRUCKS` is its latest leg's, corrected as in the row above, and there's none just when that leg has none. | That each request sees the latest changes, listing every truck in order, working out the load, turning them into lines, and all of this in a folder with legs from the first version. |
+| A reading's brake flag is read as it was sent. A braking reading is in no clean stretch, and what it measured adds nothing to the fit. Its speed still counts toward where a leg starts and ends. | Reading the other fields. |
+| Every clean stretch lasts five seconds or more at 2 m/s or more, with no gap or jump in speed. | That every such stretch is found, and only once, and the physics that makes it a point. |
+| A weight takes 18 stretches, whose acceleration and slope together have a standard deviation of 0.1 m/s² or more. Stretches that all lie closer than that to one value never do. The best quarter hour is used just when the whole leg is `too_steady`. | The other conditions for a weight, which reason is given for none, and that a good leg gets one. |
+| Daily figures that rise by 3 N/t or more each day are `rising` by the ninth. | Working out the daily figures from the past year's legs, and that every truck is looked at. Older days don't count. |
+| A truck is dragging if its last two figures are 25 N/t or more above all of an earlier run, with a figure or more between. The run is three in a row of its latest 30, or fifteen in a row of the past year. | As above. |
+| One bad UTC day never lists a truck whose other days are within 3 N/t of its usual figure. Two days back within 3 N/t of it clear a truck that was never more than 3 N/t below it. | False alarms when the figures scatter more, as they do in wind. |
+| Readings are recorded only from a report whose HMAC is that of the truck that it names, and under that truck's name and drag area. | That a valid report is accepted (a rare one isn't: see below), and the refusals for range and time. |
+| Status 0 or 4 is given only after the store has confirmed a change. It's 0 only if each of the report's readings was found stored exactly as it was parsed, and 4 only if one wasn't. | That the readings are recorded and looked up within that change, the receipt's bytes, and that they survive crashes and a failing disk. |
+| Staff requests are answered only after the connection's token has been accepted. If saved data that a request needs can't be read, it gets `ERR`, and not a shorter list. | Which tokens are accepted. |
+| Only signed-in staff change slips, and a slip is recorded in the name of the token's owner. `SCALE` and `UNSCALE` succeed only after making the edit that was parsed, and after the store has confirmed a change. | Which refusal is given, that a valid slip is accepted, that the edit is within the confirmed change, and that it survives crashes and a failing disk. |
+| Each slip in `SCALES` has the status that "Scale slips" gives it. Each leg in `LEGS` has its latest slip's weight, and the factor of just its latest five used slips, wherever the page ends. Another truck's slips, and those from after the leg's end, change neither. A corrected weight and margin are rounded as described there. | That `LEGS` applies the factor to the weight that it prints. |
+| For `TRUCKS`, `moved` is the truck's last reading at 2 m/s or more, and is missing just when it has no legs. The weight is its latest leg's, corrected by that leg's factor, and is missing just when that leg has none. | That each request sees the latest changes, and working out the load. |
 
-**Also checked on every change,** which isn't saved otherwise: each changed leg is two minutes from
-its truck's others, and its five sums are those of the legs that it replaced, plus what its own
-windows gained. A rebuilt leg's are those of its windows.
+**Also checked on every change.** Each changed leg has to be two minutes from its truck's others.
+Its sums have to be those of the legs that it replaced, plus what its own windows gained, and a
+rebuilt leg's those of its windows. Otherwise nothing is saved, and the report gets status 1. It
+isn't proved that every valid report passes, and a rare one fails each time it's sent (REVIEWS.md).
 
 **Only tested:** everything else.
 
