@@ -88,3 +88,74 @@ All of it was on the built server.
   `DRAGGING`s at once delayed a receipt by 0.14 s at most.
 - Empty, oversized and unsigned datagrams, values out of range, 1,000 readings a second, a name that
   begins another, leap seconds, offsets, the years 0 and 9999, long lines and a line that's cut off.
+
+## 2027-01-08, a second review, of 4115309
+
+One new bug, which gives wrong weights with no warning. The code is as it was for the review above,
+so that one's bug is still open. The terms and the trucks are as they are there.
+
+### Bug: a brake that starts to drag partway through a leg gives a wrong weight with a narrow margin
+
+**Input.** A truck of 20 t goes over a hill, and a brake sticks at the top. Send a reading each
+second at 10 m/s with the brake flag off, taking these by turns for ten seconds each:
+
+- From 08:00 to 08:10, at 70 N/t: slope 500 with force 11200, and slope 100 with force 3360.
+- From 08:10 to 08:20, at 170 N/t: slope -100 with force 1440, and slope -500 with force -6400.
+
+**The right answer** is a weight whose margin holds 20,000, or no weight. Either half, sent alone,
+shows 20,000 ± 600. Rule 5 in NOTES.md says that the true weight is nearly always within the margin,
+but for the limits in README.md, and none of those applies. The sensors are exact, there's no wind,
+stop or slip, and the error doesn't last the whole leg. A dragging brake is what SPEC.md is about.
+
+**What it did.** `LEGS` and `TRUCKS` show `gross_kg=17645 load_kg=8645 margin_kg=533`. That's out by
+over four margins, and on the side that flatters the truck's range.
+
+- **It doesn't take a made-up input.** With noisy sensors and changing speeds, on ten minutes up at
+  3% and ten down, and 60 N/t more from the top, none of 80 margins held the truth. With no fault
+  all 80 did, and so did all 80 with the fault on a rolling road with no lasting climb.
+- **A change of surface does it to a healthy truck.** After a 3% climb on gravel (150 N/t) and then a
+  flat road (70 N/t), none of 80 held. At highway speeds, 20 t averaged 24,708 ± 955.
+- **A true slip spreads it.** One of 20000 at 08:05 on the leg above is `used`, and a sound trip of
+  30 t at 10:00 then shows as 34,004 ± 1,021.
+- **It can hide the fault from the mechanics,** against rule 6. On each of twelve days, send ten
+  minutes of flat at 20 t, and then ten at slope 300 with a force of 7280 that grows by 200 a day,
+  as from a brake that binds once it's warm. Resistance on the climb goes from 70 to 180 N/t.
+  `RESISTANCE` *falls* from 70 to 51, `DRAGGING` is empty, and the last leg shows 27,483 ± 825.
+
+### More gaps, for the owner to decide
+
+Each follows from a rule in README.md or NOTES.md, was tried, and could hurt a user.
+
+14. **A fault outside the best quarter hour isn't seen.** Each day had 15 minutes of hills at 70 N/t,
+    and then three hours of flat that rose from 70 to 180 N/t over twelve days. `RESISTANCE` said 70
+    every day, and the truck wasn't listed.
+15. **A stuck brake that keeps the brake flag on isn't seen.** After six good days and six such, the
+    legs were `too_short`, and the truck wasn't listed.
+16. **A truck that's already dragging when it joins the fleet isn't listed,** at 170 N/t for twelve
+    days. Nor is one that had a single day at 70 first.
+17. **A queue takes a leg's weight away.** After a trip of 20 t at 08:00, the truck moves at 2.5 m/s
+    for the first four seconds of each minute. At 08:32 the leg turns `too_short`, though its first
+    quarter hour has a weight. README.md warns of a lost weight only under `too_steady`.
+18. **A clock that restarts at 1970** gets status 0, and the trip is filed there, so it isn't the
+    truck's latest leg. After a second such restart, readings for the same instants get status 4.
+19. **Status 3 isn't final.** The same bytes got status 0 from another socket, once their time was
+    within five minutes. So whoever overhears a wrong clock's reports can have them saved later.
+
+### What was tried, and held
+
+All of it was on the built server.
+
+- A full disk, failing syncs and a limit on file size, each while six trucks were writing. Reports
+  got status 1 and `SCALE` got `try_again`, reads went on, and it recovered with no restart. After a
+  kill, all 35,064 confirmed reports were there. The first two faults were injected into its calls.
+- Bits flipped in its saved files, 60 times. It either refused to start or gave the same answers.
+- 300 trucks sending a reading to a datagram, and then a week of full shifts: 56 million readings,
+  about 1 GB on disk and 130 MB of memory. `TRUCKS` took 14 ms at most, and a restart 0.14 s.
+- A 30-day leg sent newest first, and then late braking in its best quarter hours. Also 100,000 legs
+  in one truck's year, and a fleet of 50,000 trucks. No request took over 0.3 s.
+- Margins on one long climb in gusts (153 of 160 held), with cold tires, at ten readings a second,
+  and with a true drag area of 8 m² where the fleet's file has 5.5.
+- Empty, repeated and malformed tokens and fleet entries, with no key in any error. A truck taken
+  out of the fleet and put back, and a second server on the trucks' port.
+- CRLF, tabs, odd numerals, 1,000 slips sent without waiting and then paged, and a client that never
+  reads. 5,000 strangers with half a line each delayed a new sign-in by 5 s, and reports still got 0.
