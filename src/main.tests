@@ -7,7 +7,7 @@ import server/scenarios {
 }
 import ./datagram { Status }
 import ./driving { Trip, drive, drive_exactly }
-import ./readings { Reading, Speed }
+import ./readings { Force, Reading, Slope, Speed }
 import ./sender
 
 with scenarios
@@ -1189,4 +1189,40 @@ test "while a report and a slip arrive, TRUCKS never mixes what came before with
     for i in [0, 2] { expect [moved, fitted, corrected].has(replies[i].lines()[1]) }
     expect ask("TRUCKS")[1] == corrected
   })
+}
+
+// The first slope and force hold for the first ten seconds of each minute, the second for the next
+// ten, and so on.
+fn by_turns(one: (Slope, Force), other: (Slope, Force), from: Str, to: Str) -> List<Reading> {
+  flat(0, from, to).map(reading => {
+    (slope, force) = if reading.at / 10_000 % 2 == 0 { one } else { other }
+    Reading { ..reading, slope, force }
+  })
+}
+
+// Twenty tonnes, at 70 N a tonne on the way up and 170 on the way down.
+fn hill_with_brake_stuck_at_the_top() -> List<Reading> {
+  by_turns((500, 11_200), (100, 3_360), "08:00:00", "08:10:00")
+    + by_turns((-100, 1_440), (-500, -6_400), "08:10:00", "08:20:00")
+}
+
+test "a brake that sticks partway through a leg shows in its resistance, and not in its weight" {
+  expect_lines(hill_with_brake_stuck_at_the_top(), [
+    "08:00:00 08:19:59 gross_kg=20000 load_kg=11000 margin_kg=600",
+    "newtons_per_tonne=120 legs=1",
+  ])
+}
+
+test "a true slip on a leg where a brake stuck doesn't skew later weights" {
+  with_dragless_truck(() => {
+    upload_all(hill_with_brake_stuck_at_the_top() + trip_of(30, 10))
+    enter([("08:05:00", 20_000)])
+    expect weights()[0] == "10:00 gross_kg=30000 load_kg=21000 margin_kg=900 fitted_kg=30000"
+  })
+}
+
+test "a slope that changes only between parts gives no weight, whether or not a brake binds on it" {
+  climb = (300, each(9_480, 7_280))
+  log = flat(20, "08:00:00", "08:10:00") + by_turns(climb, climb, "08:10:00", "08:20:00")
+  expect_lines(log, ["08:00:00 08:19:59 no_weight=too_steady"])
 }
