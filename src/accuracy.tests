@@ -1,4 +1,5 @@
 // Compares the estimates with the truth, on simulated trips.
+import random
 import ./correction
 import ./driving { Trip, drive }
 import ./legs { Leg }
@@ -71,6 +72,36 @@ test "a load that changes unseen, halfway through a leg, shows in the margin" {
   before = drive(Trip { mass_kg: 24_000 })
   after = drive(Trip { mass_kg: 16_000, start_ms: 21 * 60_000 })
   expect legs_of(before + after)[0].weigh().margin_kg > 2_000
+}
+
+// Makes each part of a one-leg log harder to drive, by up to 200 N a tonne at 20 t.
+fn with_drag_in_each_part(edit rng: random.Rng, log: [Reading]) -> List<Reading> {
+  var part_ms = 60_000
+  while log[log.size - 1].at / part_ms - log[0].at / part_ms >= 16 { part_ms *= 2 }
+
+  newtons = List.filled_by(16, _ => rng.below(4_000))
+  log.map(one => Reading { ..one, force: one.force + newtons[one.at / part_ms % 16] })
+}
+
+test "drag that differs only from part to part changes no weight, even a quarter hour's" {
+  set_time_limit(120s)
+  var rng = random.new(each(0..40))
+  town = Trip { start_ms: rng.below(1 << 30) * 1_000, minutes: 5 + rng.below(30) }
+  highway = Trip {
+    start_ms: town.start_ms + town.minutes * 60_000,
+    minutes: each(0, 120),
+    is_steady: true,
+  }
+
+  log = drive(town, seed: rng.below(1 << 30)) + drive(highway)
+  dragged = legs_of(with_drag_in_each_part(edit rng, log))[0]
+  expected = legs_of(log)[0].weigh() catch reason {
+    expect dragged.weigh() fails given and given == reason
+    return
+  }
+
+  found = dragged.weigh()
+  expect (found.mass_kg, found.margin_kg) == (expected.mass_kg, expected.margin_kg)
 }
 
 // Forty trucks each drive `scaled` with a true slip for each trip, and then twenty minutes at 20 t.

@@ -149,6 +149,29 @@ fn margin(mass: F64, masses_without_a_part: [F64]) -> F64 {
   scatter.hypot(calibration_error * mass)
 }
 
+// **Drag isn't weight.** However much harder each part is to drive, the weight and the margin are
+// the same, and so is the reason if there's none.
+pub proof fn drag_between_parts_is_not_weight(parts: [Sums], dragged: [Sums], newtons: [Int]) {
+  require parts.size <= max_parts and dragged.size == parts.size and newtons.size == parts.size
+  require every i in 0..parts.size { dragged[i].is_harder_by(newtons[i], parts[i]) }
+
+  claim if weigh(parts) returns one and weigh(dragged) returns other {
+    one.mass_kg == other.mass_kg and one.margin_kg == other.margin_kg
+  }
+
+  claim if weigh(parts) fails reason and weigh(dragged) fails again { reason == again }
+  claim not (weigh(parts) returns _ and weigh(dragged) fails _)
+}
+
+// What becomes of some points' sums if each of them takes so many more newtons.
+spec fn Sums.is_harder_by(self, newtons: Int, was: Sums) -> Bool {
+  @count == was.count
+    and @x == was.x
+    and @xx == was.xx
+    and @y == was.y + newtons * was.count
+    and @xy == was.xy + newtons * was.x
+}
+
 // **Steady driving.** However long a truck drives, and whatever its motor does, there's too little
 // change if every stretch is within 0.1 m/s² of the same acceleration, or about 1% of one slope.
 pub proof fn steady_driving_is_not_enough(points: [Point], usual: Int) {
