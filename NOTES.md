@@ -27,11 +27,13 @@
 11. `TRUCKS` never shows figures that `LEGS` doesn't have for that truck. A weight there is that of
     the leg that ended at `moved`. If any truck's data can't be read, the reply is `ERR try_again`.
 12. A late reading, a new slip or a withdrawn one shows in the very next `TRUCKS`.
+13. Drag that differs only from one part of a leg to another never passes for weight.
 
 ## Other rules
 - Readings from a stop between two legs are in neither.
 - Stretches don't cross the clock's ten-second marks. A jump in speed is a change of more than
   3 m/s², plus 0.5 m/s for noise.
+- A leg's resistance is worked out from its fitted weight in whole kilograms.
 - The load is the gross weight less the empty weight, so an empty truck's may be a little negative.
 - A leg counts toward the UTC day on which it started, in proportion to the clean stretches
   that it was weighed from: all of its own, or those of its best quarter hour.

@@ -22,10 +22,10 @@ That prints, with yesterday's date:
 
     OK 0
     OK 1
-    ada rising newtons_per_tonne=71,74,78,81,85,92,95,99,103
+    ada rising newtons_per_tonne=71,75,78,81,85,92,95,99,103
     OK 18
-    2027-01-07T09:00:00.000Z 2027-01-07T09:19:59.000Z gross_kg=8943 load_kg=-57 margin_kg=273
-    2027-01-07T08:00:00.000Z 2027-01-07T08:19:59.000Z gross_kg=23959 load_kg=14959 margin_kg=735
+    2027-01-07T09:00:00.000Z 2027-01-07T09:19:59.000Z gross_kg=8930 load_kg=-70 margin_kg=279
+    2027-01-07T08:00:00.000Z 2027-01-07T08:19:59.000Z gross_kg=23931 load_kg=14931 margin_kg=735
 
 `TOKENS` has comma-separated `name:token` pairs for the staff. The fleet's file gives each truck's
 secret key, empty weight and drag area (drag coefficient times frontal area). Both are read at
@@ -41,7 +41,11 @@ aren't slowed down, so keep `--desk` on a trusted network.
 - A **clean stretch** is five to ten seconds at 2 m/s or more, with no friction braking, no jump in
   speed and no gap of over 1.5 s. Braking by the motor is fine.
 - Each stretch gives one point of `force - air drag = mass × (acceleration + g sin slope) +
-  resistance`, and a line is fitted through a leg's points.
+  resistance`.
+- A leg has up to 16 **parts**, which are fixed to the clock. Each is a minute long, or two, four and
+  so on in a longer leg. Readings can't always tell more drag from more weight, so **only change
+  within a part counts**. Each point is measured from its own part's averages, and one mass is
+  fitted to them all.
 - A leg that's too steady as a whole is weighed by its **best quarter hour**. Each quarter of the
   clock is judged like a leg, on just this leg's stretches and with its minutes as its parts. The
   one with the smallest margin gives the weight, margin and resistance, and the earliest wins a tie.
@@ -94,14 +98,18 @@ corrections too.
 
 Margins assume good sensors and no lasting wind.
 
+- Resistance changes with the slope inside parts. If a brake binds by 100 N/t on each short climb
+  and lets go on each descent, 20 t can show as 23,401 ± 703.
+- A very light truck has a short leg in strong gusts. At 4 t for eight minutes, 94% of 1,853
+  simulated margins held the truth. At 7.5 t, 96% did, and 98% or more at 30 t or in forty minutes.
 - The force sensor is more than 3% off, and no slips correct it. Even a weight far below the truck's
   empty one is shown. If it's off by more than about 15%, true slips are `suspect`, and can't help.
 - A used slip is wrong, fell to a leg with other cargo, or is from a sensor that has been replaced.
 - A truck's only slip or two are from loosely fitted legs, whose error no later margin allows for.
-  With good sensors and one true slip from a gusty eight minutes at 7.5 t, 30 of 40 simulated later
-  legs were within their margins. With five such slips, all 40 were.
+  With good sensors and one true slip from a gusty eight minutes at 7.5 t, 33 of 40 simulated later
+  legs were within their margins. With five such slips, 39 were.
 - The sensors are noisy and the road is gentle. Tests assume noise of 0.05 m/s and 0.2% of slope. At
-  0.2 m/s, or 1% of slope, a truck on hills of 1.7% comes out 7% too light.
+  0.2 m/s, or 1% of slope, a truck on hills of 1.7% comes out 8% too light.
 - A light truck slows on climbs in a lasting wind. At 7.5 t, a 6 m/s headwind makes it 7% too light.
 - The cargo changed at a stop that wasn't seen. The weight is then a blend of both loads, and the
   margin may not show it if the truck has driven much less since the stop than before. A stop
@@ -133,9 +141,14 @@ two bad days, which is enough to list a truck.
 so a hard winter, harder-rolling tires or a lower drag area in the fleet's file can list a healthy
 truck for months, and mechanics can't dismiss it. It misses a rise of under 25 N/t a year.
 
-### Data from the first version
+### Data from earlier versions
 
-That version took 0.5 m/s for motion, and had no quarter hours. Its legs stay as they are until the
+Saved legs are weighed by today's fit, but **a best quarter hour that's already saved stands**, and
+so does a finding that a leg has none. It may be from when change between minutes counted, so a
+brake that stuck in that quarter can still skew its weight, and a slip on it later ones. Withdraw
+such a slip if you doubt it. A quarter is weighed afresh when the truck reports motion in it.
+
+The first version took 0.5 m/s for motion, and had no quarter hours. Its legs stay as they are until the
 truck reports motion in one, or within two minutes of it. That leg is then made again by today's
 rules, and may become several. Other reports wait meanwhile, for about 50 ms for each day of the
 leg's length. The first version won't open a folder that this one has saved legs in, so back it up
@@ -217,13 +230,13 @@ took 40 to 90 ms when there were none in those ten years.
 
 In place of a weight, a leg may have `no_weight=` and a reason:
 
-- `too_short`: it has under 18 clean stretches, or they're in fewer than four of its parts. A leg
-  has up to 16 parts, of a minute or more each.
-- `too_steady`: acceleration and slope together have a standard deviation under 0.1 m/s², which is
-  about 1% of slope, or they would without one of its parts. That's over the whole leg, and none of
-  its quarter hours has a weight either. So a leg can still lose its weight, if its lively minutes
-  share their quarter with flat ones. That happened in 8 of 100 simulated trips of ten minutes in
-  town and an hour on the flat.
+- `too_short`: it has under 18 clean stretches, or they're in fewer than four of its parts.
+- `too_steady`: acceleration and slope together, measured from each part's averages, have a root
+  mean square under 0.1 m/s², which is about 1% of slope, or they would without one of its parts.
+  So a flat road and then one long climb give no weight. That's over the whole leg, and none of its
+  quarter hours has a weight either. So a leg can still lose its weight, if its lively minutes share
+  their quarter with flat ones. Of 100 simulated trips of ten minutes in town and an hour on the
+  flat, 31 had none.
 - `poor_fit`: the mass isn't from 500 kg to 200 tonnes, or its margin is over a quarter of it.
 
 ## What's proved, and what isn't
@@ -236,7 +249,8 @@ limits apply throughout:
   and printing the reply are only tested. So the rules below are of what the server works out, and
   not of the lines that it prints.
 - In a folder that has legs from the first version, the rules about a truck's legs, a slip's status,
-  the factor and `TRUCKS` are only tested, as is rebuilding those legs.
+  the factor and `TRUCKS` are only tested, as is rebuilding those legs. So are the rules about a
+  truck's legs in a folder that has a best quarter hour, or a lack of one, from the earlier fit.
 - The proofs are of calls that don't panic. They trust the storage library, and data that's already
   on disk isn't checked against them at startup.
 
@@ -262,7 +276,8 @@ so, however late or often readings arrive (src/validity.stet).
 |-|-|
 | A reading's brake flag is read as it was sent. A braking reading is in no clean stretch, and what it measured adds nothing to the fit. Its speed still counts toward where a leg starts and ends. | Reading the other fields. |
 | Every clean stretch lasts five seconds or more at 2 m/s or more, with no gap or jump in speed. | That every such stretch is found, and only once, and the physics that makes it a point. |
-| A weight takes 18 stretches, whose acceleration and slope together have a standard deviation of 0.1 m/s² or more. Stretches that all lie closer than that to one value never do. The best quarter hour is used just when the whole leg is `too_steady`. | The other conditions for a weight, which reason is given for none, and that a good leg gets one. |
+| A weight takes 18 stretches, whose acceleration and slope together have a root mean square of 0.1 m/s² or more about their parts' averages. There's none if each part's stretches all lie closer than that to one value. The best quarter hour is used just when the whole leg is `too_steady`. | The other conditions for a weight, which reason is given for none, and that a good leg gets one. |
+| Drag that differs only from one part to another changes neither the fit's mass, its margin, nor its reason for giving none. The same goes for a quarter hour's minutes. | That more force in the readings is just as much more in their points. |
 | Daily figures that rise by 3 N/t or more each day are `rising` by the ninth. | Working out the daily figures from the past year's legs, and that every truck is looked at. Older days don't count. |
 | A truck is dragging if its last two figures are 25 N/t or more above all of an earlier run, with a figure or more between. The run is three in a row of its latest 30, or fifteen in a row of the past year. | As above. |
 | One bad UTC day never lists a truck whose other days are within 3 N/t of its usual figure. Two days back within 3 N/t of it clear a truck that was never more than 3 N/t below it. | False alarms when the figures scatter more, as they do in wind. |
@@ -289,5 +304,5 @@ isn't proved that every valid report passes, and a rare one fails each time it's
   with noisy sensors, and have not been tried on real ones. The tests repeat four cells of the table
   on wind, with ten trucks each. The seasons are simulated only as a swing in the daily figures, and
   rain and rough roads not at all.
-- With a force sensor that reads 6% high, 6 of 40 simulated legs have the truth within their margins.
-  After one slip 37 do, and after five, 39.
+- With a force sensor that reads 6% high, 8 of 40 simulated legs have the truth within their margins.
+  After one slip 36 do, and after five, 39.

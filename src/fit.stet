@@ -1,5 +1,8 @@
 // Fits a line to force against acceleration, by least squares. Its slope is the truck's mass, and
 // the force that's left at no acceleration is the rolling resistance.
+//
+// Only change within a part of the leg counts toward the mass. From one part to the next, more drag
+// can't be told from more weight.
 import ./fleet { DragArea, Kilograms }
 import ./readings { Reading }
 import ./stretches { Point }
@@ -8,8 +11,9 @@ const min_stretches = 18
 const min_parts = 4
 pub const max_parts = 16
 
-// The least standard deviation of the stretches' acceleration, in mm/s². A slope of 1% is worth 98.
-// Much below this, the sensors' noise would pass for change, and make the truck seem lighter.
+// The least root mean square of the stretches' acceleration about their parts' averages, in mm/s².
+// A slope of 1% is worth 98. Much below this, the sensors' noise would pass for change, and make
+// the truck seem lighter.
 const min_deviation = 100
 
 // The fit can't see a force sensor that's always a little off, or the inertia of the wheels.
@@ -86,20 +90,50 @@ pub fn total(parts: [Sums]) -> Sums {
   sums
 }
 
-// The variance of x, times the square of the count.
-fn Sums.spread(self) -> i128 { i128(@count) * @xx - i128(@x) * @x }
+// The sums of squares and products of some points, each measured from its own part's averages.
+// They're in whole trillionths, so that parts can be added and taken away exactly.
+data Change { count: Int = 0, xx: i128 = 0, xy: i128 = 0 }
 
-fn Sums.has_enough_change(self) -> Bool {
-  @spread() >= i128(@count) * @count * min_deviation * min_deviation
+const trillion = 1_000_000_000_000
+
+fn Sums.change(self) -> Change {
+  claim result.count == max(@count, 0) and result.xx == @squares()
+
+  if @count <= 0 { return Change {} }
+  Change {
+    count: @count,
+    xx: trillionths(i128(@count) * @xx - i128(@x) * @x, @count),
+    xy: trillionths(i128(@count) * @xy - i128(@x) * @y, @count),
+  }
 }
 
-// In kilograms.
-fn Sums.mass(self) -> F64 {
-  1_000.0 * F64(i128(@count) * @xy - i128(@x) * @y) / F64(@spread())
+// This rounds up, so that a leg with exactly enough change is weighed.
+fn trillionths(dividend: i128, divisor: Int) -> i128 { -(-dividend * trillion).floor_div(divisor) }
+
+fn Change.of_all(parts: [Change]) -> Change {
+  Change {
+    count: parts.sum(part => part.count),
+    xx: parts.sum(part => part.xx),
+    xy: parts.sum(part => part.xy),
+  }
 }
+
+fn Change.minus(self, part: Change) -> Change {
+  Change { count: @count - part.count, xx: @xx - part.xx, xy: @xy - part.xy }
+}
+
+fn Change.is_enough(self) -> Bool {
+  @xx >= i128(@count) * min_deviation * min_deviation * trillion
+}
+
+// In kilograms. It's rounded to a milligram, or a float's last bit could round a margin of exactly
+// 600 up to 601.
+fn Change.mass(self) -> F64 { (1e9 * F64(@xy) / F64(@xx)).round() / 1e6 }
 
 // In newtons for each tonne, so that legs with different loads can be compared.
-fn Sums.resistance(self) -> F64 { (1_000.0 * F64(@y) / @mass() - F64(@x)) / F64(@count) }
+fn Sums.resistance(self, mass_kg: Kilograms) -> F64 {
+  (1_000.0 * F64(@y) / F64(mass_kg) - F64(@x)) / F64(@count)
+}
 
 pub data Estimate { mass_kg: Kilograms, margin_kg: Int, resistance: F64, stretches: Int }
 pub type NoWeight = too_short | too_steady | poor_fit
@@ -108,35 +142,42 @@ pub type NoWeight = too_short | too_steady | poor_fit
 pub fn weigh(parts: [Sums]) -> Estimate fails NoWeight {
   require parts.size <= max_parts
 
-  // **Enough change.** A weight takes 18 stretches, whose accelerations have a standard deviation
-  // of at least 0.1 m/s².
-  spec count = parts.sum(part => part.count)
-  spec x = parts.sum(part => part.x)
-  spec xx = parts.sum(part => part.xx)
+  // **Enough change.** A weight takes 18 stretches, whose accelerations have a root mean square of
+  // at least 0.1 m/s² about their own parts' averages.
+  spec count = parts.sum(part => max(part.count, 0))
 
   claim if succeeds {
-    count >= 18 and count * xx - x * x >= count * count * 100 * 100
+    count >= 18 and parts.sum(part => part.squares()) >= count * 100 * 100 * trillion
   }
 
+  (mass_kg, margin_kg) = mass_and_margin(parts.map(part => part.change()))
   whole = total(parts)
+  Estimate { mass_kg, margin_kg, resistance: whole.resistance(mass_kg), stretches: whole.count }
+}
+
+// The sum of the squares of the accelerations' distances from their average, in trillionths.
+spec fn Sums.squares(self) -> Int {
+  if @count > 0 { @xx * trillion - @x * @x * trillion / @count } else { 0 }
+}
+
+fn mass_and_margin(parts: [Change]) -> (Kilograms, Int) fails NoWeight {
+  spec count = parts.sum(part => part.count)
+  claim if succeeds {
+    count >= 18 and parts.sum(part => part.xx) >= count * 100 * 100 * trillion
+  }
+
+  whole = Change.of_all(parts)
   driven = parts.filter(part => part.count > 0)
   if whole.count < min_stretches or driven.size < min_parts { fail :too_short }
 
   // There has to be enough change without any one part, or a single glitch could set the weight.
   remainders = driven.map(part => whole.minus(part))
-  if not whole.has_enough_change() or not remainders.all(rest => rest.has_enough_change()) {
-    fail :too_steady
-  }
+  if not whole.is_enough() or not remainders.all(rest => rest.is_enough()) { fail :too_steady }
 
   mass = whole.mass()
-  mass_kg = mass.round().to_int() else fail :poor_fit
+  mass_kg = Kilograms.of(mass.round().to_int() else fail :poor_fit) else fail :poor_fit
   margin_kg = margin(mass, remainders.map(rest => rest.mass())).ceil()
-  Estimate {
-    mass_kg: Kilograms.of(mass_kg) else fail :poor_fit,
-    margin_kg: margin_kg.to_int(1, mass_kg / 4) else fail :poor_fit,
-    resistance: whole.resistance(),
-    stretches: whole.count,
-  }
+  (mass_kg, margin_kg.to_int(1, mass_kg / 4) else fail :poor_fit)
 }
 
 // The jackknife's margin, from how far the mass moves when each part is left out. The textbook's
@@ -161,6 +202,15 @@ pub proof fn drag_between_parts_is_not_weight(parts: [Sums], dragged: [Sums], ne
 
   claim if weigh(parts) fails reason and weigh(dragged) fails again { reason == again }
   claim not (weigh(parts) returns _ and weigh(dragged) fails _)
+
+  prove every i in 0..parts.size {
+    if parts[i].change() returns one and dragged[i].change() returns other { one == other }
+  }
+
+  prove if parts.map(part => part.change()) returns one
+      and dragged.map(part => part.change()) returns other {
+    identical(one, other)
+  }
 }
 
 // What becomes of some points' sums if each of them takes so many more newtons.
@@ -172,17 +222,47 @@ spec fn Sums.is_harder_by(self, newtons: Int, was: Sums) -> Bool {
     and @xy == was.xy + newtons * was.x
 }
 
-// **Steady driving.** However long a truck drives, and whatever its motor does, there's too little
-// change if every stretch is within 0.1 m/s² of the same acceleration, or about 1% of one slope.
-pub proof fn steady_driving_is_not_enough(points: [Point], usual: Int) {
-  require points.size > 0
-  require every point in points { usual - 100 < point.acceleration < usual + 100 }
+// **Steady driving.** However long a truck drives, and whatever its motor does, it gets no weight
+// if each part's stretches are within 0.1 m/s² of one acceleration, or about 1% of one slope.
+pub proof fn steady_driving_is_not_enough(parts: [Sums], points: [List<Point>], usual: [Int]) {
+  require parts.size <= max_parts and points.size == parts.size and usual.size == parts.size
+  require every i in 0..parts.size { parts[i].is_steady(points[i], usual[i]) }
 
-  claim not Sums.of(points).has_enough_change()
+  claim not weigh(parts) returns _
+
+  prove every i in 0..parts.size { parts[i].squares() <= parts[i].count * 99 * 99 * trillion } by {
+    steady_part_has_small_squares(parts[i], points[i], usual[i])
+  }
+
+  squares_add_up(parts)
+}
+
+proof fn squares_add_up(parts: [Sums]) {
+  require every part in parts { part.squares() <= max(part.count, 0) * 99 * 99 * trillion }
+
+  claim parts.sum(part => part.squares())
+    <= parts.sum(part => max(part.count, 0)) * 99 * 99 * trillion
+
+  if parts.size > 0 { squares_add_up(parts[..parts.size - 1]) }
+}
+
+spec fn Sums.is_steady(self, points: [Point], usual: Int) -> Bool {
+  Sums.of(points) returns _
+    and Sums.of(points) == self
+    and every point in points { usual - 100 < point.acceleration < usual + 100 }
+}
+
+proof fn steady_part_has_small_squares(part: Sums, points: [Point], usual: Int) {
+  require part.is_steady(points, usual)
+
+  claim part.squares() <= part.count * 99 * 99 * trillion
 
   squares_are_small(points, usual)
-  spec offset = points.sum(point => point.acceleration) - points.size * usual
+  spec offset = part.x - part.count * usual
   prove offset * offset >= 0
+  spec least = part.xx - part.count * 99 * 99
+  prove least <= 2 * usual * part.x - part.count * usual * usual
+  prove least * part.count <= part.x * part.x
 }
 
 // The left side is the sum of the squares of the points' distances from `usual`, multiplied out.

@@ -1,3 +1,4 @@
+import random
 import ./model
 
 // Points of a 20-tonne truck whose rolling resistance is 1,400 N.
@@ -48,6 +49,27 @@ test "a leg needs enough change, however hard the truck is working" {
   expect weigh(List.filled(8, swinging(100))).mass_kg == 20_000
   expect weigh(List.filled(8, swinging(99))) fails :too_steady
   expect weigh(List.filled(8, part([600, 600, 600]))) fails :too_steady
+}
+
+test "change from one part to the next isn't enough" {
+  expect weigh(List.filled_by(8, i => part(List.filled(6, 500 * i)))) fails :too_steady
+}
+
+test "exactly enough change is enough, though a part's average isn't a whole number" {
+  // The first three parts' squares each end in two thirds, and come to 9 × 100² together.
+  parts = [part([0, 198, 224]), part([0, 198, 224]), part([0, 212, 212]), swinging(300)]
+  expect weigh(parts + [swinging(100)]).mass_kg == 20_000
+}
+
+test "exact points give the calibration's margin exactly, whatever the parts' sizes" (seed: u32) {
+  var rng = random.new(seed)
+  tonnes = 1 + rng.below(200)
+  parts = List.filled_by(4 + rng.below(13), _ => {
+    part([-900, 900] + List.filled_by(3 + rng.below(30), _ => rng.below(999)), tonnes)
+  })
+
+  estimate = weigh(parts)
+  expect estimate.mass_kg == 1_000 * tonnes and estimate.margin_kg == 30 * tonnes
 }
 
 test "change in only one part isn't enough" {

@@ -56,8 +56,8 @@ fn shortfall(haul: Haul) -> (Int, Int) {
 test "known limit: on a gentle road, noisy sensors make a truck lighter than its margin allows" {
   gentle = Haul { steepest: 0.017 }
   expect shortfall(gentle) == (1, 0)
-  expect shortfall(Haul { ..gentle, speed_noise: 0.2 }) == (7, 20)
-  expect shortfall(Haul { ..gentle, slope_noise: 0.01 }) == (7, 20)
+  expect shortfall(Haul { ..gentle, speed_noise: 0.2 }) == (8, 20)
+  expect shortfall(Haul { ..gentle, slope_noise: 0.01 }) == (8, 20)
 }
 
 test "known limit: so does a headwind, if a light truck slows on the climbs" {

@@ -109,7 +109,7 @@ test "a dispatcher reads each leg's weight, or why it has none" {
       "OK 3",
       "1970-01-01T00:30:00.000Z 1970-01-01T00:30:59.000Z no_weight=too_short",
       "1970-01-01T00:15:00.000Z 1970-01-01T00:19:59.000Z no_weight=too_steady",
-      "1970-01-01T00:00:00.000Z 1970-01-01T00:09:59.000Z gross_kg=29752 load_kg=20752 margin_kg=1121",
+      "1970-01-01T00:00:00.000Z 1970-01-01T00:09:59.000Z gross_kg=29779 load_kg=20779 margin_kg=1226",
     ]
     expect ask("LEGS bo") == ["OK 0"]
     expect ask("LEGS eve") == ["ERR unknown_truck"]
@@ -223,7 +223,7 @@ test "mechanics see the truck whose resistance keeps rising, and not the one who
       upload_all(drive(Trip { ..trip, mass_kg: 10_000 + 3_000 * day }), "bo")
     }
 
-    expect ask("DRAGGING") == ["OK 1", "ada rising newtons_per_tonne=68,73,78,83,88,93,98,103,108"]
+    expect ask("DRAGGING") == ["OK 1", "ada rising newtons_per_tonne=68,74,79,84,89,94,99,104,109"]
     expect ask("RESISTANCE bo")[..2] == ["OK 9", "2027-02-20 newtons_per_tonne=58 legs=1"]
     expect ask("RESISTANCE eve") == ["ERR unknown_truck"]
 
@@ -623,7 +623,7 @@ test "a stray reading under 2 m/s doesn't hide a cargo stop" {
 
 test "known limit: a stray reading at 2 m/s hides a cargo stop" {
   expect_lines(trips_with_twitch(2_000), [
-    "08:00:00 09:08:29 gross_kg=23385 load_kg=14385 margin_kg=1484",
+    "08:00:00 09:08:29 gross_kg=23390 load_kg=14390 margin_kg=1472",
     "newtons_per_tonne=70 legs=1",
   ])
 }
@@ -1225,4 +1225,12 @@ test "a slope that changes only between parts gives no weight, whether or not a 
   climb = (300, each(9_480, 7_280))
   log = flat(20, "08:00:00", "08:10:00") + by_turns(climb, climb, "08:10:00", "08:20:00")
   expect_lines(log, ["08:00:00 08:19:59 no_weight=too_steady"])
+}
+
+test "known limit: resistance that changes with the slope inside parts passes for weight" {
+  // Twenty tonnes, at 170 N a tonne on each climb and 70 on each descent.
+  expect_lines(by_turns((300, 9_280), (-300, -4_480), "08:00:00", "08:10:00"), [
+    "08:00:00 08:09:59 gross_kg=23401 load_kg=14401 margin_kg=703",
+    "newtons_per_tonne=103 legs=1",
+  ])
 }

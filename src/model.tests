@@ -49,18 +49,32 @@ fn effort(run: [Reading], drag_area: F64) -> Effort {
   }
 }
 
-// Returns the mass in kilograms, and the resistance in newtons a tonne.
-fn least_squares(efforts: [Effort]) -> (F64, F64) {
-  mean_acceleration = efforts.sum(one => one.acceleration) / F64(efforts.size)
-  mean_force = efforts.sum(one => one.force) / F64(efforts.size)
-  mass = efforts.sum(one => (one.acceleration - mean_acceleration) * (one.force - mean_force))
-    / efforts.sum(one => (one.acceleration - mean_acceleration).powi(2))
-  (mass, (mean_force - mass * mean_acceleration) / mass * 1_000.0)
+fn mean(efforts: [Effort], value: fn(Effort) -> F64) -> F64 {
+  efforts.sum(value) / F64(efforts.size)
 }
 
-fn deviation(efforts: [Effort]) -> F64 {
-  mean = efforts.sum(one => one.acceleration) / F64(efforts.size)
-  (efforts.sum(one => (one.acceleration - mean).powi(2)) / F64(efforts.size)).sqrt()
+// Measures each effort from its own part's averages.
+fn within_parts(efforts: [Effort], part_ms: Int) -> List<Effort> {
+  efforts.chunks_by(one => one.at / part_ms).flat_map(part => {
+    (acceleration, force) = (mean(part, one => one.acceleration), mean(part, one => one.force))
+    part.map(one => Effort {
+      at: one.at,
+      acceleration: one.acceleration - acceleration,
+      force: one.force - force,
+    })
+  })
+}
+
+// Returns the mass in kilograms.
+fn least_squares(changes: [Effort]) -> F64 {
+  changes.sum(one => one.acceleration * one.force) / changes.sum(one => one.acceleration.powi(2))
+}
+
+fn deviation(changes: [Effort]) -> F64 { mean(changes, one => one.acceleration.powi(2)).sqrt() }
+
+// In newtons a tonne.
+fn resistance_of(efforts: [Effort], mass: F64) -> F64 {
+  1_000.0 * (mean(efforts, one => one.force) / mass - mean(efforts, one => one.acceleration))
 }
 
 // With t = √freedom × tan(angle), Student's density is in proportion to cos(angle)^(freedom - 1).
@@ -84,14 +98,16 @@ fn weigh(efforts: [Effort], part_ms: Int) -> Weight fails NoWeight {
   parts = Set.of(efforts.map(one => one.at / part_ms)).keys()
   if efforts.size < 18 or parts.size < 4 { fail :too_short }
 
-  remainders = parts.map(part => efforts.filter(one => one.at / part_ms != part))
-  if deviation(efforts) < 0.1 or remainders.any(rest => deviation(rest) < 0.1) { fail :too_steady }
+  changes = within_parts(efforts, part_ms)
+  remainders = parts.map(part => changes.filter(one => one.at / part_ms != part))
+  if deviation(changes) < 0.1 or remainders.any(rest => deviation(rest) < 0.1) { fail :too_steady }
 
-  (mass, resistance) = least_squares(efforts)
-  squares = remainders.sum(rest => (least_squares(rest).0 - mass).powi(2))
+  mass = least_squares(changes)
+  squares = remainders.sum(rest => (least_squares(rest) - mass).powi(2))
   error = (squares * F64(parts.size - 1) / F64(parts.size)).sqrt()
   margin = (student_factor(parts.size - 1) * error).hypot(0.03 * mass).ceil()
   if not 500.0 <= mass.round() <= 200_000.0 or margin > mass.round() / 4.0 { fail :poor_fit }
+  resistance = resistance_of(efforts, mass.round())
   Weight { mass: mass.round(), margin, resistance, stretches: efforts.size }
 }
 
