@@ -1234,3 +1234,25 @@ test "known limit: resistance that changes with the slope inside parts passes fo
     "newtons_per_tonne=103 legs=1",
   ])
 }
+
+fn days_earlier(days: Int, log: [Reading]) -> List<Reading> {
+  log.map(reading => Reading { ..reading, at: reading.at - days * 86_400_000 })
+}
+
+test "mechanics see a brake that binds only after the best quarter hour" {
+  set_time_limit(120s)
+  with_dragless_truck(() => {
+    for day in 0..9 {
+      warm = harder_by(200 * day, flat(20, "08:15:00", "10:30:00"))
+      upload_all(days_earlier(8 - day, hills(20, "08:00:00", "08:15:00") + warm))
+    }
+
+    lines = lasting_lines("LEGS ada")
+    expect lines.count(line => line.ends_with(" gross_kg=20000 load_kg=11000 margin_kg=600")) == 9
+    expect lasting_lines("DRAGGING")
+      == ["ada rising newtons_per_tonne=70,79,88,97,106,115,124,133,142"]
+
+    upload_all(hills(20, "12:00:00", "12:20:00"))
+    expect lasting_lines("RESISTANCE ada")[8] == "2027-02-28 newtons_per_tonne=134 legs=2"
+  })
+}
