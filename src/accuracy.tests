@@ -1,7 +1,7 @@
 // Compares the estimates with the truth, on simulated trips.
 import random
 import ./correction
-import ./driving { Trip, drive }
+import ./driving { Trip, drive, drive_exactly }
 import ./legs { Leg }
 import ./readings { Reading }
 import ./slips { Slip }
@@ -110,6 +110,27 @@ test "drag that differs only from part to part changes no weight, even a quarter
 
   found = dragged.weigh()
   expect (found.mass_kg, found.margin_kg) == (expected.mass_kg, expected.margin_kg)
+}
+
+test "wherever in a leg a brake drags, the leg's resistance is the true average" {
+  var rng = random.new(each(0..40)), log = List<Reading>(), newtons_per_tonne = List<F64>()
+
+  // Each spell is a whole number of parts, and has a resistance of its own.
+  spells = 1 + rng.below(8)
+  lively = rng.below(spells)
+  for spell in 0..spells {
+    newtons_per_tonne.push(70.0 + F64(rng.below(200)))
+    log.append(drive_exactly(Trip {
+      start_ms: spell * 32 * 60_000,
+      minutes: 32,
+      newtons_per_tonne: newtons_per_tonne[spell],
+      is_steady: spell != lively,
+    }))
+  }
+
+  estimate = legs_of(log)[0].weigh()
+  expect (estimate.resistance - newtons_per_tonne.sum() / F64(spells)).abs() < 0.5
+  expect estimate.stretches == log.size / 10
 }
 
 // Forty trucks each drive `scaled` with a true slip for each trip, and then twenty minutes at 20 t.

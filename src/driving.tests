@@ -59,10 +59,10 @@ pub fn drive(trip: Trip, seed: Int = 1) -> List<Reading> {
 }
 
 // Drives at 20 m/s in still air with perfect sensors, so a test knows the exact answer. The road
-// climbs at 3% for ten seconds, and then falls for ten.
+// climbs at 3% for ten seconds, and then falls for ten, unless the trip is steady.
 pub fn drive_exactly(trip: Trip) -> List<Reading> {
   List.filled_by(trip.minutes * 60, second => {
-    slope = if second / 10 % 2 == 0 { 300 } else { -300 }
+    slope = if trip.is_steady { 0 } else if second / 10 % 2 == 0 { 300 } else { -300 }
     pull = 9.81 * (F64(slope) / 10_000.0).atan().sin() + trip.newtons_per_tonne / 1_000.0
     force = whole(F64(trip.mass_kg) * pull + 0.6125 * trip.drag_area * 20.0 * 20.0)
     Reading { at: trip.start_ms + second * 1_000, force, speed: 20_000, slope, is_braking: false }

@@ -131,7 +131,7 @@ fn Change.is_enough(self) -> Bool {
 fn Change.mass(self) -> F64 { (1e9 * F64(@xy) / F64(@xx)).round() / 1e6 }
 
 // In newtons for each tonne, so that legs with different loads can be compared.
-fn Sums.resistance(self, mass_kg: Kilograms) -> F64 {
+pub fn Sums.resistance(self, mass_kg: Kilograms) -> F64 {
   (1_000.0 * F64(@y) / F64(mass_kg) - F64(@x)) / F64(@count)
 }
 

@@ -235,6 +235,12 @@ pub fn Leg.weigh(self) -> Estimate fails NoWeight {
     }
   }
 
+  // **Resistance.** Whatever gives the mass, all of the leg's stretches count.
+  claim if succeeds {
+    result.stretches == @total(:count)
+      and identical(result.resistance, @sums().resistance(result.mass_kg))
+  }
+
   fit.weigh(@parts) catch :too_steady { @best_quarter?.estimate else fail :too_steady }
 }
 
