@@ -35,8 +35,7 @@
   3 m/s², plus 0.5 m/s for noise.
 - A leg's resistance is worked out from its fitted weight in whole kilograms.
 - The load is the gross weight less the empty weight, so an empty truck's may be a little negative.
-- A leg counts toward the UTC day on which it started, in proportion to the clean stretches
-  that it was weighed from: all of its own, or those of its best quarter hour.
+- A leg counts toward the UTC day on which it started.
 - A truck needs six weighed days to be `raised`, and nine to be `rising`. It stays listed while it's
   parked. One that stays high drops off the list once its good days are a year old, or, if it had
   fewer than eight, once they're not among its latest 30.

@@ -48,14 +48,17 @@ aren't slowed down, so keep `--desk` on a trusted network.
   fitted to them all.
 - A leg that's too steady as a whole is weighed by its **best quarter hour**. Each quarter of the
   clock is judged like a leg, on just this leg's stretches and with its minutes as its parts. The
-  one with the smallest margin gives the weight, margin and resistance, and the earliest wins a tie.
+  one with the smallest margin gives the weight and margin, and the earliest wins a tie.
 - The **margin** aims at 95%. It comes from refitting without each part of the leg in turn, and
   allows 3% for the sensors' calibration. It can't see an error that lasts the whole leg (below).
-- A day's **resistance** is the average of its weighed legs, in newtons a tonne. `DRAGGING` goes by
-  the days of the past year that have one. Among the latest 30 of those, take the median of each
-  three in a row. A truck is `rising` if that went up by 8 twice, over equal spans that end now.
-  Otherwise it's `raised` if that's 25 above an earlier one, or above the median of any fifteen in a
-  row in the year. The spells that are compared have no day in common.
+- A weighed leg's **resistance** comes from all of its clean stretches, even if a quarter hour gave
+  its weight. It's their average force over the fitted mass, less their average acceleration with
+  slope, in newtons a tonne. A day's is the average of its weighed legs, each in proportion to its
+  stretches.
+- `DRAGGING` goes by the days of the past year that have a resistance. Among the latest 30 of those,
+  take the median of each three in a row. A truck is `rising` if that went up by 8 twice, over equal
+  spans that end now. Otherwise it's `raised` if that's 25 above an earlier one, or above the median
+  of any fifteen in a row in the year. The spells that are compared have no day in common.
 
 ### Scale slips
 
@@ -278,6 +281,7 @@ so, however late or often readings arrive (src/validity.stet).
 | Every clean stretch lasts five seconds or more at 2 m/s or more, with no gap or jump in speed. | That every such stretch is found, and only once, and the physics that makes it a point. |
 | A weight takes 18 stretches, whose acceleration and slope together have a root mean square of 0.1 m/s² or more about their parts' averages. There's none if each part's stretches all lie closer than that to one value. The best quarter hour is used just when the whole leg is `too_steady`. | The other conditions for a weight, which reason is given for none, and that a good leg gets one. |
 | Drag that differs only from one part to another changes neither the fit's mass, its margin, nor its reason for giving none. The same goes for a quarter hour's minutes. | That more force in the readings is just as much more in their points. |
+| A weighed leg's resistance is worked out from the sums of all its stretches, and the mass that it's given, even if that's a quarter hour's. | The formula for it. |
 | Daily figures that rise by 3 N/t or more each day are `rising` by the ninth. | Working out the daily figures from the past year's legs, and that every truck is looked at. Older days don't count. |
 | A truck is dragging if its last two figures are 25 N/t or more above all of an earlier run, with a figure or more between. The run is three in a row of its latest 30, or fifteen in a row of the past year. | As above. |
 | One bad UTC day never lists a truck whose other days are within 3 N/t of its usual figure. Two days back within 3 N/t of it clear a truck that was never more than 3 N/t below it. | False alarms when the figures scatter more, as they do in wind. |

@@ -138,6 +138,11 @@ pub fn Sums.resistance(self, mass_kg: Kilograms) -> F64 {
 pub data Estimate { mass_kg: Kilograms, margin_kg: Int, resistance: F64, stretches: Int }
 pub type NoWeight = too_short | too_steady | poor_fit
 
+// Adds the resistance of these points to a mass that may have been fitted to just some of them.
+pub fn Sums.estimate(self, mass_kg: Kilograms, margin_kg: Int) -> Estimate {
+  Estimate { mass_kg, margin_kg, resistance: @resistance(mass_kg), stretches: @count }
+}
+
 // Weighs a leg from the sums of its consecutive parts.
 pub fn weigh(parts: [Sums]) -> Estimate fails NoWeight {
   require parts.size <= max_parts
@@ -151,8 +156,7 @@ pub fn weigh(parts: [Sums]) -> Estimate fails NoWeight {
   }
 
   (mass_kg, margin_kg) = mass_and_margin(parts.map(part => part.change()))
-  whole = total(parts)
-  Estimate { mass_kg, margin_kg, resistance: whole.resistance(mass_kg), stretches: whole.count }
+  total(parts).estimate(mass_kg, margin_kg)
 }
 
 // The sum of the squares of the accelerations' distances from their average, in trillionths.

@@ -225,11 +225,13 @@ pub fn Leg.sums(self) -> Sums { fit.total(@parts) }
 
 pub fn Leg.weigh(self) -> Estimate fails NoWeight {
   // It's weighed from the parts that the claims above are about. Only if those are too steady does
-  // its best quarter stand in.
+  // its best quarter give the mass and the margin.
   claim if fit.weigh(@parts) returns whole { succeeds and identical(result, whole) }
   claim if fit.weigh(@parts) fails reason {
     if reason is :too_steady and @best_quarter is some(best) {
-      succeeds and identical(result, best.estimate)
+      succeeds
+        and result.mass_kg == best.estimate.mass_kg
+        and result.margin_kg == best.estimate.margin_kg
     } else {
       fails given and given == reason
     }
@@ -241,7 +243,10 @@ pub fn Leg.weigh(self) -> Estimate fails NoWeight {
       and identical(result.resistance, @sums().resistance(result.mass_kg))
   }
 
-  fit.weigh(@parts) catch :too_steady { @best_quarter?.estimate else fail :too_steady }
+  fit.weigh(@parts) catch :too_steady {
+    best = @best_quarter?.estimate else fail :too_steady
+    @sums().estimate(best.mass_kg, best.margin_kg)
+  }
 }
 
 pub fn Leg.fitted_kg(self) -> Kilograms? {

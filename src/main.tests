@@ -558,26 +558,28 @@ fn harder_by(newtons: Int, log: [Reading]) -> List<Reading> {
   log.map(reading => Reading { ..reading, force: reading.force + newtons })
 }
 
-test "of two quarter hours with the same margin, the earlier gives the resistance" {
-  log = harder_by(200, hills(20, "08:00:00", "08:05:00") + flat(20, "08:05:00", "08:15:00"))
-    + flat(20, "08:15:00", "10:00:00")
-    + hills(20, "10:00:00", "10:05:00")
+test "of two quarter hours with the same margin, the earlier gives the weight" {
+  (early_force, late_force, weight) =
+    each((7_280, 7_274, "20000 load_kg=11000"), (7_274, 7_280, "19990 load_kg=10990"))
+  log = by_turns((300, early_force), (-300, -4_480), "08:00:00", "08:05:00")
+    + flat(20, "08:05:00", "10:00:00")
+    + by_turns((300, late_force), (-300, -4_480), "10:00:00", "10:05:00")
     + flat(20, "10:05:00", "10:15:00")
   expect_lines(log, [
-    "08:00:00 10:14:59 gross_kg=20000 load_kg=11000 margin_kg=600",
-    "newtons_per_tonne=80 legs=1",
+    "08:00:00 10:14:59 gross_kg={weight} margin_kg=600",
+    "newtons_per_tonne=70 legs=1",
   ])
 }
 
-test "a quarter hour counts by its own stretches, toward the day on which its leg started" {
+test "a leg weighed by a quarter hour counts by all its stretches, toward the day that it started" {
   today = hills(20, "00:00:00", "00:05:00").map(one => Reading { ..one, at: one.at + 86_400_000 })
   log = harder_by(800, hills(20, "08:00:00", "08:15:00")) + flat(20, "22:00:00", "23:59:59") + today
 
-  // There are 90 stretches at 110 N a tonne, and 30 at 70.
+  // There are 90 stretches at 110 N a tonne, and 750 at 70.
   expect_lines(log, [
     "22:00:00 2027-03-01T00:04:59 gross_kg=20000 load_kg=11000 margin_kg=600",
     "08:00:00 08:14:59 gross_kg=20000 load_kg=11000 margin_kg=600",
-    "newtons_per_tonne=100 legs=2",
+    "newtons_per_tonne=74 legs=2",
   ])
 }
 
@@ -594,7 +596,8 @@ test "a leg that's a poor fit isn't weighed by a quarter hour" {
 }
 
 test "when late braking spoils the best quarter hour, the next best gives the weight" {
-  (early, late) = each((20, 21), (21, 20))
+  // The flat road counts toward the resistance, and 1,400 N is 67 for each of 21 tonnes.
+  (early, late, resistance) = each((20, 21, 67), (21, 20, 70))
   log = hills(early, "08:00:00", "08:05:00")
     + flat(early, "08:05:00", "10:00:00")
     + hills(late, "10:00:00", "10:05:00")
@@ -603,7 +606,7 @@ test "when late braking spoils the best quarter hour, the next best gives the we
     .map(one => Reading { ..one, at: one.at + 500, is_braking: true, speed: 0 })
   expect_lines(log + taps, [
     "08:00:00 10:04:59 gross_kg=21000 load_kg=12000 margin_kg=630",
-    "newtons_per_tonne=70 legs=1",
+    "newtons_per_tonne={resistance} legs=1",
   ])
 }
 

@@ -92,7 +92,7 @@ pub fn student_factor(freedom: Int) -> F64 {
   F64(hundredths) / 100.0
 }
 
-data Weight { mass: F64, margin: F64, resistance: F64, stretches: Int }
+data Weight { mass: F64, margin: F64 }
 
 fn weigh(efforts: [Effort], part_ms: Int) -> Weight fails NoWeight {
   parts = Set.of(efforts.map(one => one.at / part_ms)).keys()
@@ -107,8 +107,7 @@ fn weigh(efforts: [Effort], part_ms: Int) -> Weight fails NoWeight {
   error = (squares * F64(parts.size - 1) / F64(parts.size)).sqrt()
   margin = (student_factor(parts.size - 1) * error).hypot(0.03 * mass).ceil()
   if not 500.0 <= mass.round() <= 200_000.0 or margin > mass.round() / 4.0 { fail :poor_fit }
-  resistance = resistance_of(efforts, mass.round())
-  Weight { mass: mass.round(), margin, resistance, stretches: efforts.size }
+  Weight { mass: mass.round(), margin }
 }
 
 // The log has to be of one leg.
@@ -195,8 +194,10 @@ fn compare_with_model(edit rng: random.Rng, log: [Reading], drag_area: F64) {
 
     estimate = found[i].weigh()
     expect F64(estimate.mass_kg) == expected.mass and F64(estimate.margin_kg) == expected.margin
-    expect estimate.stretches == expected.stretches
-    expect (estimate.resistance - expected.resistance).abs() < 0.000_001
+
+    efforts = clean_stretches(leg_log).map(run => effort(run, drag_area))
+    expect estimate.stretches == efforts.size
+    expect (estimate.resistance - resistance_of(efforts, expected.mass)).abs() < 0.000_001
   }
 }
 

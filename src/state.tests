@@ -237,7 +237,8 @@ test "an outdated leg keeps its weight when it goes on along a flat road" {
   weight = state.all_legs()[0].weigh()
 
   state.record_by_the_rules(drive(Trip { start_ms: 900_000, minutes: 120, is_steady: true }))
-  expect state.all_legs().size == 1 and state.all_legs()[0].weigh() == weight
+  [leg] = state.all_legs() else panic("the truck didn't stop")
+  expect (leg.weigh().mass_kg, leg.weigh().margin_kg) == (weight.mass_kg, weight.margin_kg)
 }
 
 test "each leg that a new or late reading reaches is as if this version had saved it all" {
