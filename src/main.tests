@@ -1259,3 +1259,31 @@ test "mechanics see a brake that binds only after the best quarter hour" {
     expect lasting_lines("RESISTANCE ada")[8] == "2027-02-28 newtons_per_tonne=134 legs=2"
   })
 }
+
+test "a truck that drives only flat roads is unmeasured from its sixth day, until it's weighed" {
+  flat_day = flat(20, "08:00:00", "08:10:00") + flat(20, "09:00:00", "09:10:00")
+  with_dragless_truck(() => {
+    for days in 0..5 { upload_all(days_earlier(days, flat_day)) }
+    expect lasting_lines("DRAGGING") == []
+
+    upload_all(days_earlier(5, flat_day))
+    expect lasting_lines("DRAGGING") == ["ada unmeasured days=6"]
+    expect lasting_lines("RESISTANCE ada") == []
+
+    upload_all(trip_of(20, 10))
+    expect lasting_lines("DRAGGING") == []
+  })
+}
+
+test "a truck whose brake flag sticks on is unmeasured, unless it was already dragging" {
+  (newtons, line) =
+    each((0, "ada unmeasured days=7"), (2_000, "ada raised newtons_per_tonne=70,70,70,70,170,170"))
+  with_dragless_truck(() => {
+    for day in 1..=13 {
+      trip = harder_by(if day is 5 | 6 { newtons } else { 0 }, trip_of(20, 8))
+      upload_all(days_earlier(13 - day, trip.map(one => Reading { ..one, is_braking: day > 6 })))
+    }
+
+    expect lasting_lines("DRAGGING") == [line]
+  })
+}
