@@ -1287,3 +1287,35 @@ test "a truck whose brake flag sticks on is unmeasured, unless it was already dr
     expect lasting_lines("DRAGGING") == [line]
   })
 }
+
+// Gives a healthy truck legs on some recent days, and on some at the far edge of DRAGGING's year.
+// Returns how many days of that year it drove on after the last that it was weighed on.
+fn drive_some_days(edit rng: random.Rng, truck: Str) -> Int {
+  var driven = List<Int>(), last_weighed = 365
+  for days_ago in rng.sample([1, 2, 3, 4, 5, 9, 40, 200, 363, 364, 365, 366], 4 + rng.below(9)) {
+    driven.push(days_ago)
+
+    // A move in the yard may come before or after a weighed leg, or be all that the day has.
+    times = rng.sample([0, 7_200_000, 86_000_000], 1 + rng.below(3))
+    upload_all(times.map(ms => cruising(midnight(days_ago) + ms)), truck)
+    if rng.chance(0.15) {
+      upload_leg(midnight(days_ago) + 3_600_000, 70, truck: truck)
+      last_weighed = min(last_weighed, days_ago)
+    }
+  }
+
+  driven.count(days_ago => days_ago < last_weighed)
+}
+
+test "DRAGGING has each truck that drove on six days of the year since it was measured, in order" {
+  set_time_limit(120s)
+  var rng = random.new(each(0..30)), expected = List<Text>()
+  with_fleet(sender.fleet_file.replace("bo", "zed"), () => {
+    for truck in ["ada", "zed", "cy"] {
+      days = drive_some_days(edit rng, truck)
+      if days >= 6 { expected.push("{truck} unmeasured days={days}") }
+    }
+
+    expect without_dates(ask("DRAGGING")) == expected
+  })
+}
