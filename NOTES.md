@@ -6,6 +6,9 @@
   for what the truck was carrying when it last moved, and the cargo may have changed since the
   earlier leg (rule 4). So a short move in the yard, or the first minutes of a trip, leave a truck
   with no weight in `TRUCKS`. An earlier weight could be shown safely with a time of its own.
+- Has a truck driven on a day that it only carried on a leg into? Rule 14 could mean so, but the
+  ticket counts the days on which a leg began, and so does the program. Three unweighed night shifts
+  of one leg each are three days, and not six.
 
 ## Rules that must always hold
 1. A reading taken while the friction brakes are on never enters the fit.
@@ -28,6 +31,8 @@
     the leg that ended at `moved`. If any truck's data can't be read, the reply is `ERR try_again`.
 12. A late reading, a new slip or a withdrawn one shows in the very next `TRUCKS`.
 13. Drag that differs only from one part of a leg to another never passes for weight.
+14. A truck that has driven on six days of the past year since its resistance was last measured is
+    in `DRAGGING`.
 
 ## Other rules
 - Readings from a stop between two legs are in neither.
@@ -39,6 +44,8 @@
 - A truck needs six weighed days to be `raised`, and nine to be `rising`. It stays listed while it's
   parked. One that stays high drops off the list once its good days are a year old, or, if it had
   fewer than eight, once they're not among its latest 30.
+- An `unmeasured` truck stays listed while it's parked too, until fewer than six of its days are left
+  in the year. One reading at 2 m/s in the yard is a leg, so its day counts.
 - A new drag area in the fleet's file doesn't refit earlier driving, but for the ten seconds around
   a late reading. A new empty weight changes the load shown for every leg.
 - A leg that was saved by the first version, which took 0.5 m/s for motion and had no quarter hours,

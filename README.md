@@ -59,6 +59,9 @@ aren't slowed down, so keep `--desk` on a trusted network.
   take the median of each three in a row. A truck is `rising` if that went up by 8 twice, over equal
   spans that end now. Otherwise it's `raised` if that's 25 above an earlier one, or above the median
   of any fifteen in a row in the year. The spells that are compared have no day in common.
+- Any other truck is **unmeasured** if it began a leg on six or more UTC days of that year after its
+  latest day with a resistance, or in all of it if there's none. It may drive only flat roads, or its
+  brake flag may be stuck on. It could be dragging, and one weighed leg on its latest day clears it.
 
 ### Scale slips
 
@@ -205,7 +208,7 @@ first two close the connection. Times are sent in RFC 3339, and printed in UTC.
 | `TRUCKS` | Each truck in the fleet's file, in its order, as `name empty_kg=N moved=TIME gross_kg=N load_kg=N margin_kg=N`. |
 | `LEGS truck [time]` | The latest 100 legs, or those that started before a time, newest first. |
 | `RESISTANCE truck` | The resistance on each of the last 30 days that has a weighed leg. |
-| `DRAGGING` | Each truck that's `rising` or `raised`, with its latest 30 figures, oldest first. If those don't show the fault, it has all of the past year's. |
+| `DRAGGING` | Each truck that's `rising` or `raised`, with its latest 30 figures, oldest first. If those don't show the fault, it has all of the past year's. An unmeasured truck is `name unmeasured days=N`. They're in the order of the fleet's file. |
 | `SCALE truck time kg` | None. It records a slip. A repeat changes nothing, and another weight for the same truck and time is a `conflict`. |
 | `UNSCALE truck time` | None. It withdraws a slip, or gets `unknown_slip`. |
 | `SCALES truck [time]` | The latest 100 slips, or those before a time, newest first, as `time scale_kg=N by=NAME status=STATUS`. NAME is the owner of the token that recorded it. |
@@ -284,7 +287,8 @@ so, however late or often readings arrive (src/validity.stet).
 | A weighed leg's resistance is worked out from the sums of all its stretches, and the mass that it's given, even if that's a quarter hour's. | The formula for it. |
 | Daily figures that rise by 3 N/t or more each day are `rising` by the ninth. | Working out the daily figures from the past year's legs, and that every truck is looked at. Older days don't count. |
 | A truck is dragging if its last two figures are 25 N/t or more above all of an earlier run, with a figure or more between. The run is three in a row of its latest 30, or fifteen in a row of the past year. | As above. |
-| One bad UTC day never lists a truck whose other days are within 3 N/t of its usual figure. Two days back within 3 N/t of it clear a truck that was never more than 3 N/t below it. | False alarms when the figures scatter more, as they do in wind. |
+| A truck gets a line in `DRAGGING` just if it's `rising` or `raised`, or none of the last six days on which it began a leg has a resistance. | Finding those days, and what the line says. |
+| One bad UTC day never makes a truck `rising` or `raised`, if its other days are within 3 N/t of its usual figure. Two days back within 3 N/t of it clear both from a truck that was never more than 3 N/t below it. | False alarms when the figures scatter more, as they do in wind. |
 | Readings are recorded only from a report whose HMAC is that of the truck that it names, and under that truck's name and drag area. | That a valid report is accepted (a rare one isn't: see below), and the refusals for range and time. |
 | Status 0 or 4 is given only after the store has confirmed a change. It's 0 only if each of the report's readings was found stored exactly as it was parsed, and 4 only if one wasn't. | That the readings are recorded and looked up within that change, the receipt's bytes, and that they survive crashes and a failing disk. |
 | Staff requests are answered only after the connection's token has been accepted. If saved data that a request needs can't be read, it gets `ERR`, and not a shorter list. | Which tokens are accepted. |
