@@ -1319,3 +1319,34 @@ test "DRAGGING has each truck that drove on six days of the year since it was me
     expect without_dates(ask("DRAGGING")) == expected
   })
 }
+
+test "a report is saved though one late reading adds a stretch and another takes its like away" {
+  (late, early) = (yesterday_at("08:00:05"), trip_of(20, 8))
+  braking = Reading { ..early[24], at: yesterday_at("08:00:24.500"), is_braking: true }
+  report = early.filter(one => one.at == late) + [braking] + hills(20, "09:00:00", "09:01:00")
+  with_dragless_truck(() => {
+    upload_all(early.filter(one => one.at != late))
+    for _ in 0..2 { expect status_code(report) == 0 }
+
+    expect weights()[1] == "08:00 gross_kg=20000 load_kg=11000 margin_kg=600"
+    expect_truck_line("empty_kg=9000 moved=09:00:59.000Z")
+  })
+}
+
+test "a report is saved though its late readings' forces cancel out" {
+  var early = trip_of(20, 8)
+  early[22].force = 7_288
+  report = [
+    Reading { ..early.remove(29), force: 7_262 },
+    Reading { ..early.remove(9), force: 7_298 },
+  ]
+  with_dragless_truck(() => {
+    upload_all(early)
+    expect status_code(report) == 0
+    power_loss()
+    start([])
+
+    // Both instants are taken, so the readings were kept.
+    for one in report { expect status_code([Reading { ..one, force: 0 }]) == 4 }
+  })
+}
