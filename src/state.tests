@@ -212,6 +212,36 @@ fn State.record_by_the_rules(edit self, batch: [Reading]) {
   expect tx.broken_rule is none
 }
 
+// Late readings of a few kinds, for a few windows. Their effects on a leg often cancel out.
+fn late_reading(edit rng: random.Rng, windows: [Int]) -> Reading {
+  usual = cruising(windows[rng.below(windows.size)] + 5)
+  match rng.below(8) {
+    0 | 1 | 2 => usual
+    3 | 4 | 5 => Reading { ..usual, at: usual.at - 500, is_braking: true }
+    6 => Reading { ..usual, force: 3_009 }
+    else => Reading { ..usual, at: usual.at + rng.below(9) * 20_000, speed: rng.below(4) * 700 }
+  }
+}
+
+test "the rules refuse no readings, whichever version saved those before them" {
+  set_time_limit(120s)
+  var rng = random.new(each(0..300))
+
+  // There are two legs, and about half of their windows have a gap that spoils their stretch.
+  windows = [0, 10, 20, 70, 80, 250, 260, 270]
+  log = windows.flat_map(start => {
+    has_gap = rng.chance(0.5)
+    cruise(start, start + 9).filter(one => not has_gap or one.at % 10_000 != 5_000)
+  })
+
+  var state = if each(false, true) { saved_by_first_version(log) } else { recorded(log) }
+  for _ in 0..5 {
+    state.record_by_the_rules(
+      List.filled_by(1 + rng.below(5), _ => late_reading(edit rng, windows))
+    )
+  }
+}
+
 fn creeping(second: Int) -> Reading { Reading { ..cruising(second), speed: 600 } }
 
 test "a creep at the end of an outdated leg doesn't join it to new driving" {
