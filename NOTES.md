@@ -33,6 +33,7 @@
 13. Drag that differs only from one part of a leg to another never passes for weight.
 14. A truck that has driven on six days of the past year since its resistance was last measured is
     in `DRAGGING`.
+15. Every signed report that's in range and not in the future is saved, unless the disk fails.
 
 ## Other rules
 - Readings from a stop between two legs are in neither.

@@ -289,7 +289,7 @@ so, however late or often readings arrive (src/validity.stet).
 | A truck is dragging if its last two figures are 25 N/t or more above all of an earlier run, with a figure or more between. The run is three in a row of its latest 30, or fifteen in a row of the past year. | As above. |
 | A truck gets a line in `DRAGGING` just if it's `rising` or `raised`, or none of the last six days on which it began a leg has a resistance. | Finding those days, and what the line says. |
 | One bad UTC day never makes a truck `rising` or `raised`, if its other days are within 3 N/t of its usual figure. Two days back within 3 N/t of it clear both from a truck that was never more than 3 N/t below it. | False alarms when the figures scatter more, as they do in wind. |
-| Readings are recorded only from a report whose HMAC is that of the truck that it names, and under that truck's name and drag area. | That a valid report is accepted (a rare one isn't: see below), and the refusals for range and time. |
+| Readings are recorded only from a report whose HMAC is that of the truck that it names, and under that truck's name and drag area. | That a valid report is accepted, and the refusals for range and time. |
 | Status 0 or 4 is given only after the store has confirmed a change. It's 0 only if each of the report's readings was found stored exactly as it was parsed, and 4 only if one wasn't. | That the readings are recorded and looked up within that change, the receipt's bytes, and that they survive crashes and a failing disk. |
 | Staff requests are answered only after the connection's token has been accepted. If saved data that a request needs can't be read, it gets `ERR`, and not a shorter list. | Which tokens are accepted. |
 | Only signed-in staff change slips, and a slip is recorded in the name of the token's owner. `SCALE` and `UNSCALE` succeed only after making the edit that was parsed, and after the store has confirmed a change. | Which refusal is given, that a valid slip is accepted, that the edit is within the confirmed change, and that it survives crashes and a failing disk. |
@@ -299,7 +299,7 @@ so, however late or often readings arrive (src/validity.stet).
 **Also checked on every change.** Each changed leg has to be two minutes from its truck's others.
 Its sums have to be those of the legs that it replaced, plus what its own windows gained, and a
 rebuilt leg's those of its windows. Otherwise nothing is saved, and the report gets status 1. It
-isn't proved that every valid report passes, and a rare one fails each time it's sent (REVIEWS.md).
+is only tested that every valid report passes.
 
 **Only tested:** everything else.
 

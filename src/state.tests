@@ -176,6 +176,17 @@ test "the rules refuse sums in the wrong leg, in another truck's, or of the wron
   })
 }
 
+test "the rules let windows' gains cancel out only within one leg" {
+  (second, is_right) = each((1_010, true), (990, false), (1_020, false), (0, false))
+  expect is_right == is_allowed(state => {
+    state.force_leg(0)
+    for (at, y) in [(1_000, 1), (second, -1)] {
+      fitted = state.windows.get(("ada", at * 1_000))?.fitted else Sums {}
+      state.force_window("ada", at, fitted.plus(Sums { y }))
+    }
+  })
+}
+
 test "the rules refuse to lose a leg or a window" {
   expect not is_allowed(state => state.legs.remove(("ada", 1_000_000)))
   expect not is_allowed(state => state.windows.remove(("ada", 1_000_000)))
