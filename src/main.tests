@@ -1350,3 +1350,23 @@ test "a report is saved though its late readings' forces cancel out" {
     for one in report { expect status_code([Reading { ..one, force: 0 }]) == 4 }
   })
 }
+
+// Hills from 08:00, and then four seconds of motion in each minute until 08:33.
+fn trip_then_queue(queue_from: Str) -> List<Reading> {
+  inching = flat(20, queue_from, "08:33:00").filter(one => one.at % 60_000 < 4_000)
+  hills(20, "08:00:00", queue_from) + at_speed(2_500, inching)
+}
+
+test "a leg keeps its weight when it goes on in a queue" {
+  weight = "gross_kg=20000 load_kg=11000 margin_kg=600"
+  with_dragless_truck(() => {
+    upload_all(trip_then_queue("08:10:00"))
+    expect lasting_lines("LEGS ada") == ["08:00:00.000Z 08:32:03.000Z {weight}"]
+    expect lasting_lines("RESISTANCE ada") == ["2027-02-28 newtons_per_tonne=70 legs=1"]
+    expect_truck_line("empty_kg=9000 moved=08:32:03.000Z {weight}")
+  })
+}
+
+test "a leg is still too short if none of its quarter hours has a weight" {
+  expect_lines(trip_then_queue("08:03:00"), ["08:00:00 08:32:03 no_weight=too_short"])
+}
