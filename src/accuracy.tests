@@ -133,6 +133,24 @@ test "wherever in a leg a brake drags, the leg's resistance is the true average"
   expect estimate.stretches == log.size / 10
 }
 
+test "no amount of inching, braking or flat road takes away a quarter hour's weight" {
+  var rng = random.new(each(0..40))
+  trip = Trip { start_ms: rng.below(1_000) * 900_000, minutes: 4 + rng.below(12) }
+  idle = drive_exactly(Trip {
+    start_ms: trip.start_ms + trip.minutes * 60_000,
+    minutes: rng.below(300),
+    is_steady: true,
+  })
+
+  after = each(
+    idle.filter(one => one.at % 60_000 < 4_000),
+    idle.map(one => Reading { ..one, is_braking: true }),
+    idle,
+  )
+  [leg] = legs_of(drive_exactly(trip) + after) else panic("the truck didn't stop")
+  expect (leg.weigh().mass_kg - trip.mass_kg).abs() <= 20
+}
+
 // Forty trucks each drive `scaled` with a true slip for each trip, and then twenty minutes at 20 t.
 // Returns how many have the truth within that last leg's margin.
 fn covered_after(scaled: [Trip], sensor_percent: Int) -> Int {

@@ -237,6 +237,10 @@ pub fn Leg.weigh(self) -> Estimate fails NoWeight {
     }
   }
 
+  // **No lost weight.** Whatever else a leg has, a quarter hour with a weight is enough, unless the
+  // whole is a poor fit.
+  claim if @best_quarter is not none and fails given { given is :poor_fit }
+
   // **Resistance.** Whatever gives the mass, all of the leg's stretches count.
   claim if succeeds {
     result.stretches == @total(:count)
