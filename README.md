@@ -46,9 +46,10 @@ aren't slowed down, so keep `--desk` on a trusted network.
   so on in a longer leg. Readings can't always tell more drag from more weight, so **only change
   within a part counts**. Each point is measured from its own part's averages, and one mass is
   fitted to them all.
-- A leg that's too steady as a whole is weighed by its **best quarter hour**. Each quarter of the
-  clock is judged like a leg, on just this leg's stretches and with its minutes as its parts. The
-  one with the smallest margin gives the weight and margin, and the earliest wins a tie.
+- A leg that's too short or too steady as a whole is weighed by its **best quarter hour**. Each
+  quarter of the clock is judged like a leg, on just this leg's stretches and with its minutes as
+  its parts. The one with the smallest margin gives the weight and margin, and the earliest wins a
+  tie.
 - The **margin** aims at 95%. It comes from refitting without each part of the leg in turn, and
   allows 3% for the sensors' calibration. It can't see an error that lasts the whole leg (below).
 - A weighed leg's **resistance** comes from all of its clean stretches, even if a quarter hour gave
@@ -239,11 +240,13 @@ In place of a weight, a leg may have `no_weight=` and a reason:
 - `too_short`: it has under 18 clean stretches, or they're in fewer than four of its parts.
 - `too_steady`: acceleration and slope together, measured from each part's averages, have a root
   mean square under 0.1 m/s², which is about 1% of slope, or they would without one of its parts.
-  So a flat road and then one long climb give no weight. That's over the whole leg, and none of its
-  quarter hours has a weight either. So a leg can still lose its weight, if its lively minutes share
-  their quarter with flat ones. Of 100 simulated trips of ten minutes in town and an hour on the
-  flat, 31 had none.
+  So a flat road and then one long climb give no weight.
 - `poor_fit`: the mass isn't from 500 kg to 200 tonnes, or its margin is over a quarter of it.
+
+The reason is the whole leg's. The first two are given only if none of its quarter hours has a weight
+either. So a leg can still lose its weight as it goes on, if its lively minutes are split between two
+quarters, or share theirs with flat ones. Of 100 simulated trips of ten minutes in town and an hour
+on the flat, 31 had none.
 
 ## What's proved, and what isn't
 
@@ -282,7 +285,7 @@ so, however late or often readings arrive (src/validity.stet).
 |-|-|
 | A reading's brake flag is read as it was sent. A braking reading is in no clean stretch, and what it measured adds nothing to the fit. Its speed still counts toward where a leg starts and ends. | Reading the other fields. |
 | Every clean stretch lasts five seconds or more at 2 m/s or more, with no gap or jump in speed. | That every such stretch is found, and only once, and the physics that makes it a point. |
-| A weight takes 18 stretches, whose acceleration and slope together have a root mean square of 0.1 m/s² or more about their parts' averages. There's none if each part's stretches all lie closer than that to one value. The best quarter hour is used just when the whole leg is `too_steady`. | The other conditions for a weight, which reason is given for none, and that a good leg gets one. |
+| A weight takes 18 stretches, whose acceleration and slope together have a root mean square of 0.1 m/s² or more about their parts' averages. There's none if each part's stretches all lie closer than that to one value. The best quarter hour is used just when the whole leg is `too_short` or `too_steady`. | The other conditions for a weight, which reason is given for none, and that a good leg gets one. |
 | Drag that differs only from one part to another changes neither the fit's mass, its margin, nor its reason for giving none. The same goes for a quarter hour's minutes. | That more force in the readings is just as much more in their points. |
 | A weighed leg's resistance is worked out from the sums of all its stretches, and the mass that it's given, even if that's a quarter hour's. | The formula for it. |
 | Daily figures that rise by 3 N/t or more each day are `rising` by the ninth. | Working out the daily figures from the past year's legs, and that every truck is looked at. Older days don't count. |

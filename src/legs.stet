@@ -224,11 +224,11 @@ pub spec fn Leg.total(self, term: Term) -> Int { @parts.sum(sums => sums.get(ter
 pub fn Leg.sums(self) -> Sums { fit.total(@parts) }
 
 pub fn Leg.weigh(self) -> Estimate fails NoWeight {
-  // It's weighed from the parts that the claims above are about. Only if those are too steady does
-  // its best quarter give the mass and the margin.
+  // It's weighed from the parts that the claims above are about. Only if those are too short or
+  // too steady does its best quarter give the mass and the margin.
   claim if fit.weigh(@parts) returns whole { succeeds and identical(result, whole) }
   claim if fit.weigh(@parts) fails reason {
-    if reason is :too_steady and @best_quarter is some(best) {
+    if reason is :too_short | :too_steady and @best_quarter is some(best) {
       succeeds
         and result.mass_kg == best.estimate.mass_kg
         and result.margin_kg == best.estimate.margin_kg
@@ -247,8 +247,9 @@ pub fn Leg.weigh(self) -> Estimate fails NoWeight {
       and identical(result.resistance, @sums().resistance(result.mass_kg))
   }
 
-  fit.weigh(@parts) catch :too_steady {
-    best = @best_quarter?.estimate else fail :too_steady
+  fit.weigh(@parts) catch reason {
+    if reason is :poor_fit { fail reason }
+    best = @best_quarter?.estimate else fail reason
     @sums().estimate(best.mass_kg, best.margin_kg)
   }
 }

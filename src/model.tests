@@ -116,10 +116,11 @@ fn weigh_leg(log: [Reading], drag_area: F64) -> Weight fails NoWeight {
   while log[log.size - 1].at / part_ms - log[0].at / part_ms >= 16 { part_ms *= 2 }
 
   efforts = clean_stretches(log).map(run => effort(run, drag_area))
-  weigh(efforts, part_ms) catch :too_steady {
+  weigh(efforts, part_ms) catch reason {
+    if reason is :poor_fit { fail reason }
     quarters = efforts.chunks_by(one => one.at / 900_000)
     weights = quarters.filter_map(quarter => some(weigh(quarter, 60_000) catch _ { return none }))
-    weights.sorted_by(weight => weight.margin).first() else fail :too_steady
+    weights.sorted_by(weight => weight.margin).first() else fail reason
   }
 }
 
@@ -174,6 +175,14 @@ fn highway_day(edit rng: random.Rng, drag_area: F64) -> List<Reading> {
   (log + taps).sorted_by(reading => reading.at)
 }
 
+// A short trip, and then a queue in which the truck moves for a few seconds of each minute.
+fn trip_into_queue(edit rng: random.Rng, drag_area: F64) -> List<Reading> {
+  trip = Trip { start_ms: rng.below(1 << 40), minutes: 10 + rng.below(80), drag_area }
+  queue_from = trip.start_ms + 120_000 + rng.below(900_000)
+  drive(trip, seed: rng.below(1 << 30))
+    .filter(one => one.at < queue_from or one.at % 60_000 < 4_000)
+}
+
 // The server gets the readings shuffled, and some of them twice.
 fn compare_with_model(edit rng: random.Rng, log: [Reading], drag_area: F64) {
   var saved = State(), arrivals = log + rng.sample(log, 100)
@@ -220,4 +229,9 @@ test "so do the same two hundred trips on every run" {
 test "so do a hundred days of town and highway" {
   set_time_limit(120s)
   for seed in 0..100 { compare_drawn(seed, highway_day) }
+}
+
+test "so do a hundred trips that end in a queue" {
+  set_time_limit(120s)
+  for seed in 0..100 { compare_drawn(seed, trip_into_queue) }
 }

@@ -1,4 +1,4 @@
-// Quarter hours of the clock, by which a leg is weighed if it's too steady as a whole.
+// Quarter hours of the clock, by which a leg is weighed if it's too short or too steady as a whole.
 import ./fit { Estimate, Sums, Term }
 import ./readings { Instant }
 
