@@ -9,6 +9,9 @@
 - Has a truck driven on a day that it only carried on a leg into? Rule 14 could mean so, but the
   ticket counts the days on which a leg began, and so does the program. Three unweighed night shifts
   of one leg each are three days, and not six.
+- May a saved finding that a leg has no best quarter hour stand, as a saved best quarter may? It
+  does. That matters only where the earlier fit called a quarter a poor fit and today's would weigh
+  it. Both kinds could be refitted by one pass over the saved legs.
 
 ## Rules that must always hold
 1. A reading taken while the friction brakes are on never enters the fit.
@@ -30,7 +33,8 @@
 11. `TRUCKS` never shows figures that `LEGS` doesn't have for that truck. A weight there is that of
     the leg that ended at `moved`. If any truck's data can't be read, the reply is `ERR try_again`.
 12. A late reading, a new slip or a withdrawn one shows in the very next `TRUCKS`.
-13. Drag that differs only from one part of a leg to another never passes for weight.
+13. Drag that differs only from one part of a leg to another never passes for weight. The owner
+    allows one exception: a best quarter hour that was saved under the earlier fit (README.md).
 14. A truck that has driven on six days of the past year since its resistance was last measured is
     in `DRAGGING`.
 15. Every signed report that's in range and not in the future is saved, unless the disk fails.

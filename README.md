@@ -153,7 +153,7 @@ truck for months, and mechanics can't dismiss it. It misses a rise of under 25 N
 Saved legs are weighed by today's fit, but **a best quarter hour that's already saved stands**, and
 so does a finding that a leg has none. It may be from when change between minutes counted, so a
 brake that stuck in that quarter can still skew its weight, and a slip on it later ones. Withdraw
-such a slip if you doubt it. A quarter is weighed afresh when the truck reports motion in it.
+such a slip if you doubt it. A quarter is weighed afresh when the truck reports new motion in it.
 
 The first version took 0.5 m/s for motion, and had no quarter hours. Its legs stay as they are until the
 truck reports motion in one, or within two minutes of it. That leg is then made again by today's

@@ -324,3 +324,17 @@ test "a truck's latest leg may be an outdated one, until that's split" {
   state.record_by_the_rules([cruising(20)])
   expect state.last_load("ada")?.moved == 20_000
 }
+
+test "a best quarter hour from the earlier fit stands, until a reading arrives in that quarter" {
+  var state = recorded(cruise(0, 1_199)), leg = state.all_legs()[0]
+  estimate = fit.Estimate { mass_kg: 27_483, margin_kg: 825, resistance: 51.0, stretches: 90 }
+  leg.best_quarter = QuarterWeight { start: 0, estimate }
+  state.legs.put(("ada", leg.first), leg)
+
+  state.record_by_the_rules(cruise(1_200, 1_209))
+  expect state.all_legs()[0].weigh().mass_kg == 27_483
+  expect state.all_legs()[0].weigh().stretches == 121
+
+  state.record_by_the_rules([Reading { ..cruising(0), at: 500 }])
+  expect state.all_legs()[0].weigh() fails :too_steady
+}
