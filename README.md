@@ -230,6 +230,9 @@ The whole list is of one moment. For 300 trucks with three years of ten legs a d
 five used slips, so each thousand unused ones on the way add about 20 ms. With a slip a day on every
 truck, and none of them used, it took 5 to 12 s. Reports are still taken meanwhile.
 
+`DRAGGING` reads every leg of the past year. That took about 1 ms for a truck with ten short legs a
+day, and 5 ms for one with ten weighed legs a day.
+
 In `LEGS`, a weight that has a factor is followed by `fitted_kg=N`, even if the factor is 1. Any leg
 that has a slip ends its line with `scale_kg=N`, from its latest. With ten years of ten legs and a
 slip a day, `LEGS` and `SCALES` took under 4 ms. `LEGS` looks back until it has five used slips, and
