@@ -135,10 +135,10 @@ deviation of 2 m/s, and the day's head or tail wind had one of 3 m/s.
 
 | Gross weight | One leg a day, gusts only | Out and back, in a day's wind | One way, in a day's wind |
 |-|-|-|-|
-| 7.5 t | 4% (8 N/t) | 2% (9 N/t) | 72% (37 N/t) |
+| 7.5 t | 4% (8 N/t) | 4% (10 N/t) | 70% (37 N/t) |
 | 12 t | 0% (5 N/t) | 0% (6 N/t) | 51% (23 N/t) |
-| 24 t | 0% (3 N/t) | 0% (3 N/t) | 15% (12 N/t) |
-| 40 t | 0% (2 N/t) | 0% (2 N/t) | 4% (7 N/t) |
+| 24 t | 0% (3 N/t) | 0% (4 N/t) | 14% (12 N/t) |
+| 40 t | 0% (2 N/t) | 0% (3 N/t) | 2% (7 N/t) |
 
 The seasons can too. A winter that's 20 N/t above the summer lists about a quarter of healthy
 trucks, and one that's 15 above lists 2%. And one bad shift that runs past midnight UTC counts as
