@@ -1,11 +1,6 @@
 # Notes
 
 ## Open questions
-- When a truck's latest leg has no weight, should `TRUCKS` show an earlier leg's? It doesn't. The
-  ticket's "newest figures in `LEGS`" could mean that, and none of its cases says. But it also asks
-  for what the truck was carrying when it last moved, and the cargo may have changed since the
-  earlier leg (rule 4). So a short move in the yard, or the first minutes of a trip, leave a truck
-  with no weight in `TRUCKS`. An earlier weight could be shown safely with a time of its own.
 - Has a truck driven on a day that it only carried on a leg into? Rule 14 could mean so, but the
   ticket counts the days on which a leg began, and so does the program. Three unweighed night shifts
   of one leg each are three days, and not six.
@@ -31,7 +26,8 @@
    leaves no trace in them.
 10. Only staff change slips, and a change that got `OK 0` survives a crash.
 11. `TRUCKS` never shows figures that `LEGS` doesn't have for that truck. A weight there is that of
-    the leg that ended at `moved`. If any truck's data can't be read, the reply is `ERR try_again`.
+    the leg that ended at `moved`, and never an earlier leg's, even if that one has none. If any
+    truck's data can't be read, the reply is `ERR try_again`.
 12. A late reading, a new slip or a withdrawn one shows in the very next `TRUCKS`.
 13. Drag that differs only from one part of a leg to another never passes for weight. The owner
     allows one exception: a best quarter hour that was saved under the earlier fit (README.md).

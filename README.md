@@ -112,6 +112,8 @@ Margins assume good sensors and no lasting wind.
 - The force sensor is more than 3% off, and no slips correct it. Even a weight far below the truck's
   empty one is shown. If it's off by more than about 15%, true slips are `suspect`, and can't help.
 - A used slip is wrong, fell to a leg with other cargo, or is from a sensor that has been replaced.
+- A leg's latest slip is mistyped. It's `suspect`, but still supersedes a good one on that leg, whose
+  correction is lost until the mistake is withdrawn.
 - A truck's only slip or two are from loosely fitted legs, whose error no later margin allows for.
   With good sensors and one true slip from a gusty eight minutes at 7.5 t, 33 of 40 simulated later
   legs were within their margins. With five such slips, 39 were.
@@ -147,6 +149,8 @@ two bad days, which is enough to list a truck.
 `DRAGGING` leans toward false alarms on purpose, since a missed fault is worse. It remembers a year,
 so a hard winter, harder-rolling tires or a lower drag area in the fleet's file can list a healthy
 truck for months, and mechanics can't dismiss it. It misses a rise of under 25 N/t a year.
+It compares a truck only with itself, so it also misses one that's already dragging when it joins the
+fleet. Read a new truck's `RESISTANCE`, which is about 70 if it's healthy.
 
 ### Data from earlier versions
 
@@ -196,6 +200,13 @@ The receipt is `TWA1`, a status byte, the first 8 bytes of the report's HMAC, an
 The first reading for an instant stands, even within one report, and an exact repeat is no clash.
 Statuses 1, 2 and 3 come before 4. A truck whose clock is set back gets status 4 only where it lands
 on a millisecond that's taken. Its other readings are saved, and can mix two trips in one leg.
+
+A clock that restarts at 1970 gets status 0, and its trips are filed there. So they aren't the truck's
+latest in `TRUCKS`, and `RESISTANCE` and `DRAGGING` don't see them. After a second such restart,
+readings for the same instants get status 4.
+
+Status 3 isn't final. The same report is accepted once its times are no more than five minutes ahead,
+whoever sends it. So anyone who overhears a wrong clock's reports can have them saved later.
 
 ## What staff can ask
 
