@@ -207,10 +207,6 @@ pub proof fn drag_between_parts_is_not_weight(parts: [Sums], dragged: [Sums], ne
   claim if weigh(parts) fails reason and weigh(dragged) fails again { reason == again }
   claim not (weigh(parts) returns _ and weigh(dragged) fails _)
 
-  prove every i in 0..parts.size {
-    if parts[i].change() returns one and dragged[i].change() returns other { one == other }
-  }
-
   prove if parts.map(part => part.change()) returns one
       and dragged.map(part => part.change()) returns other {
     identical(one, other)
@@ -265,7 +261,6 @@ proof fn steady_part_has_small_squares(part: Sums, points: [Point], usual: Int) 
   spec offset = part.x - part.count * usual
   prove offset * offset >= 0
   spec least = part.xx - part.count * 99 * 99
-  prove least <= 2 * usual * part.x - part.count * usual * usual
   prove least * part.count <= part.x * part.x
 }
 

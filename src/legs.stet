@@ -139,6 +139,7 @@ pub fn Leg.join_all(self, others: [Leg]) -> Leg {
 
   var joined = self
   for done, other in others {
+    // The join so far has the span and the sums of the legs so far.
     invariant joined.just_covers(self, others[..done])
     invariant joined.is_sum_of(self, others[..done])
 
