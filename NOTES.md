@@ -45,8 +45,8 @@
 - A truck needs six weighed days to be `raised`, and nine to be `rising`. It stays listed while it's
   parked. One that stays high drops off the list once its good days are a year old, or, if it had
   fewer than eight, once they're not among its latest 30.
-- An `unmeasured` truck stays listed while it's parked too, until fewer than six of its days are left
-  in the year. One reading at 2 m/s in the yard is a leg, so its day counts.
+- An `unmeasured` truck stays listed while it's parked too, until fewer than six of its days are
+  left in the year. One reading at 2 m/s in the yard is a leg, so its day counts.
 - A new drag area in the fleet's file doesn't refit earlier driving, but for the ten seconds around
   a late reading. A new empty weight changes the load shown for every leg.
 - A leg that was saved by the first version, which took 0.5 m/s for motion and had no quarter hours,

@@ -42,8 +42,8 @@ aren't slowed down, so keep `--desk` on a trusted network.
   speed and no gap of over 1.5 s. Braking by the motor is fine.
 - Each stretch gives one point of `force - air drag = mass × (acceleration + g sin slope) +
   resistance`.
-- A leg has up to 16 **parts**, which are fixed to the clock. Each is a minute long, or two, four and
-  so on in a longer leg. Readings can't always tell more drag from more weight, so **only change
+- A leg has up to 16 **parts**, which are fixed to the clock. Each is a minute long, or two, four
+  and so on in a longer leg. Readings can't always tell more drag from more weight, so **only change
   within a part counts**. Each point is measured from its own part's averages, and one mass is
   fitted to them all.
 - A leg that's too short or too steady as a whole is weighed by its **best quarter hour**. Each
@@ -61,8 +61,9 @@ aren't slowed down, so keep `--desk` on a trusted network.
   spans that end now. Otherwise it's `raised` if that's 25 above an earlier one, or above the median
   of any fifteen in a row in the year. The spells that are compared have no day in common.
 - Any other truck is **unmeasured** if it began a leg on six or more UTC days of that year after its
-  latest day with a resistance, or in all of it if there's none. It may drive only flat roads, or its
-  brake flag may be stuck on. It could be dragging, and one weighed leg on its latest day clears it.
+  latest day with a resistance, or in all of it if there's none. It may drive only flat roads, or
+  its brake flag may be stuck on. It could be dragging, and one weighed leg on its latest day clears
+  it.
 
 ### Scale slips
 
@@ -86,11 +87,11 @@ kilogram with halves going up, and its margin is the fitted margin times the fac
 Slips never change where legs start and end, whether one has a weight, `RESISTANCE` or `DRAGGING`.
 
 **Which time to enter.** Give a time within the leg that carried the cargo that was weighed, as
-`LEGS` shows it. The time on the scale's ticket will do if the truck drove off with that cargo within
-five minutes. But if it was weighed on arrival and then loaded or unloaded, that time may fall to
-the next leg, which has other cargo. Within 15%, the slip would be used, and skew later weights. So
-enter the end of the leg that it arrived on. Then check `SCALES`, and that `scale_kg` is on the right
-leg. To mend a slip, withdraw it and enter it again.
+`LEGS` shows it. The time on the scale's ticket will do if the truck drove off with that cargo
+within five minutes. But if it was weighed on arrival and then loaded or unloaded, that time may
+fall to the next leg, which has other cargo. Within 15%, the slip would be used, and skew later
+weights. So enter the end of the leg that it arrived on. Then check `SCALES`, and that `scale_kg` is
+on the right leg. To mend a slip, withdraw it and enter it again.
 
 **Which legs to weigh.** Choose long, well-loaded ones, whose margins are a small share of their
 weights, and get five slips soon. A slip passes its own leg's error on to later legs (below).
@@ -112,8 +113,8 @@ Margins assume good sensors and no lasting wind.
 - The force sensor is more than 3% off, and no slips correct it. Even a weight far below the truck's
   empty one is shown. If it's off by more than about 15%, true slips are `suspect`, and can't help.
 - A used slip is wrong, fell to a leg with other cargo, or is from a sensor that has been replaced.
-- A leg's latest slip is mistyped. It's `suspect`, but still supersedes a good one on that leg, whose
-  correction is lost until the mistake is withdrawn.
+- A leg's latest slip is mistyped. It's `suspect`, but still supersedes a good one on that leg,
+  whose correction is lost until the mistake is withdrawn.
 - A truck's only slip or two are from loosely fitted legs, whose error no later margin allows for.
   With good sensors and one true slip from a gusty eight minutes at 7.5 t, 33 of 40 simulated later
   legs were within their margins. With five such slips, 39 were.
@@ -149,8 +150,8 @@ two bad days, which is enough to list a truck.
 `DRAGGING` leans toward false alarms on purpose, since a missed fault is worse. It remembers a year,
 so a hard winter, harder-rolling tires or a lower drag area in the fleet's file can list a healthy
 truck for months, and mechanics can't dismiss it. It misses a rise of under 25 N/t a year.
-It compares a truck only with itself, so it also misses one that's already dragging when it joins the
-fleet. Read a new truck's `RESISTANCE`, which is about 70 if it's healthy.
+It compares a truck only with itself, so it also misses one that's already dragging when it joins
+the fleet. Read a new truck's `RESISTANCE`, which is about 70 if it's healthy.
 
 ### Data from earlier versions
 
@@ -159,8 +160,8 @@ so does a finding that a leg has none. It may be from when change between minute
 brake that stuck in that quarter can still skew its weight, and a slip on it later ones. Withdraw
 such a slip if you doubt it. A quarter is weighed afresh when the truck reports new motion in it.
 
-The first version took 0.5 m/s for motion, and had no quarter hours. Its legs stay as they are until the
-truck reports motion in one, or within two minutes of it. That leg is then made again by today's
+The first version took 0.5 m/s for motion, and had no quarter hours. Its legs stay as they are until
+the truck reports motion in one, or within two minutes of it. That leg is then made again by today's
 rules, and may become several. Other reports wait meanwhile, for about 50 ms for each day of the
 leg's length. The first version won't open a folder that this one has saved legs in, so back it up
 before you upgrade. Legs from any version take slips, but a version from before slips won't open a
@@ -201,12 +202,12 @@ The first reading for an instant stands, even within one report, and an exact re
 Statuses 1, 2 and 3 come before 4. A truck whose clock is set back gets status 4 only where it lands
 on a millisecond that's taken. Its other readings are saved, and can mix two trips in one leg.
 
-A clock that restarts at 1970 gets status 0, and its trips are filed there. So they aren't the truck's
-latest in `TRUCKS`, and `RESISTANCE` and `DRAGGING` don't see them. After a second such restart,
-readings for the same instants get status 4.
+A clock that restarts at 1970 gets status 0, and its trips are filed there. So they aren't the
+truck's latest in `TRUCKS`, and `RESISTANCE` and `DRAGGING` don't see them. After a second such
+restart, readings for the same instants get status 4.
 
-Status 3 isn't final. The same report is accepted once its times are no more than five minutes ahead,
-whoever sends it. So anyone who overhears a wrong clock's reports can have them saved later.
+Status 3 isn't final. The same report is accepted once its times are no more than five minutes
+ahead, whoever sends it. So anyone who overhears a wrong clock's reports can have them saved later.
 
 ## What staff can ask
 
@@ -257,10 +258,10 @@ In place of a weight, a leg may have `no_weight=` and a reason:
   So a flat road and then one long climb give no weight.
 - `poor_fit`: the mass isn't from 500 kg to 200 tonnes, or its margin is over a quarter of it.
 
-The reason is the whole leg's. The first two are given only if none of its quarter hours has a weight
-either. So a leg can still lose its weight as it goes on, if its lively minutes are split between two
-quarters, or share theirs with flat ones. Of 100 simulated trips of ten minutes in town and an hour
-on the flat, 31 had none.
+The reason is the whole leg's. The first two are given only if none of its quarter hours has a
+weight either. So a leg can still lose its weight as it goes on, if its lively minutes are split
+between two quarters, or share theirs with flat ones. Of 100 simulated trips of ten minutes in town
+and an hour on the flat, 31 had none.
 
 ## What's proved, and what isn't
 
@@ -329,5 +330,5 @@ is only tested that every valid report passes.
   with noisy sensors, and have not been tried on real ones. The tests repeat four cells of the table
   on wind, with ten trucks each. The seasons are simulated only as a swing in the daily figures, and
   rain and rough roads not at all.
-- With a force sensor that reads 6% high, 8 of 40 simulated legs have the truth within their margins.
-  After one slip 36 do, and after five, 39.
+- With a force sensor that reads 6% high, 8 of 40 simulated legs have the truth within their
+  margins. After one slip 36 do, and after five, 39.
