@@ -309,24 +309,7 @@ fn find_best_quarter(saved: Quarters, truck: Str, leg: Leg) -> QuarterWeight? {
     prove identical(saved.row(row.key()), some(quarter))
     prove identical(quarter_at(saved, truck, start), quarter)
     prove if are_on_the_clock(saved) { touches_quarter(leg, start) }
-    found = quarter.weigh(start, leg.first, leg.last)
-
-    // No other weight of the leg's has this start.
-    prove every weight: QuarterWeight {
-      if weight.start == start and is_weight_of(saved, truck, leg, weight) {
-        identical(found, some(weight))
-      }
-    }
-
-    spec was = best
-    best = quarters.better(best, found)
-
-    // Whatever beats the better of two beats both.
-    prove every weight: QuarterWeight {
-      if quarters.beats(weight, best) {
-        quarters.beats(weight, was) and quarters.beats(weight, found)
-      }
-    }
+    best = quarters.better(best, quarter.weigh(start, leg.first, leg.last))
   }
 
   best
