@@ -17,7 +17,7 @@ pub data Trip {
 const step_seconds = 0.1
 const most_regeneration = 15_000.0  // newtons. The friction brakes do the rest.
 
-fn whole(value: F64) -> Int { value.round().to_int() else panic("the simulation ran away") }
+pub fn whole(value: F64) -> Int { value.round().to_int() else panic("the simulation ran away") }
 
 // Returns one reading for each second.
 pub fn drive(trip: Trip, seed: Int = 1) -> List<Reading> {

@@ -2,7 +2,7 @@
 // improves on one, change README.md too.
 import math { tau }
 import random
-import ./driving { Trip, drive }
+import ./driving { Trip, drive, whole }
 import ./fit { Estimate }
 import ./readings { Reading }
 import ./state { State }
@@ -18,8 +18,6 @@ data Haul {
   speed_noise: F64 = 0.05,  // the standard deviation of each reading's error, in m/s
   slope_noise: F64 = 0.002,
 }
-
-fn whole(value: F64) -> Int { value.round().to_int() else panic("the simulation ran away") }
 
 fn readings_of(haul: Haul, seed: Int = 1) -> List<Reading> {
   var rng = random.new(seed)

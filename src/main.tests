@@ -7,7 +7,10 @@ import server/scenarios {
 }
 import ./datagram { Status }
 import ./driving { Trip, drive, drive_exactly }
-import ./readings { Force, Reading, Slope, Speed }
+import ./logs {
+  at_speed, by_turns, cruising, days_earlier, flat, harder_by, hills, trip_of, yesterday_at,
+}
+import ./readings { Reading, Speed }
 import ./sender
 
 with scenarios
@@ -59,10 +62,6 @@ fn ask(request: Str) -> List<Text> {
   reply = write_bytes("desk", "{request}\r\n", 10s).bytes().utf8_lossy()
   scenarios.close("desk")
   reply.lines().map(line => "{line}")
-}
-
-fn cruising(at: Int) -> Reading {
-  Reading { at, force: 3_000, speed: 20_000, slope: 0, is_braking: false }
 }
 
 test "a receipt says whether the readings were saved" {
@@ -472,29 +471,9 @@ test "a mistake in the fleet's file stops the server, and doesn't log a key" {
   })
 }
 
-// `flat` and `hills` are driven by a truck with no drag, yesterday, at 10 m/s.
+// Ada has no air drag here, so `flat` and `hills` give round answers.
 fn with_dragless_truck(scenario: fn()) {
   with_fleet(sender.fleet_file.replace("5.5", "0"), scenario)
-}
-
-// Takes a time such as "09:03:30".
-fn yesterday_at(clock: Str) -> Int {
-  (time.parse("2027-02-28T{clock}Z") else panic("it isn't a time")).ms()
-}
-
-fn flat(tonnes: Int, from: Str, to: Str) -> List<Reading> {
-  start = yesterday_at(from)
-  List.filled_by((yesterday_at(to) - start) / 1_000, second => {
-    at = start + second * 1_000
-    Reading { at, force: 70 * tonnes, speed: 10_000, slope: 0, is_braking: false }
-  })
-}
-
-fn hills(tonnes: Int, from: Str, to: Str) -> List<Reading> {
-  flat(tonnes, from, to).map(reading => {
-    (slope, force) = if reading.at / 10_000 % 2 == 0 { (300, 364) } else { (-300, -224) }
-    Reading { ..reading, slope, force: force * tonnes }
-  })
 }
 
 // The truck's lines in LEGS and then in RESISTANCE, without their dates.
@@ -554,10 +533,6 @@ test "a flat leg has no weight if none of its quarter hours has enough change" {
   expect_lines(log, ["08:00:00 09:59:59 no_weight=too_steady"])
 }
 
-fn harder_by(newtons: Int, log: [Reading]) -> List<Reading> {
-  log.map(reading => Reading { ..reading, force: reading.force + newtons })
-}
-
 test "of two quarter hours with the same margin, the earlier gives the weight" {
   (early_force, late_force, weight) =
     each((7_280, 7_274, "20000 load_kg=11000"), (7_274, 7_280, "19990 load_kg=10990"))
@@ -572,7 +547,7 @@ test "of two quarter hours with the same margin, the earlier gives the weight" {
 }
 
 test "a leg weighed by a quarter hour counts by all its stretches, toward the day that it started" {
-  today = hills(20, "00:00:00", "00:05:00").map(one => Reading { ..one, at: one.at + 86_400_000 })
+  today = days_earlier(-1, hills(20, "00:00:00", "00:05:00"))
   log = harder_by(800, hills(20, "08:00:00", "08:15:00")) + flat(20, "22:00:00", "23:59:59") + today
 
   // There are 90 stretches at 110 N a tonne, and 750 at 70.
@@ -642,7 +617,7 @@ test "inching forward under a loader doesn't hide a cargo stop" {
 }
 
 test "known limit: two minutes of crawling start a new leg" {
-  crawl = flat(20, "08:10:00", "08:12:00").map(one => Reading { ..one, speed: 1_999 })
+  crawl = at_speed(1_999, flat(20, "08:10:00", "08:12:00"))
   expect_lines(hills(20, "08:00:00", "08:10:00") + crawl + flat(20, "08:12:00", "08:30:00"), [
     "08:12:00 08:29:59 no_weight=too_steady",
     "08:00:00 08:09:59 gross_kg=20000 load_kg=11000 margin_kg=600",
@@ -870,11 +845,6 @@ fn enter(slips: [(Text, Int)]) {
   for (clock, kg) in slips { expect scale(clock, kg) == ["OK 0"] }
 }
 
-// Ten minutes of hills.
-fn trip_of(tonnes: Int, hour: Int, minute: Int = 0) -> List<Reading> {
-  hills(tonnes, "{hour.zero_pad(2)}:{minute.zero_pad(2)}:00", "{hour.zero_pad(2)}:{minute + 10}:00")
-}
-
 test "a slip keeps the name of whoever recorded it, until it's withdrawn" {
   with_server(() => {
     start(["TOKENS=dana:{token},max:{colleague_token}"])
@@ -1045,10 +1015,6 @@ fn expect_truck_line(fields: Str) {
   expect lasting_lines("TRUCKS") == ["ada {fields}", "bo empty_kg=7000", "cy empty_kg=12000"]
 }
 
-fn at_speed(speed: Speed, log: [Reading]) -> List<Reading> {
-  log.map(reading => Reading { ..reading, speed })
-}
-
 test "a truck with no legs has just its empty weight" {
   with_dragless_truck(() => {
     expect_truck_line("empty_kg=9000")
@@ -1194,15 +1160,6 @@ test "while a report and a slip arrive, TRUCKS never mixes what came before with
   })
 }
 
-// The first slope and force hold for the first ten seconds of each minute, the second for the next
-// ten, and so on.
-fn by_turns(one: (Slope, Force), other: (Slope, Force), from: Str, to: Str) -> List<Reading> {
-  flat(0, from, to).map(reading => {
-    (slope, force) = if reading.at / 10_000 % 2 == 0 { one } else { other }
-    Reading { ..reading, slope, force }
-  })
-}
-
 // Twenty tonnes, at 70 N a tonne on the way up and 170 on the way down.
 fn hill_with_brake_stuck_at_the_top() -> List<Reading> {
   by_turns((500, 11_200), (100, 3_360), "08:00:00", "08:10:00")
@@ -1236,10 +1193,6 @@ test "known limit: resistance that changes with the slope inside parts passes fo
     "08:00:00 08:09:59 gross_kg=23401 load_kg=14401 margin_kg=703",
     "newtons_per_tonne=103 legs=1",
   ])
-}
-
-fn days_earlier(days: Int, log: [Reading]) -> List<Reading> {
-  log.map(reading => Reading { ..reading, at: reading.at - days * 86_400_000 })
 }
 
 test "mechanics see a brake that binds only after the best quarter hour" {

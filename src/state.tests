@@ -1,13 +1,6 @@
 import random
 import ./driving { Trip, drive }
-
-fn cruising(second: Int) -> Reading {
-  Reading { at: second * 1_000, force: 3_000, speed: 20_000, slope: 0, is_braking: false }
-}
-
-fn cruise(from: Int, to: Int) -> List<Reading> {
-  List.filled_by(to - from + 1, i => cruising(from + i))
-}
+import ./logs { at_speed, cruise, cruising }
 
 fn State.all_legs(self, truck: Str = "ada") -> List<Leg> { @legs.all().under(truck).values() }
 
@@ -21,7 +14,7 @@ test "two minutes of standing or of silence start a new leg, and a shorter wait 
   state.record("ada", 5.5, cruise(0, 21) + cruise(140, 160) + cruise(280, 299))
   if each(true, false) {
     waits = cruise(22, 139) + cruise(161, 279)
-    state.record("ada", 5.5, waits.map(reading => Reading { ..reading, speed: 0 }))
+    state.record("ada", 5.5, at_speed(0, waits))
   }
 
   expect state.outline() == [(0, 160, 4), (280, 299, 2)]
@@ -31,7 +24,7 @@ test "a late reading joins two legs, and only those of its own truck" {
   var state = State()
   for truck in ["ad", "ada", "ada2"] { state.record(truck, 5.5, cruise(0, 19) + cruise(200, 219)) }
 
-  state.record("ada", 5.5, [cruising(100)])
+  state.record("ada", 5.5, [cruising(100_000)])
   expect state.outline() == [(0, 219, 4)]
   expect state.outline(each("ad", "ada2")) == [(0, 19, 2), (200, 219, 2)]
 }
@@ -39,7 +32,7 @@ test "a late reading joins two legs, and only those of its own truck" {
 test "a late reading with the brakes on takes its stretch back out of the fit" {
   var state = State()
   state.record("ada", 5.5, cruise(0, 19))
-  state.record("ada", 5.5, [Reading { ..cruising(0), at: 4_500, is_braking: true }])
+  state.record("ada", 5.5, [Reading { ..cruising(4_500), is_braking: true }])
   expect state.outline() == [(0, 19, 1)]
 }
 
@@ -98,7 +91,7 @@ test "nothing that a truck does under 2 m/s changes where its legs start or end"
   first = day.first()?.at else 0
   creeps = List.filled_by(rng.below(300), _ => {
     speed = [rng.below(2_000), 1_999][rng.below(2)]
-    Reading { ..cruising(0), at: first + rng.below(2_500) * 1_000 + 500, speed }
+    Reading { ..cruising(first + rng.below(2_500) * 1_000 + 500), speed }
   })
 
   var arrivals = day + creeps
@@ -134,7 +127,7 @@ fn is_allowed(make_edit: fn(edit State)) -> Bool {
 }
 
 fn State.force_leg(edit self, second: Int, sums: Sums = Sums {}) {
-  leg = legs.of_window([cruising(second)], sums) else panic("the truck moved")
+  leg = legs.of_window([cruising(second * 1_000)], sums) else panic("the truck moved")
   @legs.put(("ada", leg.first), leg)
 }
 
@@ -152,7 +145,7 @@ test "the rules allow a leg to grow either way, to join another, and to lose a s
   expect is_allowed(state => state.record("ada", 5.5, cruise(985, 999) + cruise(1_020, 1_029)))
   expect is_allowed(state => state.record("ada", 5.5, cruise(1_200, 1_209) + cruise(1_100, 1_109)))
 
-  late_braking = Reading { ..cruising(0), at: 1_004_500, is_braking: true }
+  late_braking = Reading { ..cruising(1_004_500), is_braking: true }
   expect is_allowed(state => state.record("ada", 5.5, [late_braking]))
 }
 
@@ -225,7 +218,7 @@ fn State.record_by_the_rules(edit self, batch: [Reading]) {
 
 // Late readings of a few kinds, for a few windows. Their effects on a leg often cancel out.
 fn late_reading(edit rng: random.Rng, windows: [Int]) -> Reading {
-  usual = cruising(windows[rng.below(windows.size)] + 5)
+  usual = cruising(windows[rng.below(windows.size)] * 1_000 + 5_000)
   match rng.below(8) {
     0 | 1 | 2 => usual
     3 | 4 | 5 => Reading { ..usual, at: usual.at - 500, is_braking: true }
@@ -253,10 +246,10 @@ test "the rules refuse no readings, whichever version saved those before them" {
   }
 }
 
-fn creeping(second: Int) -> Reading { Reading { ..cruising(second), speed: 600 } }
+fn creeping(at_ms: Int) -> Reading { Reading { ..cruising(at_ms), speed: 600 } }
 
 test "a creep at the end of an outdated leg doesn't join it to new driving" {
-  var state = saved_by_first_version(cruise(0, 19) + [creeping(100)])
+  var state = saved_by_first_version(cruise(0, 19) + [creeping(100_000)])
   expect state.outline() == [(0, 100, 2)]
 
   state.record_by_the_rules(cruise(200, 219))
@@ -264,11 +257,11 @@ test "a creep at the end of an outdated leg doesn't join it to new driving" {
 }
 
 test "a late reading splits an outdated leg that hid a stop, and leaves the others as they are" {
-  log = cruise(0, 19) + [creeping(100)] + cruise(200, 219) + [creeping(900)]
+  log = cruise(0, 19) + [creeping(100_000)] + cruise(200, 219) + [creeping(900_000)]
   var state = saved_by_first_version(log)
   expect state.outline() == [(0, 219, 4), (900, 900, 0)]
 
-  state.record_by_the_rules([cruising(220)])
+  state.record_by_the_rules([cruising(220_000)])
   expect state.outline() == [(0, 19, 2), (200, 220, 2), (900, 900, 0)]
 }
 
@@ -304,24 +297,24 @@ test "each leg that a new or late reading reaches is as if this version had save
 
 test "an outdated leg takes slips, which follow its pieces once it's split" {
   later = drive(Trip { start_ms: 800_000, minutes: 10 })
-  var state = saved_by_first_version(drive(Trip { minutes: 10 }) + [creeping(700)] + later)
+  var state = saved_by_first_version(drive(Trip { minutes: 10 }) + [creeping(700_000)] + later)
   for at in [300_000, 900_000] { state.add_slip("ada", Slip { at, kg: 21_000, by: "dana" }) }
 
   expect state.slips_before("ada", 1_000_000, 100).map(row => row.1) == [:used, :superseded]
   expect state.scaled_legs_before("ada", 1_000_000, 100).map(one => one.factor?.scale_kg)
     == [21_000]
 
-  state.record_by_the_rules([cruising(1_400)])
+  state.record_by_the_rules([cruising(1_400_000)])
   expect state.slips_before("ada", 1_000_000, 100).map(row => row.1) == [:used, :used]
   expect state.scaled_legs_before("ada", 1_000_000, 100).map(one => one.factor?.scale_kg)
     == [42_000, 21_000]
 }
 
 test "a truck's latest leg may be an outdated one, until that's split" {
-  var state = saved_by_first_version(cruise(0, 19) + [creeping(100)])
+  var state = saved_by_first_version(cruise(0, 19) + [creeping(100_000)])
   expect state.last_load("ada")?.moved == 100_000
 
-  state.record_by_the_rules([cruising(20)])
+  state.record_by_the_rules([cruising(20_000)])
   expect state.last_load("ada")?.moved == 20_000
 }
 
@@ -335,6 +328,6 @@ test "a best quarter hour from the earlier fit stands, until a reading arrives i
   expect state.all_legs()[0].weigh().mass_kg == 27_483
   expect state.all_legs()[0].weigh().stretches == 121
 
-  state.record_by_the_rules([Reading { ..cruising(0), at: 500 }])
+  state.record_by_the_rules([cruising(500)])
   expect state.all_legs()[0].weigh() fails :too_steady
 }

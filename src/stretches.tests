@@ -1,9 +1,4 @@
-// One reading a second, at 20 m/s on the flat.
-fn cruise(count: Size) -> List<Reading> {
-  List.filled_by(count, second => {
-    Reading { at: second * 1_000, force: 3_000, speed: 20_000, slope: 0, is_braking: false }
-  })
-}
+import ./logs { at_speed, cruise, cruising }
 
 // The first and last second of each stretch.
 fn spans(sorted: [Reading]) -> List<(Int, Int)> {
@@ -17,12 +12,12 @@ fn points(sorted: [Reading], drag_area: DragArea = 0.0) -> List<Point> {
 }
 
 expect spans([]) == []
-expect spans(cruise(5)) == []
-expect spans(cruise(6)) == [(0, 5)]
-expect spans(cruise(9).map(reading => Reading { ..reading, speed: 1_999 })) == []
+expect spans(cruise(0, 4)) == []
+expect spans(cruise(0, 5)) == [(0, 5)]
+expect spans(at_speed(1_999, cruise(0, 8))) == []
 
 test "braking, a missing reading or a jump in speed splits a stretch" {
-  var drive = cruise(14)
+  var drive = cruise(0, 13)
   match each("brakes", "gap", "slip") {
     "brakes" => drive[6].is_braking = true
     "gap" => _ = drive.remove(6)
@@ -32,7 +27,7 @@ test "braking, a missing reading or a jump in speed splits a stretch" {
   expect spans(drive) == [(0, 5), (7, 13)]
 }
 
-fn cruise_at(times: [Int]) -> List<Reading> { times.map(at => Reading { ..cruise(1)[0], at }) }
+fn cruise_at(times: [Int]) -> List<Reading> { times.map(at => cruising(at)) }
 
 test "a stretch takes five seconds, to the millisecond" {
   expect find(cruise_at([0, 1_000, 2_000, 3_000, 4_000, 5_000])).size == 1
@@ -44,9 +39,7 @@ test "a stretch may have a gap of 1,500 ms, and no more" {
   expect spans(cruise_at([0, 1_500, 3_001, 4_500, 6_000])) == []
 }
 
-test "a stretch may be as slow as 2 m/s" {
-  expect spans(cruise(6).map(reading => Reading { ..reading, speed: 2_000 })) == [(0, 5)]
-}
+test "a stretch may be as slow as 2 m/s" { expect spans(at_speed(2_000, cruise(0, 5))) == [(0, 5)] }
 
 test "the speed may change by 3 m/s² and 0.5 m/s more, either way" {
   (gap_ms, most) = each((500, 2_000), (1_000, 3_500))
@@ -60,28 +53,28 @@ test "the speed may change by 3 m/s² and 0.5 m/s more, either way" {
 }
 
 test "a tap of the brakes splits a stretch, though the readings around it are close enough" {
-  var drive = cruise(12)
+  var drive = cruise(0, 11)
   drive.insert(6, Reading { ..drive[0], at: 5_500, is_braking: true })
   expect spans(drive) == [(0, 5), (6, 11)]
 }
 
 test "the air's drag is taken off the force" {
-  expect points(cruise(10), drag_area: 4.0) == [Point { acceleration: 0, force: 3_000 - 980 }]
+  expect points(cruise(0, 9), drag_area: 4.0) == [Point { acceleration: 0, force: 3_000 - 980 }]
 }
 
 test "a slope counts as acceleration" {
-  climb = cruise(10).map(reading => Reading { ..reading, slope: 1_000 })
+  climb = cruise(0, 9).map(reading => Reading { ..reading, slope: 1_000 })
   expect points(climb) == [Point { acceleration: 976, force: 3_000 }]
 }
 
 test "slowing by the motor alone is clean driving" {
-  slowing =
-    cruise(10).map(reading => Reading { ..reading, speed: 20_000 - reading.at / 2, force: -9_000 })
+  slowing = cruise(0, 9)
+    .map(reading => Reading { ..reading, speed: 20_000 - reading.at / 2, force: -9_000 })
   expect points(slowing) == [Point { acceleration: -500, force: -9_000 }]
 }
 
 test "a burst of readings counts only for the time that it covers" {
-  var drive = cruise(11)
+  var drive = cruise(0, 10)
   for tenth in 1..10 {
     drive.insert(tenth, Reading { ..drive[0], at: tenth * 100, force: 13_000 })
   }

@@ -1,4 +1,5 @@
 import random
+import ./driving { whole }
 
 expect judge([]) == :unknown
 expect judge([70, 90, 110, 130, 150]) == :unknown
@@ -41,10 +42,7 @@ test "weather of 5 N a tonne flags at most one healthy truck in a hundred" {
   var rng = random.new(1), flagged = 0
   weighed_days = each(30, 365)
   for _ in 0..2_000 {
-    days: List<Resistance> = List.filled_by(
-      weighed_days,
-      _ => (70.0 + 5.0 * rng.normal()).round().to_int() else panic("finite"),
-    )
+    days: List<Resistance> = List.filled_by(weighed_days, _ => whole(70.0 + 5.0 * rng.normal()))
     if judge(days).is_dragging { flagged += 1 }
   }
 
