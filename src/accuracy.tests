@@ -2,22 +2,14 @@
 import random
 import ./correction
 import ./driving { Trip, drive, drive_exactly }
-import ./legs { Leg }
 import ./readings { Reading }
 import ./slips { Slip }
-import ./state { State }
-
-// Newest first.
-fn legs_of(log: [Reading]) -> List<Leg> {
-  var saved = State()
-  saved.record("ada", 5.5, log)
-  saved.legs_before("ada", Int.max_value(), 100)
-}
+import ./state { State, only_leg, recorded }
 
 test "in still air, ten trips average within 2% of the mass and 4 N a tonne of the resistance" {
   (mass_kg, newtons_per_tonne) = (each(7_500, 18_000, 40_000), each(60.0, 120.0))
   trip = Trip { mass_kg, newtons_per_tonne, wind: 0.0 }
-  trips = List.filled_by(10, seed => legs_of(drive(trip, seed))[0])
+  trips = List.filled_by(10, seed => only_leg(recorded(drive(trip, seed))))
   estimates = trips.filter_map(leg => some(leg.weigh() catch :too_steady { return none }))
 
   // The heaviest truck needs its brakes to slow down, which leaves one trip too little change.
@@ -37,7 +29,7 @@ test "in gusts, about 95 margins in 100 hold the true mass, and they aren't need
   trip = Trip { mass_kg, minutes, wind: 3.0 }
   var weighed = 0, covered = 0, margins = 0
   for seed in 0..100 {
-    estimate = legs_of(drive(trip, seed))[0].weigh() catch _ { continue }
+    estimate = only_leg(recorded(drive(trip, seed))).weigh() catch _ { continue }
     weighed += 1
     margins += estimate.margin_kg
     if (estimate.mass_kg - trip.mass_kg).abs() <= estimate.margin_kg { covered += 1 }
@@ -51,7 +43,7 @@ test "in gusts, about 95 margins in 100 hold the true mass, and they aren't need
 
 test "the sensors' noise doesn't get a steady trip a weight" {
   log = drive(Trip { is_steady: true, minutes: 60 }, seed: each(0..5))
-  expect legs_of(log)[0].weigh() fails :too_steady
+  expect only_leg(recorded(log)).weigh() fails :too_steady
 }
 
 test "ten minutes in town usually weigh a leg that then has an hour on the flat" {
@@ -60,7 +52,7 @@ test "ten minutes in town usually weigh a leg that then has an hour on the flat"
   for seed in 0..100 {
     town = drive(Trip { minutes: 10 }, seed)
     highway = drive(Trip { start_ms: 600_000, minutes: 60, is_steady: true }, seed)
-    estimate = legs_of(town + highway)[0].weigh() catch _ { continue }
+    estimate = only_leg(recorded(town + highway)).weigh() catch _ { continue }
     weighed += 1
     if (estimate.mass_kg - 20_000).abs() <= estimate.margin_kg { covered += 1 }
   }
@@ -73,13 +65,14 @@ test "ten minutes in town usually weigh a leg that then has an hour on the flat"
 test "after a cargo stop, the leg is as if nothing had come before" {
   loaded = drive(Trip { mass_kg: 36_000 })
   emptied = drive(Trip { mass_kg: 12_000, start_ms: 22 * 60_000 })
-  expect legs_of(loaded + emptied) == legs_of(emptied) + legs_of(loaded)
+  expect recorded(loaded + emptied).legs_since("ada", 0)
+    == recorded(loaded).legs_since("ada", 0) + recorded(emptied).legs_since("ada", 0)
 }
 
 test "a load that changes unseen, halfway through a leg, shows in the margin" {
   before = drive(Trip { mass_kg: 24_000 })
   after = drive(Trip { mass_kg: 16_000, start_ms: 21 * 60_000 })
-  expect legs_of(before + after)[0].weigh().margin_kg > 2_000
+  expect only_leg(recorded(before + after)).weigh().margin_kg > 2_000
 }
 
 // Makes each part of a one-leg log harder to drive, by up to 200 N a tonne at 20 t.
@@ -102,8 +95,8 @@ test "drag that differs only from part to part changes no weight, even a quarter
   }
 
   log = drive(town, seed: rng.below(1 << 30)) + drive(highway)
-  dragged = legs_of(with_drag_in_each_part(edit rng, log))[0]
-  expected = legs_of(log)[0].weigh() catch reason {
+  dragged = only_leg(recorded(with_drag_in_each_part(edit rng, log)))
+  expected = only_leg(recorded(log)).weigh() catch reason {
     expect dragged.weigh() fails given and given == reason
     return
   }
@@ -128,7 +121,7 @@ test "wherever in a leg a brake drags, the leg's resistance is the true average"
     }))
   }
 
-  estimate = legs_of(log)[0].weigh()
+  estimate = only_leg(recorded(log)).weigh()
   expect (estimate.resistance - newtons_per_tonne.sum() / F64(spells)).abs() < 0.5
   expect estimate.stretches == log.size / 10
 }
@@ -147,7 +140,7 @@ test "no amount of inching, braking or flat road takes away a quarter hour's wei
     idle.map(one => Reading { ..one, is_braking: true }),
     idle,
   )
-  [leg] = legs_of(drive_exactly(trip) + after) else panic("the truck didn't stop")
+  leg = only_leg(recorded(drive_exactly(trip) + after))
   expect (leg.weigh().mass_kg - trip.mass_kg).abs() <= 20
 }
 

@@ -3,9 +3,8 @@
 import math { tau }
 import random
 import ./driving { Trip, drive, whole }
-import ./fit { Estimate }
 import ./readings { Reading }
-import ./state { State }
+import ./state { only_leg, recorded }
 import ./trend { Resistance, judge }
 
 // An hour at about 20 m/s, on a road that rises and falls every six minutes.
@@ -37,16 +36,9 @@ fn readings_of(haul: Haul, seed: Int = 1) -> List<Reading> {
   })
 }
 
-fn weigh_as_one_leg(log: [Reading]) -> Estimate {
-  var saved = State()
-  saved.record("ada", 5.5, log)
-  [leg] = saved.legs_since("ada", 0) else panic("the log isn't of one leg")
-  leg.weigh()
-}
-
 // Of twenty hauls, how many percent too light they are on average, and how many margins are wrong.
 fn shortfall(haul: Haul) -> (Int, Int) {
-  found = List.filled_by(20, seed => weigh_as_one_leg(readings_of(haul, seed)))
+  found = List.filled_by(20, seed => only_leg(recorded(readings_of(haul, seed))).weigh())
   percent = 100.0 - F64(found.sum(one => Int(one.mass_kg))) * 5.0 / F64(haul.mass_kg)
   (whole(percent), found.count(one => (one.mass_kg - haul.mass_kg).abs() > one.margin_kg))
 }
@@ -69,7 +61,7 @@ test "known limit: one reading at 2 m/s hides a stop, and the margin may not sho
   loaded = drive(Trip { mass_kg: 24_000, minutes: 60 })
   twitch = Reading { at: 3_705_000, force: 0, speed: 2_000, slope: 0, is_braking: true }
   lightened = drive(Trip { mass_kg: 16_000, minutes: 5, start_ms: 3_810_000 }, seed: 2)
-  found = weigh_as_one_leg(loaded + [twitch] + lightened)
+  found = only_leg(recorded(loaded + [twitch] + lightened)).weigh()
   expect found.mass_kg - found.margin_kg > 20_000
 }
 

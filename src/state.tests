@@ -2,6 +2,18 @@ import random
 import ./driving { Trip, drive }
 import ./logs { at_speed, cruise, cruising }
 
+// A new state, in which Ada has sent this log.
+pub fn recorded(log: [Reading]) -> State {
+  var state = State()
+  state.record("ada", 5.5, log)
+  state
+}
+
+pub fn only_leg(state: State) -> Leg {
+  [leg] = state.all_legs() else panic("the readings aren't of one leg")
+  leg
+}
+
 fn State.all_legs(self, truck: Str = "ada") -> List<Leg> { @legs.all().under(truck).values() }
 
 // Each leg's first and last second, and its number of stretches.
@@ -10,8 +22,7 @@ fn State.outline(self, truck: Str = "ada") -> List<(Int, Int, Int)> {
 }
 
 test "two minutes of standing or of silence start a new leg, and a shorter wait doesn't" {
-  var state = State()
-  state.record("ada", 5.5, cruise(0, 21) + cruise(140, 160) + cruise(280, 299))
+  var state = recorded(cruise(0, 21) + cruise(140, 160) + cruise(280, 299))
   if each(true, false) {
     waits = cruise(22, 139) + cruise(161, 279)
     state.record("ada", 5.5, at_speed(0, waits))
@@ -30,8 +41,7 @@ test "a late reading joins two legs, and only those of its own truck" {
 }
 
 test "a late reading with the brakes on takes its stretch back out of the fit" {
-  var state = State()
-  state.record("ada", 5.5, cruise(0, 19))
+  var state = recorded(cruise(0, 19))
   state.record("ada", 5.5, [Reading { ..cruising(4_500), is_braking: true }])
   expect state.outline() == [(0, 19, 1)]
 }
@@ -74,9 +84,9 @@ fn model_spans(day: [Reading]) -> List<(Int, Int)> {
 }
 
 test "the legs are the same however late and often the readings arrive" (seed: u32) {
-  var rng = random.new(seed), prompt = State(), jumbled = State()
+  var rng = random.new(seed), jumbled = State()
   day = patchy_day(edit rng)
-  prompt.record("ada", 5.5, day)
+  prompt = recorded(day)
   expect prompt.all_legs().map(leg => (Int(leg.first), Int(leg.last))) == model_spans(day)
 
   var arrivals = day + rng.sample(day, day.size / 4)
@@ -86,7 +96,7 @@ test "the legs are the same however late and often the readings arrive" (seed: u
 }
 
 test "nothing that a truck does under 2 m/s changes where its legs start or end" (seed: u32) {
-  var rng = random.new(seed), silent = State(), creeping = State()
+  var rng = random.new(seed)
   day = patchy_day(edit rng)
   first = day.first()?.at else 0
   creeps = List.filled_by(rng.below(300), _ => {
@@ -96,30 +106,26 @@ test "nothing that a truck does under 2 m/s changes where its legs start or end"
 
   var arrivals = day + creeps
   rng.shuffle(edit arrivals)
-  creeping.record("ada", 5.5, arrivals)
-  silent.record("ada", 5.5, day)
-  expect creeping.all_legs().map(leg => (leg.first, leg.last))
-    == silent.all_legs().map(leg => (leg.first, leg.last))
+  expect recorded(arrivals).all_legs().map(leg => (leg.first, leg.last))
+    == recorded(day).all_legs().map(leg => (leg.first, leg.last))
 }
 
 test "the force and slope of a braking reading make no difference" (seed: u32) {
-  var rng = random.new(seed), plain = State(), altered = State()
+  var rng = random.new(seed)
   var day = patchy_day(edit rng)
-  plain.record("ada", 5.5, day)
+  plain = recorded(day)
   for edit reading in day {
     if reading.is_braking {
       reading = Reading { ..reading, force: -200_000, slope: 4_000 }
     }
   }
 
-  altered.record("ada", 5.5, day)
-  expect altered.all_legs() == plain.all_legs()
+  expect recorded(day).all_legs() == plain.all_legs()
 }
 
 // Whether the rules allow this edit, after a leg from second 1,000 to second 1,019.
 fn is_allowed(make_edit: fn(edit State)) -> Bool {
-  var before = State()
-  before.record("ada", 5.5, cruise(1_000, 1_019))
+  before = recorded(cruise(1_000, 1_019))
   var after = copy before, tx = saved_state.fake_tx("", Moment.epoch())
   make_edit(edit after)
   saved_state.run_rules(before, after, edit tx)
@@ -183,12 +189,6 @@ test "the rules let windows' gains cancel out only within one leg" {
 test "the rules refuse to lose a leg or a window" {
   expect not is_allowed(state => state.legs.remove(("ada", 1_000_000)))
   expect not is_allowed(state => state.windows.remove(("ada", 1_000_000)))
-}
-
-fn recorded(log: [Reading]) -> State {
-  var state = State()
-  state.record("ada", 5.5, log)
-  state
 }
 
 // What the first version would have saved. A braking reading moves a leg's ends and not its sums.
@@ -268,10 +268,10 @@ test "a late reading splits an outdated leg that hid a stop, and leaves the othe
 test "an outdated leg keeps its weight when it goes on along a flat road" {
   town = drive(Trip { minutes: 15 })
   var state = saved_by_first_version(town)
-  weight = state.all_legs()[0].weigh()
+  weight = only_leg(state).weigh()
 
   state.record_by_the_rules(drive(Trip { start_ms: 900_000, minutes: 120, is_steady: true }))
-  [leg] = state.all_legs() else panic("the truck didn't stop")
+  leg = only_leg(state)
   expect (leg.weigh().mass_kg, leg.weigh().margin_kg) == (weight.mass_kg, weight.margin_kg)
 }
 
@@ -319,15 +319,15 @@ test "a truck's latest leg may be an outdated one, until that's split" {
 }
 
 test "a best quarter hour from the earlier fit stands, until a reading arrives in that quarter" {
-  var state = recorded(cruise(0, 1_199)), leg = state.all_legs()[0]
+  var state = recorded(cruise(0, 1_199)), leg = only_leg(state)
   estimate = fit.Estimate { mass_kg: 27_483, margin_kg: 825, resistance: 51.0, stretches: 90 }
   leg.best_quarter = QuarterWeight { start: 0, estimate }
   state.legs.put(("ada", leg.first), leg)
 
   state.record_by_the_rules(cruise(1_200, 1_209))
-  expect state.all_legs()[0].weigh().mass_kg == 27_483
-  expect state.all_legs()[0].weigh().stretches == 121
+  expect only_leg(state).weigh().mass_kg == 27_483
+  expect only_leg(state).weigh().stretches == 121
 
   state.record_by_the_rules([cruising(500)])
-  expect state.all_legs()[0].weigh() fails :too_steady
+  expect only_leg(state).weigh() fails :too_steady
 }

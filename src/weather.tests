@@ -3,7 +3,7 @@
 import random
 import time
 import ./driving { Trip, drive }
-import ./state { State }
+import ./state { recorded }
 import ./trend { Day, Resistance, judge }
 
 type Route = one_way | out_and_back
@@ -16,8 +16,7 @@ data Conditions {
 }
 
 fn daily_figure(out: Trip, route: Route, seed: Int) -> Resistance? {
-  var saved = State()
-  saved.record("ada", 5.5, drive(out, seed))
+  var saved = recorded(drive(out, seed))
   if route is :out_and_back {
     back = Trip { ..out, start_ms: 3_600_000, headwind: -out.headwind }
     saved.record("ada", 5.5, drive(back, seed + 1))
