@@ -5,6 +5,11 @@ import time
 import server/scenarios {
   checkpoint, power_loss, send_sigterm, set_disk_fault, start, udp_connect_to, write_bytes,
 }
+import ./clients {
+  ask, colleague_token, crash_and_restart, enter, exchange, expect_truck_line, lasting_lines,
+  lasting_lines_of_all, lines_of, midnight, say, scale, slip_statuses, token, unscale, upload,
+  upload_all, upload_body, upload_leg,
+}
 import ./datagram { Status }
 import ./driving { Trip, drive, drive_exactly }
 import ./logs {
@@ -14,8 +19,6 @@ import ./readings { Reading, Speed }
 import ./sender
 
 with scenarios
-
-const token = "0123456789abcdef0123"
 
 fn with_server(scenario: fn()) { with_fleet(sender.fleet_file, scenario) }
 
@@ -32,36 +35,6 @@ fn with_fleet(fleet_file: Str, scenario: fn()) {
     files: [("fleet.json", fleet_file)],
     scenario,
   )
-}
-
-// Sends a datagram from the named socket, and returns the answer, which is empty if none came.
-fn exchange(socket: Str, bytes: [u8]) -> List<u8> {
-  udp_connect_to(socket, 8091)
-  write_bytes(socket, bytes, 10s).bytes()
-}
-
-fn upload_body(body: [u8], truck: Str = "ada", socket: Str = "radio") -> Status? {
-  code = try exchange(socket, sender.encode_report(truck, body)).get(4)
-
-  // These are in the order of README.md's numbers.
-  statuses: [Status] = [:saved, :try_again, :invalid, :in_the_future, :clashed]
-  statuses[code]
-}
-
-fn upload(batch: [Reading], truck: Str = "ada", socket: Str = "radio") -> Status? {
-  upload_body(sender.encode_readings(batch), truck, socket)
-}
-
-fn upload_all(log: [Reading], truck: Str = "ada") {
-  for batch in log.chunks(60) { expect upload(batch, truck) == :saved }
-}
-
-// Signs in on a new connection, and returns the lines of the answer.
-fn ask(request: Str) -> List<Text> {
-  expect write_bytes("desk", "AUTH {token}\r\n", 10s).bytes() == "OK 0\n"
-  reply = write_bytes("desk", "{request}\r\n", 10s).bytes().utf8_lossy()
-  scenarios.close("desk")
-  reply.lines().map(line => "{line}")
 }
 
 test "a receipt says whether the readings were saved" {
@@ -157,9 +130,7 @@ test "nothing is shown without a valid token" {
 // Only public addresses are slowed down, and a scene's clients are local.
 test "someone who keeps guessing is shown nothing, and doesn't lock the staff out" {
   with_server(() => {
-    replies = List.filled_by(100, guess => {
-      write_bytes("stranger-{guess}", "AUTH {guess}\nTRUCKS\n", 10s).bytes().utf8_lossy()
-    })
+    replies = List.filled_by(100, guess => { say("stranger-{guess}", "AUTH {guess}\nTRUCKS") })
 
     expect Set.of(replies).keys() == ["ERR denied\n"]
     expect ask("LEGS ada") == ["OK 0"]
@@ -197,8 +168,7 @@ test "whatever fails, a confirmed reading is kept, and any other can be sent aga
 
     if not statuses.has(:saved) { upload_all([cruising(100_000)]) }
 
-    power_loss()
-    start([])
+    crash_and_restart()
     expect ask("LEGS ada") == ["OK 1", joined_leg]
   })
 }
@@ -230,13 +200,6 @@ test "mechanics see the truck whose resistance keeps rising, and not the one who
     scenarios.move_clock(24h * 21)
     expect ask("RESISTANCE bo")[0] == "OK 8"
   })
-}
-
-// A scene's today is 2027-03-01.
-fn midnight(days_ago: Int) -> Int { (checkpoint().at / 86_400_000 - days_ago) * 86_400_000 }
-
-fn upload_leg(start_ms: Int, resistance: Int, minutes: Int = 4, truck: Str = "ada") {
-  upload_all(drive_exactly(Trip { start_ms, minutes, newtons_per_tonne: F64(resistance) }), truck)
 }
 
 fn with_commas(figures: [Int]) -> Text { figures.map(figure => "{figure}").join(",") }
@@ -407,12 +370,11 @@ test "each truck is weighed with its own drag area and empty weight" {
 }
 
 const key = "the secret key of"
-const colleague_token = "a-colleague's-own-token"
 
 // All that a stranger and then Dana are told, refusals too.
 fn every_reply() -> List<Text> {
   refusals = ["TRUCKS", "AUTH not-any-member's-token"].map(line => {
-    reply = write_bytes("stranger", "{line}\n", 10s).bytes().utf8_lossy()
+    reply = say("stranger", line)
     scenarios.close("stranger")
     reply
   })
@@ -476,23 +438,13 @@ fn with_dragless_truck(scenario: fn()) {
   with_fleet(sender.fleet_file.replace("5.5", "0"), scenario)
 }
 
-// The truck's lines in LEGS and then in RESISTANCE, without their dates.
-fn desk_lines() -> List<Text> {
-  (ask("LEGS ada")[1..] + ask("RESISTANCE ada")[1..]).map(
-    line => line.replace("2027-02-28T", "").replace("2027-02-28 ", "").replace(".000Z", "")
-  )
-}
-
-// Sends the readings in order or shuffled, and asks before and after a restart.
+// Sends the readings in order or shuffled, and expects these lines from LEGS and then RESISTANCE.
 fn expect_lines(log: [Reading], expected: [Text]) {
   var arrivals = copy log, rng = random.new(1)
   if each(false, true) { rng.shuffle(edit arrivals) }
   with_dragless_truck(() => {
     upload_all(arrivals)
-    expect desk_lines() == expected
-    power_loss()
-    start([])
-    expect desk_lines() == expected
+    expect lasting_lines_of_all(["LEGS ada", "RESISTANCE ada"]) == expected
   })
 }
 
@@ -502,7 +454,7 @@ test "a leg keeps its weight when it goes on along a flat road" {
     each((List<Reading>(), "08:09:59"), (flat(20, "08:10:00", "09:10:00"), "09:09:59"))
   expect_lines(town + highway, [
     "08:00:00 {end} gross_kg=20000 load_kg=11000 margin_kg=600",
-    "newtons_per_tonne=70 legs=1",
+    "2027-02-28 newtons_per_tonne=70 legs=1",
   ])
 }
 
@@ -513,7 +465,7 @@ test "a quarter hour that two legs share weighs a flat leg by its own driving" {
   expect_lines(log, [
     "08:06:00 09:59:59 gross_kg=16000 load_kg=7000 margin_kg=480",
     "07:50:00 08:02:59 gross_kg=24000 load_kg=15000 margin_kg=720",
-    "newtons_per_tonne=70 legs=2",
+    "2027-02-28 newtons_per_tonne=70 legs=2",
   ])
 }
 
@@ -523,7 +475,7 @@ test "a flat leg takes the weight of the quarter hour with the smallest margin" 
     + hills(20, "10:00:00", "10:05:00")
   expect_lines(log, [
     "08:00:00 10:04:59 gross_kg=20000 load_kg=11000 margin_kg=600",
-    "newtons_per_tonne=70 legs=1",
+    "2027-02-28 newtons_per_tonne=70 legs=1",
   ])
 }
 
@@ -542,7 +494,7 @@ test "of two quarter hours with the same margin, the earlier gives the weight" {
     + flat(20, "10:05:00", "10:15:00")
   expect_lines(log, [
     "08:00:00 10:14:59 gross_kg={weight} margin_kg=600",
-    "newtons_per_tonne=70 legs=1",
+    "2027-02-28 newtons_per_tonne=70 legs=1",
   ])
 }
 
@@ -554,7 +506,7 @@ test "a leg weighed by a quarter hour counts by all its stretches, toward the da
   expect_lines(log, [
     "22:00:00 2027-03-01T00:04:59 gross_kg=20000 load_kg=11000 margin_kg=600",
     "08:00:00 08:14:59 gross_kg=20000 load_kg=11000 margin_kg=600",
-    "newtons_per_tonne=74 legs=2",
+    "2027-02-28 newtons_per_tonne=74 legs=2",
   ])
 }
 
@@ -581,7 +533,7 @@ test "when late braking spoils the best quarter hour, the next best gives the we
     .map(one => Reading { ..one, at: one.at + 500, is_braking: true, speed: 0 })
   expect_lines(log + taps, [
     "08:00:00 10:04:59 gross_kg=21000 load_kg=12000 margin_kg=630",
-    "newtons_per_tonne={resistance} legs=1",
+    "2027-02-28 newtons_per_tonne={resistance} legs=1",
   ])
 }
 
@@ -595,14 +547,14 @@ test "a stray reading under 2 m/s doesn't hide a cargo stop" {
   expect_lines(trips_with_twitch(each(600, 1_999)), [
     "09:03:30 09:08:29 gross_kg=16000 load_kg=7000 margin_kg=480",
     "08:00:00 08:59:59 gross_kg=24000 load_kg=15000 margin_kg=720",
-    "newtons_per_tonne=70 legs=2",
+    "2027-02-28 newtons_per_tonne=70 legs=2",
   ])
 }
 
 test "known limit: a stray reading at 2 m/s hides a cargo stop" {
   expect_lines(trips_with_twitch(2_000), [
     "08:00:00 09:08:29 gross_kg=23390 load_kg=14390 margin_kg=1472",
-    "newtons_per_tonne=70 legs=1",
+    "2027-02-28 newtons_per_tonne=70 legs=1",
   ])
 }
 
@@ -612,7 +564,7 @@ test "inching forward under a loader doesn't hide a cargo stop" {
   expect_lines(hills(9, "08:00:00", "09:00:00") + inching + hills(30, "09:15:00", "09:20:00"), [
     "09:15:00 09:19:59 gross_kg=30000 load_kg=21000 margin_kg=900",
     "08:00:00 08:59:59 gross_kg=9000 load_kg=0 margin_kg=270",
-    "newtons_per_tonne=70 legs=2",
+    "2027-02-28 newtons_per_tonne=70 legs=2",
   ])
 }
 
@@ -621,31 +573,26 @@ test "known limit: two minutes of crawling start a new leg" {
   expect_lines(hills(20, "08:00:00", "08:10:00") + crawl + flat(20, "08:12:00", "08:30:00"), [
     "08:12:00 08:29:59 no_weight=too_steady",
     "08:00:00 08:09:59 gross_kg=20000 load_kg=11000 margin_kg=600",
-    "newtons_per_tonne=70 legs=1",
+    "2027-02-28 newtons_per_tonne=70 legs=1",
   ])
-}
-
-// The status's number, as README.md gives it.
-fn status_code(batch: [Reading], socket: Str = "radio") -> u8? {
-  exchange(socket, sender.encode_report("ada", sender.encode_readings(batch))).get(4)
 }
 
 test "a truck is told when a reading's instant already had a different one" {
   [a, b, c] = flat(20, "08:00:00", "08:00:03") else panic("that's three seconds")
   with_dragless_truck(() => {
-    expect status_code([a]) == 0 and status_code([a, a]) == 0
+    expect upload([a]) == :saved and upload([a, a]) == :saved
 
     clashing = [Reading { ..a, force: 1_500 }, b]
-    expect status_code(clashing) == 4
-    expect desk_lines() == ["08:00:00 08:00:01 no_weight=too_short"]
-    expect status_code(clashing) == 4
-    power_loss()
-    start([])
-    expect status_code(clashing) == 4
+    expect upload(clashing) == :clashed
+    expect lines_of("LEGS ada") == ["08:00:00 08:00:01 no_weight=too_short"]
+    expect lines_of("RESISTANCE ada") == []
+    expect upload(clashing) == :clashed
+    crash_and_restart()
+    expect upload(clashing) == :clashed
 
-    expect status_code([a, b]) == 0
-    expect status_code([c, Reading { ..c, is_braking: true }]) == 4
-    expect status_code([c]) == 0
+    expect upload([a, b]) == :saved
+    expect upload([c, Reading { ..c, is_braking: true }]) == :clashed
+    expect upload([c]) == :saved
   })
 }
 
@@ -669,11 +616,8 @@ test "status 0 means that every reading stands as it was sent, and 4 that some d
       for reading in batch { _ = standing.get_or_insert(reading.at, reading) }
 
       all_stand = batch.all(reading => standing.get(reading.at) == reading)
-      expect status_code(batch) == if all_stand { 0 } else { 4 }
-      if rng.chance(0.1) {
-        power_loss()
-        start([])
-      }
+      expect upload(batch) == if all_stand { Status.saved } else { Status.clashed }
+      if rng.chance(0.1) { crash_and_restart() }
     }
   })
 }
@@ -681,15 +625,15 @@ test "status 0 means that every reading stands as it was sent, and 4 that some d
 test "whatever fails, of different readings that arrive together only one is confirmed" {
   versions = [1, 2, 3].map(force => Reading { ..cruising(0), force })
   with_server(() => {
-    codes = simulate(() => tasks.map_index(3, i => status_code([versions[i]], "radio-{i}")))
-    power_loss()
-    start([])
+    statuses = simulate(() => tasks.map_index(3, i => upload([versions[i]], socket: "radio-{i}")))
+    crash_and_restart()
 
     // These go in reverse, so that one which was confirmed and then lost would be beaten.
-    again = versions.reversed().map(version => status_code([version])).reversed()
-    expect again.count(code => code == 0) == 1 and again.count(code => code == 4) == 2
-    for i, code in codes {
-      if code == 0 or code == 4 { expect again[i] == code }
+    again = versions.reversed().map(version => upload([version])).reversed()
+    expect again.count(status => status == :saved) == 1
+    expect again.count(status => status == :clashed) == 2
+    for i, status in statuses {
+      if status is some(:saved | :clashed) { expect again[i] == status }
     }
   })
 }
@@ -703,21 +647,8 @@ test "a refusal, or a failure to save, comes before a clash" {
 
     // The second time, there may be nothing new to write, but the reading still isn't on disk.
     set_disk_fault(each(:full, :error))
-    for _ in 0..2 { expect status_code([clash, cruising(1_000)]) == 1 }
+    for _ in 0..2 { expect upload([clash, cruising(1_000)]) == :try_again }
   })
-}
-
-// These take a time of yesterday's, such as "08:05:00".
-fn scale(clock: Str, kg: Int, truck: Str = "ada") -> List<Text> {
-  ask("SCALE {truck} 2027-02-28T{clock}Z {kg}")
-}
-
-fn unscale(clock: Str, truck: Str = "ada") -> List<Text> {
-  ask("UNSCALE {truck} 2027-02-28T{clock}Z")
-}
-
-fn say(connection: Str, line: Str) -> Text {
-  write_bytes(connection, "{line}\n", 10s).bytes().utf8_lossy()
 }
 
 test "only a malformed request about a slip closes the connection" {
@@ -787,8 +718,7 @@ fn race_then_crash(requests: [Text]) -> List<Bool> {
   for i in 0..requests.size { expect say("desk-{i}", "AUTH {token}") == "OK 0\n" }
 
   replies = simulate(() => tasks.map_index(requests.size, i => say("desk-{i}", requests[i])))
-  power_loss()
-  start([])
+  crash_and_restart()
   replies.map(reply => reply == "OK 0\n")
 }
 
@@ -822,29 +752,6 @@ test "a change to a slip that can't be saved gets try_again, even when it's repe
   })
 }
 
-fn without_dates(reply: [Text]) -> List<Text> {
-  expect reply[0] == "OK {reply.size - 1}"
-  reply[1..].map(line => line.replace("2027-02-28T", ""))
-}
-
-// Returns the lines of an answer that's the same after a restart.
-fn lasting_lines(request: Str) -> List<Text> {
-  reply = ask(request)
-  power_loss()
-  start([])
-  expect ask(request) == reply
-  without_dates(reply)
-}
-
-// The lines of LEGS, each with its start's hour and minute in place of its span.
-fn weights(request: Str = "LEGS ada") -> List<Text> {
-  lasting_lines(request).map(line => "{line[..5]} {line.words().list()[2..].join(" ")}")
-}
-
-fn enter(slips: [(Text, Int)]) {
-  for (clock, kg) in slips { expect scale(clock, kg) == ["OK 0"] }
-}
-
 test "a slip keeps the name of whoever recorded it, until it's withdrawn" {
   with_server(() => {
     start(["TOKENS=dana:{token},max:{colleague_token}"])
@@ -857,7 +764,7 @@ test "a slip keeps the name of whoever recorded it, until it's withdrawn" {
 
     expect say("max", "UNSCALE ada 2027-02-28T08:05:00Z") == "OK 0\n"
     expect say("max", "SCALE ada 2027-02-28T08:05:00Z 20001") == "OK 0\n"
-    expect lasting_lines("SCALES ada") == ["08:05:00.000Z scale_kg=20001 by=max status=no_leg"]
+    expect lasting_lines("SCALES ada") == ["08:05:00 scale_kg=20001 by=max status=no_leg"]
     expect ask("SCALES bo") == ["OK 0"]
   })
 }
@@ -873,8 +780,8 @@ test "a slip belongs to the leg that has its time, or to one that starts within 
     ])
     listed: List<Text> = [
       "08:22:59.001Z scale_kg=22000 by=dana status=no_leg",
-      "08:09:59.000Z scale_kg=21000 by=dana status=used",
-      "07:55:00.000Z scale_kg=19000 by=dana status=superseded",
+      "08:09:59 scale_kg=21000 by=dana status=used",
+      "07:55:00 scale_kg=19000 by=dana status=superseded",
       "07:54:59.999Z scale_kg=18000 by=dana status=no_leg",
     ]
     expect lasting_lines("SCALES ada") == listed
@@ -882,14 +789,15 @@ test "a slip belongs to the leg that has its time, or to one that starts within 
     expect lasting_lines("SCALES ada 2027-02-28T08:09:59.0009Z") == listed[1..]
 
     corrected = "gross_kg=21000 load_kg=12000 margin_kg=630 fitted_kg=20000"
-    expect weights() == ["08:13 {corrected}", "08:00 {corrected} scale_kg=21000"]
+    expect lasting_lines("LEGS ada")
+      == ["08:13:00 08:22:59 {corrected}", "08:00:00 08:09:59 {corrected} scale_kg=21000"]
 
     enter([("08:09:59.001", 19_000)])
     expect lasting_lines("SCALES ada")[1..3]
       == ["08:09:59.001Z scale_kg=19000 by=dana status=used", listed[1]]
-    expect weights() == [
-      "08:13 gross_kg=20000 load_kg=11000 margin_kg=600 fitted_kg=20000 scale_kg=19000",
-      "08:00 {corrected} scale_kg=21000",
+    expect lasting_lines("LEGS ada") == [
+      "08:13:00 08:22:59 gross_kg=20000 load_kg=11000 margin_kg=600 fitted_kg=20000 scale_kg=19000",
+      "08:00:00 08:09:59 {corrected} scale_kg=21000",
     ]
   })
 }
@@ -904,8 +812,8 @@ test "a slip is suspect if it's more than 15% from the fitted weight" {
   with_dragless_truck(() => {
     upload_all(trip_of(20, 8))
     enter([("08:05:00", kg)])
-    expect lasting_lines("SCALES ada") == ["08:05:00.000Z scale_kg={kg} by=dana status={status}"]
-    expect weights() == ["08:00 {weight} scale_kg={kg}"]
+    expect lasting_lines("SCALES ada") == ["08:05:00 scale_kg={kg} by=dana status={status}"]
+    expect lasting_lines("LEGS ada") == ["08:00:00 08:09:59 {weight} scale_kg={kg}"]
   })
 }
 
@@ -916,13 +824,13 @@ test "a slip isn't used on a leg with no weight, but is on one that's weighed by
     upload_all(flat(20, "12:00:00", "13:00:00"))
     enter([("08:05:00", 21_000), ("11:00:00", 19_000)])
     expect lasting_lines("SCALES ada") == [
-      "11:00:00.000Z scale_kg=19000 by=dana status=used",
-      "08:05:00.000Z scale_kg=21000 by=dana status=no_weight",
+      "11:00:00 scale_kg=19000 by=dana status=used",
+      "08:05:00 scale_kg=21000 by=dana status=no_weight",
     ]
-    expect weights() == [
-      "12:00 no_weight=too_steady",
-      "10:00 gross_kg=19000 load_kg=10000 margin_kg=570 fitted_kg=20000 scale_kg=19000",
-      "08:00 no_weight=too_steady scale_kg=21000",
+    expect lasting_lines("LEGS ada") == [
+      "12:00:00 12:59:59 no_weight=too_steady",
+      "10:00:00 11:09:59 gross_kg=19000 load_kg=10000 margin_kg=570 fitted_kg=20000 scale_kg=19000",
+      "08:00:00 08:59:59 no_weight=too_steady scale_kg=21000",
     ]
   })
 }
@@ -932,8 +840,8 @@ test "older slips come on the next page" {
     enter(List.filled_by(101, i => ("08:00:00.{i.zero_pad(3)}", 20_000 + i)))
     page = ask("SCALES ada")
     expect page[0] == "OK 100"
-    expect without_dates(ask("SCALES ada {page[100].cut(' ').0}"))
-      == ["08:00:00.000Z scale_kg=20000 by=dana status=no_leg"]
+    expect lines_of("SCALES ada {page[100].cut(' ').0}")
+      == ["08:00:00 scale_kg=20000 by=dana status=no_leg"]
   })
 }
 
@@ -943,31 +851,27 @@ test "a slip corrects its own truck's leg and the later ones, until it's withdra
       upload_all(trip_of(20, 7) + trip_of(25, 8) + trip_of(30, 9), truck)
     }
 
-    other_truck = weights("LEGS bo")
+    other_truck = lasting_lines("LEGS bo")
     enter([("08:05:00", 24_000)])
-    expect lasting_lines("SCALES ada") == ["08:05:00.000Z scale_kg=24000 by=dana status=used"]
+    expect lasting_lines("SCALES ada") == ["08:05:00 scale_kg=24000 by=dana status=used"]
     expect ask("RESISTANCE ada") == ["OK 1", "2027-02-28 newtons_per_tonne=70 legs=3"]
-    expect weights() == [
-      "09:00 gross_kg=28800 load_kg=19800 margin_kg=864 fitted_kg=30000",
-      "08:00 gross_kg=24000 load_kg=15000 margin_kg=720 fitted_kg=25000 scale_kg=24000",
-      "07:00 gross_kg=20000 load_kg=11000 margin_kg=600",
+    expect lasting_lines("LEGS ada") == [
+      "09:00:00 09:09:59 gross_kg=28800 load_kg=19800 margin_kg=864 fitted_kg=30000",
+      "08:00:00 08:09:59 gross_kg=24000 load_kg=15000 margin_kg=720 fitted_kg=25000 scale_kg=24000",
+      "07:00:00 07:09:59 gross_kg=20000 load_kg=11000 margin_kg=600",
     ]
 
-    expect weights("LEGS bo") == other_truck and other_truck.size == 3
+    expect lasting_lines("LEGS bo") == other_truck and other_truck.size == 3
 
     expect unscale("08:05:00") == ["OK 0"]
     expect lasting_lines("SCALES ada") == []
-    expect weights() == [
-      "09:00 gross_kg=30000 load_kg=21000 margin_kg=900",
-      "08:00 gross_kg=25000 load_kg=16000 margin_kg=750",
-      "07:00 gross_kg=20000 load_kg=11000 margin_kg=600",
+    expect lasting_lines("LEGS ada") == [
+      "09:00:00 09:09:59 gross_kg=30000 load_kg=21000 margin_kg=900",
+      "08:00:00 08:09:59 gross_kg=25000 load_kg=16000 margin_kg=750",
+      "07:00:00 07:09:59 gross_kg=20000 load_kg=11000 margin_kg=600",
     ]
     expect unscale("08:05:00") == ["ERR unknown_slip"]
   })
-}
-
-fn slip_statuses() -> List<Text> {
-  lasting_lines("SCALES ada").map(line => "{line.cut_last('=').1 else panic("it has no status")}")
 }
 
 test "the factor is from the latest five used slips, in whatever order they're entered" {
@@ -980,14 +884,14 @@ test "the factor is from the latest five used slips, in whatever order they're e
     enter(slips)
     expect slip_statuses() == ["used", "used", "used", "suspect", "used", "used", "used"]
 
-    page = weights()
+    page = lasting_lines("LEGS ada")
     expect [0, 2, 4, 6].map(i => page[i]) == [
-      "08:00 gross_kg=21011 load_kg=12011 margin_kg=631 fitted_kg=21000",
-      "06:00 gross_kg=20300 load_kg=11300 margin_kg=609 fitted_kg=20000 scale_kg=20000",
-      "04:00 gross_kg=20500 load_kg=11500 margin_kg=615 fitted_kg=20000 scale_kg=2000",
-      "02:00 gross_kg=10500 load_kg=1500 margin_kg=315 fitted_kg=10000 scale_kg=9500",
+      "08:00:00 08:09:59 gross_kg=21011 load_kg=12011 margin_kg=631 fitted_kg=21000",
+      "06:00:00 06:09:59 gross_kg=20300 load_kg=11300 margin_kg=609 fitted_kg=20000 scale_kg=20000",
+      "04:00:00 04:09:59 gross_kg=20500 load_kg=11500 margin_kg=615 fitted_kg=20000 scale_kg=2000",
+      "02:00:00 02:09:59 gross_kg=10500 load_kg=1500 margin_kg=315 fitted_kg=10000 scale_kg=9500",
     ]
-    expect weights("LEGS ada 2027-02-28T02:01:00Z") == page[6..]
+    expect lasting_lines("LEGS ada 2027-02-28T02:01:00Z") == page[6..]
   })
 }
 
@@ -998,21 +902,19 @@ test "slips follow their legs as late readings arrive" {
 
     upload_all(trip_of(20, 8) + trip_of(20, 8, 13) + trip_of(30, 9))
     expect slip_statuses() == ["used", "used"]
-    expect weights()[0] == "09:00 gross_kg=30750 load_kg=21750 margin_kg=923 fitted_kg=30000"
+    expect lasting_lines("LEGS ada")[0]
+      == "09:00:00 09:09:59 gross_kg=30750 load_kg=21750 margin_kg=923 fitted_kg=30000"
 
     upload_all(hills(20, "08:10:00", "08:13:00"))
     expect slip_statuses() == ["used", "superseded"]
-    expect weights()[0] == "09:00 gross_kg=33000 load_kg=24000 margin_kg=990 fitted_kg=30000"
+    expect lasting_lines("LEGS ada")[0]
+      == "09:00:00 09:09:59 gross_kg=33000 load_kg=24000 margin_kg=990 fitted_kg=30000"
 
     expect unscale("08:15:00") == ["OK 0"]
     expect slip_statuses() == ["used"]
-    expect weights()[0] == "09:00 gross_kg=28500 load_kg=19500 margin_kg=855 fitted_kg=30000"
+    expect lasting_lines("LEGS ada")[0]
+      == "09:00:00 09:09:59 gross_kg=28500 load_kg=19500 margin_kg=855 fitted_kg=30000"
   })
-}
-
-// The other trucks haven't moved, so their lines have to stay bare.
-fn expect_truck_line(fields: Str) {
-  expect lasting_lines("TRUCKS") == ["ada {fields}", "bo empty_kg=7000", "cy empty_kg=12000"]
 }
 
 test "a truck with no legs has just its empty weight" {
@@ -1029,14 +931,12 @@ test "a truck's load is from its latest leg, whichever arrived first" {
   (early, late) = (trip_of(20, 7), trip_of(25, 8))
   with_dragless_truck(() => {
     upload_all(each(early + late, late + early))
-    expect_truck_line(
-      "empty_kg=9000 moved=08:09:59.000Z gross_kg=25000 load_kg=16000 margin_kg=750"
-    )
+    expect_truck_line("empty_kg=9000 moved=08:09:59 gross_kg=25000 load_kg=16000 margin_kg=750")
   })
 }
 
 test "a truck's load is corrected by a used slip, until it's withdrawn" {
-  moved = "empty_kg=9000 moved=09:09:59.000Z"
+  moved = "empty_kg=9000 moved=09:09:59"
   with_dragless_truck(() => {
     upload_all(trip_of(25, 8) + trip_of(21, 9))
     enter([("08:05:00", 24_000)])
@@ -1054,14 +954,14 @@ test "a truck's load is corrected by a used slip, until it's withdrawn" {
 test "a truck has no load until it's weighed, and then may have a negative one" {
   with_dragless_truck(() => {
     upload_all(flat(20, "08:00:00", "09:00:00"))
-    expect_truck_line("empty_kg=9000 moved=08:59:59.000Z")
+    expect_truck_line("empty_kg=9000 moved=08:59:59")
     upload_all(trip_of(8, 10))
-    expect_truck_line("empty_kg=9000 moved=10:09:59.000Z gross_kg=8000 load_kg=-1000 margin_kg=240")
+    expect_truck_line("empty_kg=9000 moved=10:09:59 gross_kg=8000 load_kg=-1000 margin_kg=240")
   })
 }
 
 test "a truck's load may be from a quarter hour, and creeping isn't moving" {
-  line = "empty_kg=9000 moved=11:09:59.000Z gross_kg=20000 load_kg=11000 margin_kg=600"
+  line = "empty_kg=9000 moved=11:09:59 gross_kg=20000 load_kg=11000 margin_kg=600"
   with_dragless_truck(() => {
     upload_all(trip_of(20, 10) + flat(20, "10:10:00", "11:10:00"))
     expect_truck_line(line)
@@ -1071,7 +971,7 @@ test "a truck's load may be from a quarter hour, and creeping isn't moving" {
 }
 
 test "a truck's load follows late readings that join its legs" {
-  moved = "empty_kg=9000 moved=08:22:59.000Z"
+  moved = "empty_kg=9000 moved=08:22:59"
   with_dragless_truck(() => {
     upload_all(trip_of(20, 8) + trip_of(20, 8, 13))
     enter([("08:05:00", 19_000), ("08:15:00", 22_000)])
@@ -1091,11 +991,11 @@ test "a load from before a stop isn't shown for a later leg that has no weight" 
     upload_all(trip_of(30, 8) + later)
     enter([("08:05:00", 29_000), (end, 9_000)])
     expect ask("LEGS ada")[1].contains(" no_weight={reason} ")
-    expect_truck_line("empty_kg=9000 moved={end}.000Z")
+    expect_truck_line("empty_kg=9000 moved={end}")
   })
 }
 
-// What the ticket says of a truck's line in TRUCKS, worked out from the text of its LEGS.
+// What README.md says of a truck's line in TRUCKS, worked out from the text of its LEGS.
 fn line_from_legs(truck: Str, empty_kg: Int) -> Text {
   var line = "{truck} empty_kg={empty_kg}"
   newest = ask("LEGS {truck}").get(1) else return line
@@ -1169,7 +1069,7 @@ fn hill_with_brake_stuck_at_the_top() -> List<Reading> {
 test "a brake that sticks partway through a leg shows in its resistance, and not in its weight" {
   expect_lines(hill_with_brake_stuck_at_the_top(), [
     "08:00:00 08:19:59 gross_kg=20000 load_kg=11000 margin_kg=600",
-    "newtons_per_tonne=120 legs=1",
+    "2027-02-28 newtons_per_tonne=120 legs=1",
   ])
 }
 
@@ -1177,7 +1077,8 @@ test "a true slip on a leg where a brake stuck doesn't skew later weights" {
   with_dragless_truck(() => {
     upload_all(hill_with_brake_stuck_at_the_top() + trip_of(30, 10))
     enter([("08:05:00", 20_000)])
-    expect weights()[0] == "10:00 gross_kg=30000 load_kg=21000 margin_kg=900 fitted_kg=30000"
+    expect lasting_lines("LEGS ada")[0]
+      == "10:00:00 10:09:59 gross_kg=30000 load_kg=21000 margin_kg=900 fitted_kg=30000"
   })
 }
 
@@ -1191,7 +1092,7 @@ test "known limit: resistance that changes with the slope inside parts passes fo
   // Twenty tonnes, at 170 N a tonne on each climb and 70 on each descent.
   expect_lines(by_turns((300, 9_280), (-300, -4_480), "08:00:00", "08:10:00"), [
     "08:00:00 08:09:59 gross_kg=23401 load_kg=14401 margin_kg=703",
-    "newtons_per_tonne=103 legs=1",
+    "2027-02-28 newtons_per_tonne=103 legs=1",
   ])
 }
 
@@ -1269,7 +1170,7 @@ test "DRAGGING has each truck that drove on six days of the year since it was me
       if days >= 6 { expected.push("{truck} unmeasured days={days}") }
     }
 
-    expect without_dates(ask("DRAGGING")) == expected
+    expect lines_of("DRAGGING") == expected
   })
 }
 
@@ -1279,10 +1180,11 @@ test "a report is saved though one late reading adds a stretch and another takes
   report = early.filter(one => one.at == late) + [braking] + hills(20, "09:00:00", "09:01:00")
   with_dragless_truck(() => {
     upload_all(early.filter(one => one.at != late))
-    for _ in 0..2 { expect status_code(report) == 0 }
+    for _ in 0..2 { expect upload(report) == :saved }
 
-    expect weights()[1] == "08:00 gross_kg=20000 load_kg=11000 margin_kg=600"
-    expect_truck_line("empty_kg=9000 moved=09:00:59.000Z")
+    expect lasting_lines("LEGS ada")[1]
+      == "08:00:00 08:09:59 gross_kg=20000 load_kg=11000 margin_kg=600"
+    expect_truck_line("empty_kg=9000 moved=09:00:59")
   })
 }
 
@@ -1295,12 +1197,11 @@ test "a report is saved though its late readings' forces cancel out" {
   ]
   with_dragless_truck(() => {
     upload_all(early)
-    expect status_code(report) == 0
-    power_loss()
-    start([])
+    expect upload(report) == :saved
+    crash_and_restart()
 
     // Both instants are taken, so the readings were kept.
-    for one in report { expect status_code([Reading { ..one, force: 0 }]) == 4 }
+    for one in report { expect upload([Reading { ..one, force: 0 }]) == :clashed }
   })
 }
 
@@ -1314,9 +1215,9 @@ test "a leg keeps its weight when it goes on in a queue" {
   weight = "gross_kg=20000 load_kg=11000 margin_kg=600"
   with_dragless_truck(() => {
     upload_all(trip_then_queue("08:10:00"))
-    expect lasting_lines("LEGS ada") == ["08:00:00.000Z 08:32:03.000Z {weight}"]
+    expect lasting_lines("LEGS ada") == ["08:00:00 08:32:03 {weight}"]
     expect lasting_lines("RESISTANCE ada") == ["2027-02-28 newtons_per_tonne=70 legs=1"]
-    expect_truck_line("empty_kg=9000 moved=08:32:03.000Z {weight}")
+    expect_truck_line("empty_kg=9000 moved=08:32:03 {weight}")
   })
 }
 
