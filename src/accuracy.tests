@@ -19,13 +19,8 @@ test "in still air, ten trips average within 2% of the mass and 4 N a tonne of t
   expect (estimates.sum(found => found.resistance) / F64(count) - newtons_per_tonne).abs() <= 4.0
 }
 
-test "in gusts, about 95 margins in 100 hold the true mass, and they aren't needlessly wide" {
-  set_time_limit(120s)
-
-  // Some short trips are too steady, or too gusty, to be weighed. The first row falls short of 95%,
-  // as README.md says.
-  (mass_kg, minutes, least_weighed, most_missed) =
-    each((4_000, 8, 90, 7), (30_000, 8, 75, 3), (4_000, 40, 100, 5), (30_000, 40, 100, 5))
+// Of a hundred trips in strong gusts, some short ones are too steady, or too gusty, to be weighed.
+pub fn expect_margins_in_gusts(mass_kg: Int, minutes: Int, least_weighed: Int, most_missed: Int) {
   trip = Trip { mass_kg, minutes, wind: 3.0 }
   var weighed = 0, covered = 0, margins = 0
   for seed in 0..100 {
@@ -41,25 +36,16 @@ test "in gusts, about 95 margins in 100 hold the true mass, and they aren't need
   expect margins / weighed <= 500 + trip.mass_kg * 3 / 100
 }
 
+test "in gusts, about 95 margins in 100 hold the true mass, and they aren't needlessly wide" {
+  set_time_limit(120s)
+  (mass_kg, minutes, least_weighed, most_missed) =
+    each((30_000, 8, 75, 3), (4_000, 40, 100, 5), (30_000, 40, 100, 5))
+  expect_margins_in_gusts(mass_kg, minutes, least_weighed, most_missed)
+}
+
 test "the sensors' noise doesn't get a steady trip a weight" {
   log = drive(Trip { is_steady: true, minutes: 60 }, seed: each(0..5))
   expect only_leg(recorded(log)).weigh() fails :too_steady
-}
-
-test "ten minutes in town usually weigh a leg that then has an hour on the flat" {
-  set_time_limit(120s)
-  var weighed = 0, covered = 0
-  for seed in 0..100 {
-    town = drive(Trip { minutes: 10 }, seed)
-    highway = drive(Trip { start_ms: 600_000, minutes: 60, is_steady: true }, seed)
-    estimate = only_leg(recorded(town + highway)).weigh() catch _ { continue }
-    weighed += 1
-    if (estimate.mass_kg - 20_000).abs() <= estimate.margin_kg { covered += 1 }
-  }
-
-  // In the rest, the quarter hour is too steady as well, since a third of it is on the flat.
-  expect weighed == 69
-  expect covered * 100 >= weighed * 95
 }
 
 test "after a cargo stop, the leg is as if nothing had come before" {
@@ -146,7 +132,7 @@ test "no amount of inching, braking or flat road takes away a quarter hour's wei
 
 // Forty trucks each drive `scaled` with a true slip for each trip, and then twenty minutes at 20 t.
 // Returns how many have the truth within that last leg's margin.
-fn covered_after(scaled: [Trip], sensor_percent: Int) -> Int {
+pub fn covered_after(scaled: [Trip], sensor_percent: Int) -> Int {
   var covered = 0
   for truck in 0..40 {
     var saved = State()
@@ -174,11 +160,4 @@ fn covered_after(scaled: [Trip], sensor_percent: Int) -> Int {
 test "slips put right a force sensor that reads 6% high" {
   set_time_limit(120s)
   expect [0, 1, 5].map(count => covered_after(List.filled(count, Trip {}), 106)) == [8, 36, 39]
-}
-
-// The owner has accepted this limit. If a change improves on it, change README.md too.
-test "one slip from a short, light leg passes on that leg's error, and five average it out" {
-  set_time_limit(120s)
-  light = Trip { mass_kg: 7_500, minutes: 8, wind: 3.0 }
-  expect [0, 1, 5].map(count => covered_after(List.filled(count, light), 100)) == [40, 33, 39]
 }

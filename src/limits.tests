@@ -1,11 +1,21 @@
 // Cases that the server is known to get wrong, and that the owner has accepted. If a change
-// improves on one, change README.md too.
+// improves on one, change README.md too. Those that take data from an earlier version are with the
+// state's tests, which can write such data.
 import math { tau }
 import random
+import server/scenarios
+import ./accuracy { covered_after, expect_margins_in_gusts }
+import ./clients { ask, midnight, upload_leg }
 import ./driving { Trip, drive, whole }
+import ./logs { at_speed, by_turns, flat, hills }
+import ./main { with_server }
 import ./readings { Reading }
+import ./scenes/legs { expect_lines, trips_with_twitch }
 import ./state { only_leg, recorded }
 import ./trend { Resistance, judge }
+import ./weather { Conditions, flagged, months, scatter }
+
+// **Weights outside their margins.**
 
 // An hour at about 20 m/s, on a road that rises and falls every six minutes.
 data Haul {
@@ -65,6 +75,69 @@ test "known limit: one reading at 2 m/s hides a stop, and the margin may not sho
   expect found.mass_kg - found.margin_kg > 20_000
 }
 
+test "known limit: a stray reading at 2 m/s hides a cargo stop" with scenarios {
+  expect_lines(trips_with_twitch(2_000), [
+    "08:00:00 09:08:29 gross_kg=23390 load_kg=14390 margin_kg=1472",
+    "2027-02-28 newtons_per_tonne=70 legs=1",
+  ])
+}
+
+test "known limit: resistance that changes with the slope inside parts passes for weight"
+    with scenarios {
+  // Twenty tonnes, at 170 N a tonne on each climb and 70 on each descent.
+  expect_lines(by_turns((300, 9_280), (-300, -4_480), "08:00:00", "08:10:00"), [
+    "08:00:00 08:09:59 gross_kg=23401 load_kg=14401 margin_kg=703",
+    "2027-02-28 newtons_per_tonne=103 legs=1",
+  ])
+}
+
+test "known limit: in gusts, margins on very light, short legs fall a little short of 95%" {
+  set_time_limit(120s)
+  expect_margins_in_gusts(mass_kg: 4_000, minutes: 8, least_weighed: 90, most_missed: 7)
+}
+
+test "known limit: one slip from a short, light leg passes on its error, and five average it out" {
+  set_time_limit(120s)
+  light = Trip { mass_kg: 7_500, minutes: 8, wind: 3.0 }
+  expect [0, 1, 5].map(count => covered_after(List.filled(count, light), 100)) == [40, 33, 39]
+}
+
+// **Legs with no weight.**
+
+test "known limit: two minutes of crawling start a new leg" with scenarios {
+  crawl = at_speed(1_999, flat(20, "08:10:00", "08:12:00"))
+  expect_lines(hills(20, "08:00:00", "08:10:00") + crawl + flat(20, "08:12:00", "08:30:00"), [
+    "08:12:00 08:29:59 no_weight=too_steady",
+    "08:00:00 08:09:59 gross_kg=20000 load_kg=11000 margin_kg=600",
+    "2027-02-28 newtons_per_tonne=70 legs=1",
+  ])
+}
+
+test "known limit: ten minutes in town don't always weigh a leg that then has an hour on the flat" {
+  set_time_limit(120s)
+  var weighed = 0, covered = 0
+  for seed in 0..100 {
+    town = drive(Trip { minutes: 10 }, seed)
+    highway = drive(Trip { start_ms: 600_000, minutes: 60, is_steady: true }, seed)
+    estimate = only_leg(recorded(town + highway)).weigh() catch _ { continue }
+    weighed += 1
+    if (estimate.mass_kg - 20_000).abs() <= estimate.margin_kg { covered += 1 }
+  }
+
+  // In the rest, the quarter hour is too steady as well, since a third of it is on the flat.
+  expect weighed == 69
+  expect covered * 100 >= weighed * 95
+}
+
+// **What mechanics are told.**
+
+test "known limit: on one-way days, a lasting wind flags about half of healthy 12-tonne trucks" {
+  set_time_limit(120s)
+  trucks = months(Conditions { daily_wind: 3.0 })
+  expect 20.0 <= scatter(trucks) <= 26.0
+  expect 3 <= flagged(trucks) <= 7
+}
+
 // Of a thousand healthy trucks, how many are listed in midwinter. Their figures scatter by 5.
 fn listed_in_winter(above_summer: F64) -> Int {
   var rng = random.new(1)
@@ -82,4 +155,16 @@ fn listed_in_winter(above_summer: F64) -> Int {
 test "known limit: a winter that's 20 above the summer lists a quarter of healthy trucks" {
   expect listed_in_winter(15.0) <= 30
   expect 220 <= listed_in_winter(20.0) <= 320
+}
+
+test "known limit: one bad shift that runs past midnight counts as two bad days" with scenarios {
+  with_server(() => {
+    for day in 0..5 {
+      for hour in [20, 22, 24, 26] {
+        upload_leg(midnight(days_ago: 5 - day) + hour * 3_600_000, if day < 4 { 70 } else { 130 })
+      }
+    }
+
+    expect ask("DRAGGING") == ["OK 1", "ada raised newtons_per_tonne=70,70,70,70,100,130"]
+  })
 }

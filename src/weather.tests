@@ -1,14 +1,15 @@
-// Measures what wind does to the daily figures, over simulated months of 20-minute legs. README.md
-// and the test of false alarms in trend.tests rely on these numbers.
+// Measures what wind does to the daily figures, over simulated months of 20-minute legs. The test
+// of false alarms in trend.tests relies on these numbers, and limits.tests has the case that goes
+// wrong.
 import random
 import time
 import ./driving { Trip, drive }
 import ./state { recorded }
 import ./trend { Day, Resistance, judge }
 
-type Route = one_way | out_and_back
+pub type Route = one_way | out_and_back
 
-data Conditions {
+pub data Conditions {
   mass_kg: Int = 12_000,
   route: Route = :one_way,
   daily_wind: F64 = 0.0,  // the standard deviation of a wind that lasts all day, besides the gusts
@@ -29,7 +30,7 @@ fn daily_figure(out: Trip, route: Route, seed: Int) -> Resistance? {
 }
 
 // Returns 30 days' figures for each of ten trucks.
-fn months(conditions: Conditions) -> List<List<Resistance>> {
+pub fn months(conditions: Conditions) -> List<List<Resistance>> {
   var rng = random.new(1)
   List.filled_by(10, _ => {
     var figures = List<Resistance>()
@@ -50,12 +51,12 @@ fn months(conditions: Conditions) -> List<List<Resistance>> {
 }
 
 // How far healthy trucks' figures are from the true 70, as a root mean square.
-fn scatter(trucks: [List<Resistance>]) -> F64 {
+pub fn scatter(trucks: [List<Resistance>]) -> F64 {
   squares = trucks.sum(days => days.sum(figure => (figure - 70).pow(2)))
   (F64(squares) / F64(trucks.sum(days => days.size))).sqrt()
 }
 
-fn flagged(trucks: [List<Resistance>]) -> Int { trucks.count(days => judge(days).is_dragging) }
+pub fn flagged(trucks: [List<Resistance>]) -> Int { trucks.count(days => judge(days).is_dragging) }
 
 test "gusts move a 12-tonne truck's figure by about 5, and flag no healthy one" {
   set_time_limit(120s)
@@ -69,14 +70,6 @@ test "a wind that lasts all day cancels out on the way back" {
   trucks = months(Conditions { route: :out_and_back, daily_wind: 3.0 })
   expect scatter(trucks) <= 7.0
   expect flagged(trucks) == 0
-}
-
-// This isn't wanted. If a change improves on it, change README.md too.
-test "known limit: on one-way days, a lasting wind flags about half of healthy 12-tonne trucks" {
-  set_time_limit(120s)
-  trucks = months(Conditions { daily_wind: 3.0 })
-  expect 20.0 <= scatter(trucks) <= 26.0
-  expect 3 <= flagged(trucks) <= 7
 }
 
 test "the same wind moves a 40-tonne truck's figure by about 7" {
