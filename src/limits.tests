@@ -3,12 +3,17 @@
 // state's tests, which can write such data.
 import math { tau }
 import random
-import server/scenarios
+import server/scenarios { checkpoint, wait }
 import ./accuracy { covered_after, expect_margins_in_gusts }
-import ./clients { ask, midnight, upload_leg }
+import ./clients {
+  ask, enter, expect_truck_line, lines_of, midnight, slip_statuses, unscale, upload, upload_all,
+  upload_leg,
+}
 import ./driving { Trip, drive, whole }
-import ./logs { at_speed, by_turns, flat, hills }
-import ./main { with_server }
+import ./logs {
+  at_speed, by_turns, cruising, days_earlier, flat, harder_by, hills, starting_at, trip_of,
+}
+import ./main { with_dragless_truck, with_server }
 import ./readings { Reading }
 import ./scenes/legs { expect_lines, trips_with_twitch }
 import ./state { only_leg, recorded }
@@ -102,6 +107,22 @@ test "known limit: one slip from a short, light leg passes on its error, and fiv
   expect [0, 1, 5].map(count => covered_after(List.filled(count, light), 100)) == [40, 33, 39]
 }
 
+test "known limit: a mistyped slip undoes a good one on its leg until withdrawn" with scenarios {
+  corrected = "10:00:00 10:09:59 gross_kg=30000 load_kg=21000 margin_kg=900 fitted_kg=33000"
+  with_dragless_truck(() => {
+    upload_all(trip_of(22, 8) + trip_of(33, 10))
+    enter([("08:05:00", 20_000)])
+    expect lines_of("LEGS ada")[0] == corrected
+
+    enter([("08:06:00", 2_000)])
+    expect slip_statuses() == ["suspect", "superseded"]
+    expect lines_of("LEGS ada")[0] == "10:00:00 10:09:59 gross_kg=33000 load_kg=24000 margin_kg=990"
+
+    expect unscale("08:06:00") == ["OK 0"]
+    expect lines_of("LEGS ada")[0] == corrected
+  })
+}
+
 // **Legs with no weight.**
 
 test "known limit: two minutes of crawling start a new leg" with scenarios {
@@ -166,5 +187,45 @@ test "known limit: one bad shift that runs past midnight counts as two bad days"
     }
 
     expect ask("DRAGGING") == ["OK 1", "ada raised newtons_per_tonne=70,70,70,70,100,130"]
+  })
+}
+
+test "known limit: a truck that's dragging from its first day isn't listed" with scenarios {
+  with_dragless_truck(() => {
+    for days in 0..12 {
+      upload_all(days_earlier(days, harder_by(2_000, trip_of(20, 8))))
+    }
+
+    expect lines_of("RESISTANCE ada")
+      == List.filled_by(12, day => "2027-02-{17 + day} newtons_per_tonne=170 legs=1")
+    expect lines_of("DRAGGING") == []
+  })
+}
+
+// **Wrong clocks.**
+
+test "known limit: a clock that restarts at 1970 has its trips filed there" with scenarios {
+  weight = "gross_kg=20000 load_kg=11000 margin_kg=600"
+  with_dragless_truck(() => {
+    upload_all(trip_of(20, 8) + starting_at(0, trip_of(30, 8)))
+    expect lines_of("LEGS ada") == [
+      "08:00:00 08:09:59 {weight}",
+      "1970-01-01T00:00:00 1970-01-01T00:09:59 gross_kg=30000 load_kg=21000 margin_kg=900",
+    ]
+    expect_truck_line("empty_kg=9000 moved=08:09:59 {weight}")
+    expect lines_of("RESISTANCE ada") == ["2027-02-28 newtons_per_tonne=70 legs=1"]
+    expect upload(starting_at(0, trip_of(25, 8))[..60]) == :clashed
+  })
+}
+
+test "known limit: a report that was too far ahead is accepted later" with scenarios {
+  with_dragless_truck(() => {
+    report = at_speed(10_000, [cruising(checkpoint().at + 302_000)])
+    expect upload(report) == :in_the_future
+    expect lines_of("LEGS ada") == []
+
+    wait(3s)
+    expect upload(report) == :saved
+    expect lines_of("LEGS ada") is [leg] and leg.ends_with(" no_weight=too_short")
   })
 }

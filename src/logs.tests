@@ -54,3 +54,7 @@ pub fn at_speed(speed: Speed, log: [Reading]) -> List<Reading> {
 pub fn days_earlier(days: Int, log: [Reading]) -> List<Reading> {
   log.map(reading => Reading { ..reading, at: reading.at - days * 86_400_000 })
 }
+
+pub fn starting_at(start_ms: Int, log: [Reading]) -> List<Reading> {
+  log.map(reading => Reading { ..reading, at: reading.at - log[0].at + start_ms })
+}

@@ -10,6 +10,11 @@ pub const fleet_file = """
   }
   """
 
+pub fn fleet_of_one(truck: Str, empty_kg: Int, drag_area: Int) -> Text {
+  details = "\"empty_kg\": {empty_kg}, \"drag_area_m2\": {drag_area}"
+  "\{\"{truck}\": \{\"key\": \"the secret key of {truck}\", {details}}}"
+}
+
 pub fn sign(truck: Str, message: [u8]) -> List<u8> {
   concat([message, sha256.hmac("the secret key of {truck}", message).to_send()])
 }

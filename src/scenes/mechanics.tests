@@ -3,7 +3,7 @@ import random
 import server/scenarios { checkpoint }
 import ../clients { ask, lasting_lines, lines_of, midnight, upload_all, upload_leg }
 import ../driving { Trip, drive }
-import ../logs { cruising, days_earlier, flat, harder_by, hills, trip_of }
+import ../logs { cruising, days_earlier, flat, harder_by, hills, starting_at, trip_of }
 import ../main { with_dragless_truck, with_fleet, with_server }
 import ../readings { Reading }
 import ../sender
@@ -221,6 +221,19 @@ test "a truck whose brake flag sticks on is unmeasured, unless it was already dr
     }
 
     expect lasting_lines("DRAGGING") == [line]
+  })
+}
+
+test "a truck has driven only on the days on which it began a leg" {
+  with_dragless_truck(() => {
+    for (days, lines) in [([12, 10, 8], List<Text>()), ([6, 4, 2], ["ada unmeasured days=6"])] {
+      // Each leg runs from 23:55 to 00:05.
+      for days_ago in days {
+        upload_all(starting_at(midnight(days_ago - 1) - 300_000, flat(20, "08:00:00", "08:10:00")))
+      }
+
+      expect lasting_lines("DRAGGING") == lines
+    }
   })
 }
 
