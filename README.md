@@ -279,7 +279,7 @@ limits apply throughout:
   on disk isn't checked against them at startup.
 
 **Proved of the saved data.** A new server starts with all of this true, and every change keeps it
-so, however late or often readings arrive (src/validity.stet).
+so, however late or often readings arrive (src/state/validity.stet).
 
 - A stored reading is never changed or removed, and a truck has at most one for each instant.
   Recording a report leaves a reading at each of its instants, and adds no others.
