@@ -11,7 +11,7 @@ pub type Slope = Int where -4_000 <= it <= 4_000      // hundredths of a percent
 // `is_braking` says that the friction brakes were on at any time since the previous reading.
 pub data Reading { at: Instant, force: Force, speed: Speed, slope: Slope, is_braking: Bool }
 
-const window_ms = 10_000
+pub const window_ms = 10_000
 
 // Windows are fixed to the clock, so a reading's window doesn't depend on when it arrives.
 pub fn window_start(at: Instant) -> Instant {

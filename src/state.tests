@@ -186,6 +186,14 @@ test "the rules let windows' gains cancel out only within one leg" {
   })
 }
 
+test "a window's leg is the one that has any of its ten seconds" {
+  state = recorded([cruising(19_999), cruising(30_000), cruising(200_000)])
+  expect [0, 10_000, 20_000, 30_000, 40_000, 200_000].map(
+    start => state.leg_touching("ada", start)?.first
+  ) == [none, 19_999, 19_999, 19_999, none, 200_000]
+  expect state.leg_touching("bo", 20_000) is none
+}
+
 test "the rules refuse to lose a leg or a window" {
   expect not is_allowed(state => state.legs.remove(("ada", 1_000_000)))
   expect not is_allowed(state => state.windows.remove(("ada", 1_000_000)))

@@ -24,8 +24,7 @@ fn State.rebuild(edit self, truck: Str, outdated: Leg) {
   claim identical(@windows, old @windows)
 
   var rebuilt = List<Leg>()
-  first = window_start(outdated.first)
-  for row in @windows.all().under(truck).from((truck, first)).through((truck, outdated.last)) {
+  for row in windows_of(@windows, truck, outdated) {
     known = row.value()
     piece = legs.of_window(known.window.readings, known.fitted) else continue
     add_to_quarter(edit @quarters, truck, piece.first, known.fitted)

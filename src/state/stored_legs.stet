@@ -1,4 +1,4 @@
-// Looks up a truck's legs.
+// Looks up a truck's legs, and the windows that they're made from.
 part of state
 
 // Returns the truck's legs that no cargo stop separates from this one, newest first.
@@ -34,6 +34,21 @@ fn legs_near(saved: Legs, truck: Str, leg: Leg) -> List<Leg> {
   }
 
   near
+}
+
+// Returns the leg that has any of the window at `start`. No window is in two.
+fn State.leg_touching(self, truck: Str, start: Int) -> Leg? {
+  leg = try @legs_before(truck, start + readings.window_ms, 1).first()
+  if leg.last >= start { leg } else { none }
+}
+
+// Walks the windows that a leg touches, oldest first.
+fn windows_of(
+  saved: Windows,
+  truck: Str,
+  leg: Leg,
+) -> store.Iter<RowKey, FittedWindow, store.OnDisk> {
+  saved.all().under(truck).from((truck, window_start(leg.first))).through((truck, leg.last))
 }
 
 fn State.latest_leg(self, truck: Str) -> Leg? {
