@@ -11,7 +11,6 @@ import ./quarters { QuarterWeight }
 import ./readings { Instant, Reading }
 import ./fleet { Kilograms }
 
-const min_moving_speed = 2_000  // mm/s. A truck may twitch or creep while it's being loaded.
 pub const cargo_stop_ms = 120_000
 
 // This is a whole number of windows, so that no window is in two parts.
@@ -45,8 +44,8 @@ pub fn of_window(sorted: [Reading], sums: Sums) -> Leg? {
 
   claim if result is some(leg) { leg.has_only(sums) and not leg.is_outdated }
 
-  first = try sorted.first_where(reading => reading.speed >= min_moving_speed)
-  last = try sorted.last_where(reading => reading.speed >= min_moving_speed)
+  first = try sorted.first_where(reading => reading.is_moving())
+  last = try sorted.last_where(reading => reading.is_moving())
   Leg { first: first.at, last: last.at, parts: [sums], is_outdated: false }
 }
 

@@ -11,6 +11,13 @@ pub type Slope = Int where -4_000 <= it <= 4_000      // hundredths of a percent
 // `is_braking` says that the friction brakes were on at any time since the previous reading.
 pub data Reading { at: Instant, force: Force, speed: Speed, slope: Slope, is_braking: Bool }
 
+// Under this, a truck may only be creeping while it's loaded, and steering and static friction take
+// much of the force. Legs and stretches have to share it: a stretch adds to the leg that has its
+// readings, so one that was slower than a leg's motion could lie in no leg.
+const min_moving_speed = 2_000  // mm/s
+
+pub fn Reading.is_moving(self) -> Bool { @speed >= min_moving_speed }
+
 pub const window_ms = 10_000
 
 // Windows are fixed to the clock, so a reading's window doesn't depend on when it arrives.

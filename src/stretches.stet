@@ -12,7 +12,6 @@ import ./readings { Reading }
 const gravity = 9.81       // m/s²
 const air_density = 1.225  // kg/m³
 
-const min_speed = 2_000  // mm/s. At a crawl, steering and static friction take much of the force.
 const min_duration_ms = 5_000
 const max_gap_ms = 1_500
 
@@ -53,7 +52,7 @@ pub fn find(sorted: [Reading]) -> List<Stretch> {
   split_at_jumps(sorted.split_where(is_unusable))
 }
 
-fn is_unusable(reading: Reading) -> Bool { reading.is_braking or reading.speed < min_speed }
+fn is_unusable(reading: Reading) -> Bool { reading.is_braking or not reading.is_moving() }
 
 fn split_at_jumps(runs: [[Reading]]) -> List<Stretch> {
   proved require every run in runs {
