@@ -3,6 +3,8 @@
 //
 // Only change within a part of the leg counts toward the mass. From one part to the next, more drag
 // can't be told from more weight.
+part proofs/steady_driving
+
 import ./fleet { DragArea, Kilograms }
 import ./readings { Reading }
 import ./stretches { Point }
@@ -90,17 +92,17 @@ pub fn total(parts: [Sums]) -> Sums {
   sums
 }
 
-// The sums of squares and products of some points, each measured from its own part's averages.
+// How much some points vary about their own parts' averages, as sums of squares and products.
 // They're in whole trillionths, so that parts can be added and taken away exactly.
-data Change { count: Int = 0, xx: i128 = 0, xy: i128 = 0 }
+data Variation { count: Int = 0, xx: i128 = 0, xy: i128 = 0 }
 
 const trillion = 1_000_000_000_000
 
-fn Sums.change(self) -> Change {
+fn Sums.variation(self) -> Variation {
   claim result.count == max(@count, 0) and result.xx == @squares()
 
-  if @count <= 0 { return Change {} }
-  Change {
+  if @count <= 0 { return Variation {} }
+  Variation {
     count: @count,
     xx: trillionths(i128(@count) * @xx - i128(@x) * @x, @count),
     xy: trillionths(i128(@count) * @xy - i128(@x) * @y, @count),
@@ -110,25 +112,25 @@ fn Sums.change(self) -> Change {
 // This rounds up, so that a leg with exactly enough change is weighed.
 fn trillionths(dividend: i128, divisor: Int) -> i128 { -(-dividend * trillion).floor_div(divisor) }
 
-fn Change.of_all(parts: [Change]) -> Change {
-  Change {
+fn Variation.of_all(parts: [Variation]) -> Variation {
+  Variation {
     count: parts.sum(part => part.count),
     xx: parts.sum(part => part.xx),
     xy: parts.sum(part => part.xy),
   }
 }
 
-fn Change.minus(self, part: Change) -> Change {
-  Change { count: @count - part.count, xx: @xx - part.xx, xy: @xy - part.xy }
+fn Variation.minus(self, part: Variation) -> Variation {
+  Variation { count: @count - part.count, xx: @xx - part.xx, xy: @xy - part.xy }
 }
 
-fn Change.is_enough(self) -> Bool {
+fn Variation.is_enough(self) -> Bool {
   @xx >= i128(@count) * min_deviation * min_deviation * trillion
 }
 
 // In kilograms. It's rounded to a milligram, or a float's last bit could round a margin of exactly
 // 600 up to 601.
-fn Change.mass(self) -> F64 { (1e9 * F64(@xy) / F64(@xx)).round() / 1e6 }
+fn Variation.mass(self) -> F64 { (1e9 * F64(@xy) / F64(@xx)).round() / 1e6 }
 
 // In newtons for each tonne, so that legs with different loads can be compared.
 pub fn Sums.resistance(self, mass_kg: Kilograms) -> F64 {
@@ -155,7 +157,7 @@ pub fn weigh(parts: [Sums]) -> Estimate fails NoWeight {
     count >= 18 and parts.sum(part => part.squares()) >= count * 100 * 100 * trillion
   }
 
-  (mass_kg, margin_kg) = mass_and_margin(parts.map(part => part.change()))
+  (mass_kg, margin_kg) = mass_and_margin(parts.map(part => part.variation()))
   total(parts).estimate(mass_kg, margin_kg)
 }
 
@@ -164,13 +166,13 @@ spec fn Sums.squares(self) -> Int {
   if @count > 0 { @xx * trillion - @x * @x * trillion / @count } else { 0 }
 }
 
-fn mass_and_margin(parts: [Change]) -> (Kilograms, Int) fails NoWeight {
+fn mass_and_margin(parts: [Variation]) -> (Kilograms, Int) fails NoWeight {
   spec count = parts.sum(part => part.count)
   claim if succeeds {
     count >= 18 and parts.sum(part => part.xx) >= count * 100 * 100 * trillion
   }
 
-  whole = Change.of_all(parts)
+  whole = Variation.of_all(parts)
   driven = parts.filter(part => part.count > 0)
   if whole.count < min_stretches or driven.size < min_parts { fail :too_short }
 
@@ -207,8 +209,8 @@ pub proof fn drag_between_parts_is_not_weight(parts: [Sums], dragged: [Sums], ne
   claim if weigh(parts) fails reason and weigh(dragged) fails again { reason == again }
   claim not (weigh(parts) returns _ and weigh(dragged) fails _)
 
-  prove if parts.map(part => part.change()) returns one
-      and dragged.map(part => part.change()) returns other {
+  prove if parts.map(part => part.variation()) returns one
+      and dragged.map(part => part.variation()) returns other {
     identical(one, other)
   }
 }
@@ -237,41 +239,8 @@ pub proof fn steady_driving_is_not_enough(parts: [Sums], points: [List<Point>], 
   squares_add_up(parts)
 }
 
-proof fn squares_add_up(parts: [Sums]) {
-  require every part in parts { part.squares() <= max(part.count, 0) * 99 * 99 * trillion }
-
-  claim parts.sum(part => part.squares())
-    <= parts.sum(part => max(part.count, 0)) * 99 * 99 * trillion
-
-  if parts.size > 0 { squares_add_up(parts[..parts.size - 1]) }
-}
-
 spec fn Sums.is_steady(self, points: [Point], usual: Int) -> Bool {
   Sums.of(points) returns _
     and Sums.of(points) == self
     and every point in points { usual - 100 < point.acceleration < usual + 100 }
-}
-
-proof fn steady_part_has_small_squares(part: Sums, points: [Point], usual: Int) {
-  require part.is_steady(points, usual)
-
-  claim part.squares() <= part.count * 99 * 99 * trillion
-
-  squares_are_small(points, usual)
-  spec offset = part.x - part.count * usual
-  prove offset * offset >= 0
-  spec least = part.xx - part.count * 99 * 99
-  prove least * part.count <= part.x * part.x
-}
-
-// The left side is the sum of the squares of the points' distances from `usual`, multiplied out.
-proof fn squares_are_small(points: [Point], usual: Int) {
-  require every point in points { usual - 100 < point.acceleration < usual + 100 }
-
-  claim points.sum(point => point.acceleration * point.acceleration)
-      - 2 * usual * points.sum(point => point.acceleration)
-      + points.size * usual * usual
-    <= points.size * 99 * 99
-
-  if points.size > 0 { squares_are_small(points[..points.size - 1], usual) }
 }
