@@ -1,6 +1,6 @@
 // The factor by which a truck's slips correct its fitted weights.
-import ./fit { Estimate }
 import ./fleet { Kilograms }
+import ./legs { Estimate }
 import ./readings { Instant }
 
 const slips_per_factor = 5

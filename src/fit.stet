@@ -137,16 +137,11 @@ pub fn Sums.resistance(self, mass_kg: Kilograms) -> F64 {
   (1_000.0 * F64(@y) / F64(mass_kg) - F64(@x)) / F64(@count)
 }
 
-pub data Estimate { mass_kg: Kilograms, margin_kg: Int, resistance: F64, stretches: Int }
+pub data Fit { mass_kg: Kilograms, margin_kg: Int }
 pub type NoWeight = too_short | too_steady | poor_fit
 
-// Adds the resistance of these points to a mass that may have been fitted to just some of them.
-pub fn Sums.estimate(self, mass_kg: Kilograms, margin_kg: Int) -> Estimate {
-  Estimate { mass_kg, margin_kg, resistance: @resistance(mass_kg), stretches: @count }
-}
-
-// Weighs a leg from the sums of its consecutive parts.
-pub fn weigh(parts: [Sums]) -> Estimate fails NoWeight {
+// Weighs a leg from the sums of its consecutive parts, or a quarter hour from those of its minutes.
+pub fn weigh(parts: [Sums]) -> Fit fails NoWeight {
   require parts.size <= max_parts
 
   // **Enough change.** A weight takes 18 stretches, whose accelerations have a root mean square of
@@ -157,8 +152,7 @@ pub fn weigh(parts: [Sums]) -> Estimate fails NoWeight {
     count >= 18 and parts.sum(part => part.squares()) >= count * 100 * 100 * trillion
   }
 
-  (mass_kg, margin_kg) = mass_and_margin(parts.map(part => part.variation()))
-  total(parts).estimate(mass_kg, margin_kg)
+  mass_and_margin(parts.map(part => part.variation()))
 }
 
 // The sum of the squares of the accelerations' distances from their average, in trillionths.
@@ -166,7 +160,7 @@ spec fn Sums.squares(self) -> Int {
   if @count > 0 { @xx * trillion - @x * @x * trillion / @count } else { 0 }
 }
 
-fn mass_and_margin(parts: [Variation]) -> (Kilograms, Int) fails NoWeight {
+fn mass_and_margin(parts: [Variation]) -> Fit fails NoWeight {
   spec count = parts.sum(part => part.count)
   claim if succeeds {
     count >= 18 and parts.sum(part => part.xx) >= count * 100 * 100 * trillion
@@ -183,7 +177,7 @@ fn mass_and_margin(parts: [Variation]) -> (Kilograms, Int) fails NoWeight {
   mass = whole.mass()
   mass_kg = Kilograms.of(mass.round().to_int() else fail :poor_fit) else fail :poor_fit
   margin_kg = margin(mass, remainders.map(rest => rest.mass())).ceil()
-  (mass_kg, margin_kg.to_int(1, mass_kg / 4) else fail :poor_fit)
+  Fit { mass_kg, margin_kg: margin_kg.to_int(1, mass_kg / 4) else fail :poor_fit }
 }
 
 // The jackknife's margin, from how far the mass moves when each part is left out. The textbook's

@@ -16,17 +16,17 @@ test "each of Student's factors is the one for 95%" {
 }
 
 test "exact points give the exact mass and resistance, and only the calibration's margin" {
-  estimate = weigh(List.filled(each(4, 16), part([0, 100, 200, 300, 900])))
-  expect estimate.mass_kg == 20_000 and estimate.margin_kg == 600
-  expect estimate.resistance == 70.0
+  parts = List.filled(each(4, 16), part([0, 100, 200, 300, 900]))
+  expect weigh(parts) == Fit { mass_kg: 20_000, margin_kg: 600 }
+  expect total(parts).resistance(20_000) == 70.0
 }
 
 test "parts that disagree widen the margin" {
-  estimate = weigh([19, 21, 19, 21].map(tonnes => swinging(300, tonnes)))
+  found = weigh([19, 21, 19, 21].map(tonnes => swinging(300, tonnes)))
 
   // The four masses have a standard error of 577.4 kg, and 3.18 times that is 1,836.
-  expect estimate.mass_kg == 20_000
-  expect estimate.margin_kg == (1_836 * 1_836 + 600 * 600).isqrt() + 1
+  expect found.mass_kg == 20_000
+  expect found.margin_kg == (1_836 * 1_836 + 600 * 600).isqrt() + 1
 }
 
 test "a leg needs eighteen stretches, in four parts" {
@@ -35,11 +35,14 @@ test "a leg needs eighteen stretches, in four parts" {
 
   four = List.filled(4, part([0, 300, 0, 300]))
   expect weigh(four + [part([0])]) fails :too_short
-  expect weigh(four + [part([0, 0])]).stretches == 18
+
+  enough = four + [part([0, 0])]
+  expect weigh(enough) succeeds and total(enough).count == 18
 }
 
 test "a part with one stretch counts, and one with none doesn't" {
-  expect weigh(List.filled(3, swinging(300)) + [part([0])]).stretches == 19
+  barely_four = List.filled(3, swinging(300)) + [part([0])]
+  expect weigh(barely_four) succeeds and total(barely_four).count == 19
 
   driven = [19, 21, 19, 21].map(tonnes => swinging(300, tonnes))
   expect weigh(driven + List.filled(12, Sums {})) == weigh(driven)
@@ -68,8 +71,8 @@ test "exact points give the calibration's margin exactly, whatever the parts' si
     part([-900, 900] + List.filled_by(3 + rng.below(30), _ => rng.below(999)), tonnes)
   })
 
-  estimate = weigh(parts)
-  expect estimate.mass_kg == 1_000 * tonnes and estimate.margin_kg == 30 * tonnes
+  found = weigh(parts)
+  expect found.mass_kg == 1_000 * tonnes and found.margin_kg == 30 * tonnes
 }
 
 test "change in only one part isn't enough" {

@@ -6,7 +6,7 @@
 part proofs/parts
 
 import server/store
-import ./fit { Estimate, NoWeight, Sums, Term, max_parts }
+import ./fit { Fit, NoWeight, Sums, Term, max_parts }
 import ./quarters { QuarterWeight }
 import ./readings { Instant, Reading }
 import ./fleet { Kilograms }
@@ -223,15 +223,22 @@ pub spec fn Leg.total(self, term: Term) -> Int { @parts.sum(sums => sums.get(ter
 
 pub fn Leg.sums(self) -> Sums { fit.total(@parts) }
 
+// What a whole leg comes to. Its mass and margin may be from its best quarter hour, but its
+// resistance, in newtons a tonne, and its count of stretches are always from all of its driving.
+pub data Estimate { mass_kg: Kilograms, margin_kg: Int, resistance: F64, stretches: Int }
+
 pub fn Leg.weigh(self) -> Estimate fails NoWeight {
   // It's weighed from the parts that the claims above are about. Only if those are too short or
   // too steady does its best quarter give the mass and the margin.
-  claim if fit.weigh(@parts) returns whole { succeeds and identical(result, whole) }
+  claim if fit.weigh(@parts) returns whole {
+    succeeds and result.mass_kg == whole.mass_kg and result.margin_kg == whole.margin_kg
+  }
+
   claim if fit.weigh(@parts) fails reason {
     if reason is :too_short | :too_steady and @best_quarter is some(best) {
       succeeds
-        and result.mass_kg == best.estimate.mass_kg
-        and result.margin_kg == best.estimate.margin_kg
+        and result.mass_kg == best.fitted.mass_kg
+        and result.margin_kg == best.fitted.margin_kg
     } else {
       fails given and given == reason
     }
@@ -247,11 +254,14 @@ pub fn Leg.weigh(self) -> Estimate fails NoWeight {
       and identical(result.resistance, @sums().resistance(result.mass_kg))
   }
 
-  fit.weigh(@parts) catch reason {
+  Fit { mass_kg, margin_kg } = fit.weigh(@parts) catch reason {
     if reason is :poor_fit { fail reason }
-    best = @best_quarter?.estimate else fail reason
-    @sums().estimate(best.mass_kg, best.margin_kg)
+    best = @best_quarter?.fitted else fail reason
+    Fit { mass_kg: best.mass_kg, margin_kg: best.margin_kg }
   }
+
+  sums = @sums()
+  Estimate { mass_kg, margin_kg, resistance: sums.resistance(mass_kg), stretches: sums.count }
 }
 
 pub fn Leg.fitted_kg(self) -> Kilograms? {

@@ -1,5 +1,7 @@
 // Quarter hours of the clock, by which a leg is weighed if it's too short or too steady as a whole.
-import ./fit { Estimate, Sums, Term }
+import server/store
+import ./fit { Sums, Term }
+import ./fleet { Kilograms }
 import ./readings { Instant }
 
 const minute_ms = 60_000
@@ -49,14 +51,29 @@ pub fn Quarter.own_minutes(self, start: Int, first: Instant, last: Instant) -> L
 }
 
 // What one leg's driving weighs, in the quarter that begins at `start`.
-pub data QuarterWeight { start: Int, estimate: Estimate }
+pub data QuarterWeight { start: Int, fitted: QuarterFit }
+
+pub QuarterWeight is store.Row { fitted as "estimate" }
+
+// Nothing reads the last two, which are the quarter's and not its leg's. They're still filled in
+// because they're part of each saved leg, and earlier versions need them to open the folder.
+pub data QuarterFit {
+  mass_kg: Kilograms,
+  margin_kg: Int,
+  unused_resistance: F64,
+  unused_stretches: Int,
+}
+
+pub QuarterFit is store.Row {
+  unused_resistance as "resistance", unused_stretches as "stretches"
+}
 
 // Whether its minutes that touch `first..=last` have this weight, by the rules for a leg's parts.
 pub spec fn Quarter.has_weight(self, weight: QuarterWeight, first: Instant, last: Instant) -> Bool {
   claim if result { self != Quarter {} }
 
   own = @own_minutes(weight.start, first, last)
-  weigh_minutes(own) returns _ and identical(weigh_minutes(own), some(weight.estimate))
+  weigh_minutes(own) returns _ and identical(weigh_minutes(own), some(weight.fitted))
 }
 
 // Weighs the quarter that begins at `start` by just its minutes that touch `first..=last`.
@@ -68,32 +85,39 @@ pub fn Quarter.weigh(self, start: Int, first: Instant, last: Instant) -> Quarter
     }
   }
 
-  QuarterWeight { start, estimate: try weigh_minutes(@own_minutes(start, first, last)) }
+  QuarterWeight { start, fitted: try weigh_minutes(@own_minutes(start, first, last)) }
 }
 
-fn weigh_minutes(minutes: [Sums]) -> Estimate? {
-  claim if fit.weigh(minutes) returns estimate {
-    identical(result, some(estimate))
+fn weigh_minutes(minutes: [Sums]) -> QuarterFit? {
+  claim if fit.weigh(minutes) returns found {
+    result is some(kept) and kept.mass_kg == found.mass_kg and kept.margin_kg == found.margin_kg
   } else {
     result is none
   }
 
-  fit.weigh(minutes) catch _ { return none }
+  found = fit.weigh(minutes) catch _ { return none }
+  sums = fit.total(minutes)
+  QuarterFit {
+    mass_kg: found.mass_kg,
+    margin_kg: found.margin_kg,
+    unused_resistance: sums.resistance(found.mass_kg),
+    unused_stretches: sums.count,
+  }
 }
 
 // The smaller margin wins, and the earlier quarter on a tie. Any weight beats none.
 pub fn beats(one: QuarterWeight?, other: QuarterWeight?) -> Bool {
   claim if one is some(a) and other is some(b) {
     result
-      == (a.estimate.margin_kg < b.estimate.margin_kg
-        or (a.estimate.margin_kg == b.estimate.margin_kg and a.start < b.start))
+      == (a.fitted.margin_kg < b.fitted.margin_kg
+        or (a.fitted.margin_kg == b.fitted.margin_kg and a.start < b.start))
   } else {
     result == (one is not none)
   }
 
   challenger = one else return false
   holder = other else return true
-  (challenger.estimate.margin_kg, challenger.start) < (holder.estimate.margin_kg, holder.start)
+  (challenger.fitted.margin_kg, challenger.start) < (holder.fitted.margin_kg, holder.start)
 }
 
 // Returns the first, unless the second beats it.

@@ -328,8 +328,14 @@ test "a truck's latest leg may be an outdated one, until that's split" {
 
 test "a best quarter hour from the earlier fit stands, until a reading arrives in that quarter" {
   var state = recorded(cruise(0, 1_199)), leg = only_leg(state)
-  estimate = fit.Estimate { mass_kg: 27_483, margin_kg: 825, resistance: 51.0, stretches: 90 }
-  leg.best_quarter = QuarterWeight { start: 0, estimate }
+  fitted = quarters.QuarterFit {
+    mass_kg: 27_483,
+    margin_kg: 825,
+    unused_resistance: 51.0,
+    unused_stretches: 90,
+  }
+
+  leg.best_quarter = QuarterWeight { start: 0, fitted }
   state.legs.put(("ada", leg.first), leg)
 
   state.record_by_the_rules(cruise(1_200, 1_209))

@@ -1,7 +1,7 @@
 // Follows a truck's rolling resistance from day to day, in newtons for each tonne. A healthy truck
 // has about 70.
 import time
-import ./fit { Estimate }
+import ./legs { Estimate }
 
 // These suit daily figures that scatter by about 5. A wind that lasts all day can move a light
 // truck's by far more, and then they give false alarms (weather.tests).
