@@ -7,13 +7,12 @@ import ./correction { Weight }
 import ./fleet { Kilograms, Roster }
 import ./slips { Slip }
 import ./state { LastLoad, ScaledLeg, database }
-import ./trend { Day }
+import ./trend { History }
 
 const legs_per_page = 100
 const slips_per_page = 100
 const days_shown = 30    // by RESISTANCE
 const days_judged = 365  // by DRAGGING
-const min_unmeasured_days = 6
 
 pub type Query =
   | trucks
@@ -82,12 +81,11 @@ pub fn answer(query: Query, trucks: Roster, staff_name: Str) -> List<Text> {
     }
     :resistance(name) => {
       if not trucks.has(name) { fail UnknownTruck {} }
-      driven_days(name, days_shown)
-        .filter_map(day => day)
+      history_of(name, days_shown).measured
         .map(day => "{day.date} newtons_per_tonne={day.resistance} legs={day.legs}")
     }
     :dragging =>
-      trucks.keys().filter_map(name => dragging_line(name, driven_days(name, days_judged)))
+      trucks.keys().filter_map(name => dragging_line(name, history_of(name, days_judged)))
     :scales(name, before_ms) => {
       if not trucks.has(name) { fail UnknownTruck {} }
       page = store.read_state(
@@ -137,35 +135,18 @@ fn slip_line(slip: Slip, status: slips.Status) -> Text {
   "{time.format(Moment.from_ms(slip.at))} scale_kg={slip.kg} by={slip.by} status={status.name}"
 }
 
-fn dragging_line(name: Str, days: [Day?]) -> Text? {
-  // **Never silent.** A truck is listed just if it's dragging, or has no resistance for any of the
-  // last six days that it drove on.
-  claim (result is not none)
-    == (trend.judge(days.filter_map(day => day?.resistance)).is_dragging
-      or (days.size >= 6 and every i in days.size - 6..days.size { days[i] is none }))
+fn dragging_line(name: Str, history: History) -> Text? {
+  claim (result is none) == (history.alert() is none)
 
-  resistances = days.filter_map(day => day?.resistance)
-  verdict = trend.judge(resistances)
-  if not verdict.is_dragging {
-    unmeasured = days.size - 1 - (days.find_last_where(day => day is not none) else -1)
-    if unmeasured < min_unmeasured_days { return none }
-    return "{name} unmeasured days={unmeasured}"
+  match try history.alert() {
+    :dragging(verdict, figures) =>
+      "{name} {verdict.name} newtons_per_tonne={figures.map(figure => "{figure}").join(",")}"
+    :unmeasured(days) => "{name} unmeasured days={days}"
   }
-
-  // Older figures are left out, unless the fault can't be seen without them.
-  latest = resistances.last_items(trend.recent_days)
-  shown = if trend.judge(latest).is_dragging { latest } else { resistances[..] }
-  "{name} {verdict.name} newtons_per_tonne={shown.map(value => "{value}").join(",")}"
 }
 
-// Returns those of the last so many days on which the truck began a leg, oldest first. A day is
-// none if it has no weighed leg, and so no resistance.
-fn driven_days(name: Str, period_days: Int) -> List<Day?> {
+// It covers today and the UTC days before it, so many in all.
+fn history_of(name: Str, period_days: Int) -> History {
   start = time.date(Clock.now()).start_of_day() - 24h * (period_days - 1)
-  driven = store.read_state(database.state(), state => state.legs_since(name, start.ms()))
-  driven.chunks_by(leg => leg.first / 24h.ms()).map(same_day => {
-    estimates = same_day.filter_map(leg => some(leg.weigh() catch _ { return none }))
-    if estimates.is_empty() { return none }
-    some(Day.of(time.date(Moment.from_ms(same_day[0].first)), estimates))
-  })
+  History.of(store.read_state(database.state(), state => state.legs_since(name, start.ms())))
 }

@@ -1,7 +1,7 @@
 // Follows a truck's rolling resistance from day to day, in newtons for each tonne. A healthy truck
 // has about 70.
 import time
-import ./legs { Estimate }
+import ./legs { Estimate, Leg }
 
 // These suit daily figures that scatter by about 5. A wind that lasts all day can move a light
 // truck's by far more, and then they give false alarms (weather.tests).
@@ -10,8 +10,10 @@ const raised_step = 25
 
 // Among a truck's latest weighed days, three in a row set a level. Before those it takes fifteen,
 // since a whole year would nearly always have three that a tailwind had made low.
-pub const recent_days = 30
+const recent_days = 30
 const spell_days = 15
+
+const min_unmeasured_days = 6
 
 // The largest force on the lightest truck is about half of this. A tailwind can make it negative.
 const max_resistance = 1_000_000
@@ -26,6 +28,48 @@ pub fn Day.of(date: time.Date, estimates: [Estimate]) -> Day {
   resistance = mean.round().to_int(-max_resistance, max_resistance)
     else panic("a day has a weighed leg, and forces are bounded")
   Day { date, resistance, legs: estimates.size }
+}
+
+// Returns none if none of a day's legs has a weight.
+fn measure(same_day: [Leg]) -> Day? {
+  estimates = same_day.filter_map(leg => some(leg.weigh() catch _ { return none }))
+  if estimates.is_empty() { return none }
+  Day.of(time.date(Moment.from_ms(same_day[0].first)), estimates)
+}
+
+// A truck's days that have a resistance, oldest first, and how many more it has driven on since the
+// last of those.
+pub data History { measured: List<Day> = [], unmeasured_days: Size = 0 }
+
+// The legs are oldest first. A truck has driven on a day if it began a leg on it.
+pub fn History.of(driven: [Leg]) -> History {
+  History.of_days(driven.chunks_by(leg => leg.first / 24h.ms()))
+}
+
+fn History.of_days(days: [[Leg]]) -> History {
+  claim identical(result.measured, days.filter_map(same_day => measure(same_day)))
+  claim ends_with_unmeasured(days, result.unmeasured_days)
+
+  var history = History {}
+  for done, same_day in days {
+    invariant ends_with_unmeasured(days[..done], history.unmeasured_days)
+
+    if measure(same_day) is some(day) {
+      history.measured.push(day)
+      history.unmeasured_days = 0
+    } else {
+      history.unmeasured_days += 1
+    }
+  }
+
+  history
+}
+
+// Whether just so many days at the end have no resistance.
+spec fn ends_with_unmeasured(days: [[Leg]], count: Size) -> Bool {
+  count <= days.size
+    and (every i in days.size - count..days.size { measure(days[i]) is none })
+    and (count == days.size or measure(days[days.size - count - 1]) is not none)
 }
 
 // A leaking tire makes resistance keep `rising`. A stuck brake leaves it `raised` after one jump.
@@ -67,6 +111,26 @@ pub fn judge(days: [Resistance]) -> Trend {
   }
 
   :steady
+}
+
+// Why the mechanics should look at a truck. `figures` are the daily ones that show the fault.
+pub type Alert = dragging(trend: Trend, figures: List<Resistance>) | unmeasured(days: Size)
+
+pub fn History.alert(self) -> Alert? {
+  // **Never silent.** A truck has an alert just if it's dragging, or has no resistance for any of
+  // the last six days that it drove on.
+  claim (result is not none)
+    == (judge(@measured.map(day => day.resistance)).is_dragging or @unmeasured_days >= 6)
+
+  figures = @measured.map(day => day.resistance)
+  trend = judge(figures)
+  if trend.is_dragging {
+    // Older figures are left out, unless the fault can't be seen without them.
+    latest = figures.last_items(recent_days)
+    return :dragging(trend, if judge(latest).is_dragging { copy latest } else { figures })
+  }
+
+  if @unmeasured_days >= min_unmeasured_days { :unmeasured(@unmeasured_days) } else { none }
 }
 
 // **Rising resistance.** A rise of 3 N a tonne from each day to the next is seen by the ninth day.

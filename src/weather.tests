@@ -2,10 +2,9 @@
 // of false alarms in trend.tests relies on these numbers, and limits.tests has the case that goes
 // wrong.
 import random
-import time
 import ./driving { Trip, drive }
 import ./state { recorded }
-import ./trend { Day, Resistance, judge }
+import ./trend { History, Resistance, judge }
 
 pub type Route = one_way | out_and_back
 
@@ -23,10 +22,7 @@ fn daily_figure(out: Trip, route: Route, seed: Int) -> Resistance? {
     saved.record("ada", 5.5, drive(back, seed + 1))
   }
 
-  estimates =
-    saved.legs_since("ada", 0).filter_map(leg => some(leg.weigh() catch _ { return none }))
-  if estimates.is_empty() { return none }
-  Day.of(time.date(Moment.epoch()), estimates).resistance
+  History.of(saved.legs_since("ada", 0)).measured.first()?.resistance
 }
 
 // Returns 30 days' figures for each of ten trucks.
