@@ -5,7 +5,7 @@ import server/auth_throttle
 import server/config
 import server/listener
 import ./fleet { Roster }
-import ./queries
+import ./requests
 import ./slips
 
 const max_line_size = 1_024
@@ -17,9 +17,9 @@ pub fn handle_connection(
   trucks: Roster,
   tokens: config.Tokens,
 ) {
-  // **Staff only.** No query is answered until this connection has given a valid token, and then
+  // **Staff only.** No request is answered until this connection has given a valid token, and then
   // it's in the name of that token's owner.
-  claim before queries.answer(_, _, name) {
+  claim before requests.answer(_, _, name) {
     last auth_throttle.verify_token_text returned :valid(owner) and name == owner
   }
 
@@ -38,21 +38,21 @@ pub fn handle_connection(
     line = connection.read_line(max_line_size)
 
     // A bad line closes the connection, since the client may be speaking some other protocol.
-    query = queries.parse(line) else return connection.send("ERR bad_request\n")
-    connection.send(reply(query, trucks, staff_name))
+    request = requests.parse(line) else return connection.send("ERR bad_request\n")
+    connection.send(reply(request, trucks, staff_name))
   }
 }
 
-fn reply(query: queries.Query, trucks: Roster, staff_name: Str) -> Text {
+fn reply(request: requests.Request, trucks: Roster, staff_name: Str) -> Text {
   // A disk that can't be read mustn't look like a fleet with nothing wrong.
-  claim if queries.answer failed _ { result.starts_with("ERR ") }
+  claim if requests.answer failed _ { result.starts_with("ERR ") }
 
-  lines = queries.answer(query, trucks, staff_name) catch e {
+  lines = requests.answer(request, trucks, staff_name) catch e {
     match e {
-      queries.UnknownTruck(_) => return "ERR unknown_truck\n"
+      requests.UnknownTruck(_) => return "ERR unknown_truck\n"
       slips.Refusal(reason) => return "ERR {reason.name}\n"
       error.Error(failure) => {
-        if query is :scale(_, _, _) | :unscale(_, _) {
+        if request.changes_slips() {
           Log.line("can't save a change to the slips: {failure}")
         } else {
           Log.line("can't read the saved legs: {failure}")

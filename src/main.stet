@@ -13,16 +13,16 @@ import server/saved_state_disk
 import ./desk
 import ./fleet { Fleet }
 import ./intake
-import ./queries
+import ./requests
 import ./state { database }
 
 // **Only a truck adds to its readings.** `save` takes a Report, which is proved to be signed.
 claim never uses state.State.record except [intake.save]
 
 // **Only staff change slips.** The desk is proved to answer only those who have signed in.
-claim never uses state.State.add_slip except [queries.answer]
-claim never uses state.State.remove_slip except [queries.answer]
-claim never uses queries.answer except [desk.handle_connection]
+claim never uses state.State.add_slip except [requests.answer]
+claim never uses state.State.remove_slip except [requests.answer]
+claim never uses requests.answer except [desk.handle_connection]
 
 data Options is cli.Cli {
   trucks: net.Address,  // where trucks send their readings, over UDP
