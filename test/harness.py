@@ -7,10 +7,12 @@ import socket
 import struct
 import subprocess
 import time
+from concurrent.futures import ThreadPoolExecutor
 
 DAY = 86_400
 KEY = "a key only for this test"
 TOKEN = "a-token-only-for-this-test"
+FLEET = [f"truck-{number}" for number in range(300)]
 ADDRESS = ("127.0.0.1", int(os.environ["PORT"]))
 
 
@@ -60,6 +62,25 @@ def upload(truck, seconds):
 def upload_leg(truck, start):
     """Sends four minutes, which is enough for a weight."""
     upload(truck, range(start, start + 240))
+
+
+def drive_fleet(drive):
+    """Calls `drive` with each name in FLEET, twenty at a time."""
+    with ThreadPoolExecutor(20) as pool:
+        list(pool.map(drive, FLEET))
+
+
+def expect_quick_reply(request, expected, runs, seconds):
+    """Starts the server again, and checks each run's reply, and the quickest one's time."""
+    timings = []
+    with signed_in() as desk:
+        for _ in range(runs):
+            started = time.monotonic()
+            assert ask(desk, request) == expected
+            timings.append(time.monotonic() - started)
+
+    # The quickest is taken, since other scripts run beside this one.
+    assert min(timings) < seconds, timings
 
 
 def timestamp(seconds):

@@ -1,5 +1,5 @@
 #!/usr/bin/env python3
-"""Gives the built server a truck with years of legs and a slip each day, and then kills it.
+"""Times LEGS and SCALES after a kill, for a truck with years of legs and a slip each day.
 
 Only the first slip is used, so LEGS has to look back through all of them.
 """
