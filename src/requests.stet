@@ -52,11 +52,16 @@ pub fn answer(request: Request, trucks: Roster, staff_name: Str) -> List<Text> {
   claim if store.read_state failed _ { fails }
 
   // **Slips.** A change is confirmed only once the store has synced it, and it's the one asked for.
-  claim if succeeds and request is :for_truck(_, :change(change)) {
-    saved_state.Database.change returned _ and match change {
-      :scale(_, _) => state.State.add_slip returned _
-      :unscale(_) => state.State.remove_slip returned _
-    }
+  claim if succeeds and request is :for_truck(_, :change(_)) {
+    saved_state.Database.change returned _
+  }
+
+  claim if succeeds and request is :for_truck(_, :change(:scale(_, _))) {
+    state.State.add_slip returned _
+  }
+
+  claim if succeeds and request is :for_truck(_, :change(:unscale(_))) {
+    state.State.remove_slip returned _
   }
 
   claim before state.State.add_slip(_, truck, added) {
