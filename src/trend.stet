@@ -51,9 +51,7 @@ fn History.of_days(days: [[Leg]]) -> History {
   claim ends_with_unmeasured(days, result.unmeasured_days)
 
   var history = History {}
-  for done, same_day in days {
-    invariant ends_with_unmeasured(days[..done], history.unmeasured_days)
-
+  for same_day in days {
     if measure(same_day) is some(day) {
       history.measured.push(day)
       history.unmeasured_days = 0
